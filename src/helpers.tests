@@ -1,0 +1,4 @@
+// What the tests of several modules share.
+import time { Date }
+
+pub fn date(text: Str) -> Date { Date.read(text) else panic("a test's date is valid") }
