@@ -1,0 +1,142 @@
+// The levels of one dance, and how far up them one pupil has come.
+import time { Date }
+import ./ages { Age }
+import ./placing { Count, Threshold }
+
+// A pupil who has her wins may dance the next level from the following day. This says when she
+// has to.
+pub type MoveRule = at_once | next_year | optional
+
+pub data Level {
+  name: Text,
+  min_age: Age = 0,
+  max_age: Age? = none,
+  placings: List<Threshold> = [],  // With none, only her teacher or her age moves her up.
+  wins: Count = 1,
+  move_up: MoveRule? = none,
+  win_limit: Count? = none,  // With this many wins she moves at once, whatever `move_up` says.
+}
+  where min_age <= (max_age else min_age), "min_age is above max_age",
+    wins <= (win_limit else wins), "win_limit is below wins"
+
+// From the lowest level to the highest. A gap in the ages would leave a pupil with no level.
+pub type Ladder = List<Level>
+  where it.size > 0, "needs at least one level",
+    every i in 0..it.size { (it[i].move_up is none) == (i == it.size - 1) },
+    "every level but the last needs a move_up, and the last can't have one",
+    it[it.size - 1].win_limit is none, "the last level can't have a win_limit",
+    every i in 1..it.size { ages_follow(it[i - 1], it[i]) },
+    "the age limits can't go down or leave a gap from one level to the next"
+
+fn ages_follow(lower: Level, higher: Level) -> Bool {
+  if higher.min_age < lower.min_age { return false }
+  oldest = lower.max_age else return higher.max_age is none
+  higher.min_age - 1 <= oldest <= (higher.max_age else oldest)
+}
+
+pub fn Level.is_outgrown(self, age: Int) -> Bool { @max_age is some(oldest) and age > oldest }
+
+// A competition date, with the pupil's competition age on it.
+pub data Day { date: Date, age: Int }
+
+// Something that happened at a level, which is named by its position in the ladder.
+pub data Mark { level: Size, date: Date }
+
+// A question about a day only looks at the marks before it, so one Track answers for any day.
+pub data Track { ladder: Ladder, start: Size, wins: List<Mark> = [], appearances: List<Mark> = [] }
+  where start < ladder.size
+
+// Why a level can't be entered.
+pub type Refusal = below_start | too_young | too_old | not_qualified | moved_up
+
+pub fn Track.wins_before(self, level: Size, date: Date) -> Int {
+  @wins.count(win => win.level == level and win.date < date)
+}
+
+pub fn Track.has_danced(self, level: Size, date: Date) -> Bool {
+  @appearances.any(appearance => appearance.level == level and appearance.date < date)
+}
+
+pub fn Track.has_wins(self, level: Size, date: Date) -> Bool {
+  require level < @ladder.size
+
+  @wins_before(level, date) >= @ladder[level].wins
+}
+
+// Whether a pupil at this level may go on to the next.
+fn Track.may_leave(self, level: Size, day: Day) -> Bool {
+  level < @ladder.size - 1
+    and day.age >= @ladder[level + 1].min_age
+    and (@has_wins(level, day.date) or @ladder[level].is_outgrown(day.age))
+}
+
+// Whether her wins at this level have made the move compulsory.
+fn Track.is_move_due(self, level: Size, date: Date) -> Bool {
+  require level < @ladder.size
+
+  rule = @ladder[level]
+  if rule.win_limit is some(limit) and @wins_before(level, date) >= limit { return true }
+  match rule.move_up {
+    some(:at_once) => @has_wins(level, date)
+    some(:next_year) => @has_wins(level, Date { year: date.year, month: 1, day: 1 })
+    some(:optional) | none => false
+  }
+}
+
+// The highest level that she has reached.
+pub fn Track.highest(self, day: Day) -> Size {
+  claim @start <= result < @ladder.size
+  claim every level in @start..result { @may_leave(level, day) }
+  claim not @may_leave(result, day)
+
+  var level = @start
+  while @may_leave(level, day) {
+    invariant @start <= level < @ladder.size
+    invariant every passed in @start..level { @may_leave(passed, day) }
+
+    level += 1
+  }
+
+  level
+}
+
+// Whether she has danced the level above this one, or has to.
+fn Track.has_left(self, level: Size, date: Date) -> Bool {
+  require level < @ladder.size - 1
+
+  @is_move_due(level, date) or @has_danced(level + 1, date)
+}
+
+// The age and level rules, as a rulebook would word them.
+pub spec fn Track.is_open(self, level: Int, day: Day) -> Bool {
+  @start <= level < @ladder.size
+    and ages.is_within(day.age, @ladder[level].min_age, @ladder[level].max_age)
+    and (every lower in @start..level { @may_leave(lower, day) })
+    and (every left in level..@highest(day) { not @has_left(left, day.date) })
+}
+
+// Returns none if she may enter the level.
+pub fn Track.refusal(self, level: Size, day: Day) -> Refusal? {
+  require level < @ladder.size
+  claim (result is none) == @is_open(level, day)
+
+  if level < @start { return :below_start }
+  if day.age < @ladder[level].min_age { return :too_young }
+  if @ladder[level].is_outgrown(day.age) { return :too_old }
+
+  highest = @highest(day)
+  if level > highest { return :not_qualified }
+  for left in level..highest {
+    if @has_left(left, day.date) { return :moved_up }
+  }
+
+  none
+}
+
+// Whatever she has won, she can enter some level, unless the ladder as a whole is wrong for her
+// age.
+pub proof fn some_level_is_open(track: Track, day: Day) {
+  require day.age >= track.ladder[track.start].min_age
+  require not track.ladder[track.ladder.size - 1].is_outgrown(day.age)
+  claim track.refusal(track.highest(day), day) is none
+}
