@@ -1,5 +1,7 @@
 // What the tests of several modules share.
 import time { Date }
+import ./career { Career, Performance, Pupil }
+import ./placing { Count, Outcome, Standing }
 import ./rulebook { Rulebook }
 
 pub fn date(text: Str) -> Date { Date.read(text) else panic("a test's date is valid") }
@@ -12,4 +14,29 @@ pub fn example_rules() -> Rulebook { Rulebook.parse(example_rules_file) }
 pub fn rules_with(original: Str, replacement: Str) -> Rulebook {
   expect example_rules_file.contains(original)
   Rulebook.parse(example_rules_file.replace(original, replacement))
+}
+
+// A performance as a test writes it: the date, the dance, the level, the place and the field.
+pub type Row = (Str, Str, Str, Count, Count)
+
+pub fn career_of(
+  rules: Rulebook,
+  born: Str,
+  starts: [(Str, Str)] = [],
+  rows: [Row] = [],
+) -> Career {
+  pupil = Pupil {
+    name: "Aoife",
+    born: date(born),
+    starts: starts.map(((event, level)) => rules.competition(event, level)),
+  }
+
+  performances = rows.map(((on, event, level, place, competed)) => Performance {
+    date: date(on),
+    feis: "Feis",
+    competition: rules.competition(event, level),
+    outcome: Outcome { overall: Standing { place, competed } },
+  })
+
+  Career.new(rules, pupil, performances)
 }

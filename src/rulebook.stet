@@ -2,7 +2,7 @@
 import json { Json }
 import unicode
 import ./ages { AgeGroup, AgeRule }
-import ./ladder { Ladder }
+import ./ladder { Ladder, Level }
 import ./placing { Judging }
 
 pub data Dance { name: Text }
@@ -42,6 +42,12 @@ pub fn Rulebook.levels(self, _event: Size) -> read Ladder { @grades }
 
 pub fn Rulebook.has(self, competition: Competition) -> Bool {
   competition.event < @event_count() and competition.level < @levels(competition.event).size
+}
+
+pub fn Rulebook.level(self, competition: Competition) -> read Level {
+  require @has(competition)
+
+  @levels(competition.event)[competition.level]
 }
 
 pub type UnknownName = event(Text) | level(event: Text, level: Text)

@@ -1,0 +1,163 @@
+// One pupil's results, judged by one rulebook, and the entries that follow from them.
+import time { Date }
+import unicode
+import ./ages { AgeGroup }
+import ./ladder { Day, Mark, Track }
+import ./placing { Outcome, Shortfall }
+import ./rulebook { Competition, Rulebook }
+
+// `starts` has her level in each event when her results begin. Otherwise she starts at the bottom.
+pub data Pupil { name: Text, born: Date, starts: List<Competition> = [] }
+  where every start in starts { starts.count(other => other.event == start.event) == 1 }
+
+pub data Performance { date: Date, feis: Text, competition: Competition, outcome: Outcome }
+
+pub type Refusal = no_age_group | level(ladder.Refusal)
+
+pub type Verdict = win | no_win(Shortfall) | not_allowed(Refusal)
+
+pub data Judged { performance: Performance, verdict: Verdict }
+
+pub type Problem = before_birth | repeated
+
+// `index` is the position of the performance in the list that was given.
+pub data BadPerformance { index: Size, problem: Problem }
+
+pub type Career {
+  pub readonly rules: Rulebook,
+  pub readonly pupil: Pupil,
+  pub readonly tracks: List<Track>,         // One for each event.
+  pub readonly history: List<Judged> = [],  // Oldest first.
+}
+  claim @tracks.size == @rules.event_count()
+  claim every event, track in @tracks { track.ladder == @rules.levels(event) }
+
+  // Behind each win is a placing that was high enough, in a field that was large enough.
+  claim every event, track in @tracks {
+    every win in track.wins {
+      any judged in @history { earns(@rules, judged.performance, event, win) }
+    }
+  }
+
+spec fn earns(rules: Rulebook, performance: Performance, event: Int, win: Mark) -> Bool {
+  danced = performance.competition
+  rules.has(danced)
+    and win.date == performance.date
+    and win.level == danced.level
+    and event == danced.event
+    and placing.is_win(rules.judging, rules.level(danced).placings, performance.outcome)
+}
+
+// The performances can be in any order.
+pub fn Career.new(rules: Rulebook, pupil: Pupil, performances: [Performance]) -> Career {
+  require pupil.starts.all(start => rules.has(start))
+  require performances.all(performance => rules.has(performance.competition))
+  claim if succeeds { result.rules == rules and result.pupil == pupil }
+
+  // The history is what was given, with nothing added, lost or repeated.
+  claim if succeeds {
+    is_permutation(result.history.map(judged => judged.performance), performances)
+  }
+
+  check_performances(pupil, performances)
+  tracks = List.filled_by(rules.event_count(), event => Track {
+    ladder: rules.levels(event),
+    start: pupil.start_in(event) else 0,
+  })
+
+  var career = Career { rules, pupil, tracks }
+  in_order = performances.sorted_by(performance => performance.date)
+  for at, performance in in_order {
+    invariant career.history.map(judged => judged.performance) == in_order[..at]
+
+    career.record(performance)
+  }
+
+  career
+}
+
+fn Pupil.start_in(self, event: Size) -> Size? {
+  @starts.first_where(start => start.event == event)?.level
+}
+
+fn check_performances(pupil: Pupil, performances: [Performance]) {
+  var seen = Set<(Date, Text, Competition)>()
+  for index, performance in performances {
+    if performance.date < pupil.born { fail BadPerformance { index, problem: :before_birth } }
+    key = (performance.date, unicode.name_key(performance.feis), performance.competition)
+    if not seen.add(key) { fail BadPerformance { index, problem: :repeated } }
+  }
+}
+
+// Everything earlier has to be recorded first, since that decides what she was allowed to enter.
+fn Career.record(edit self, performance: Performance) {
+  require @rules.has(performance.competition)
+
+  verdict = @judge(performance)
+  @history.push(Judged { performance, verdict })
+  if verdict is :not_allowed(_) { return }
+
+  danced = performance.competition
+  mark = Mark { level: danced.level, date: performance.date }
+  @tracks[danced.event].appearances.push(mark)
+  if verdict is :win { @tracks[danced.event].wins.push(mark) }
+}
+
+fn Career.judge(self, performance: Performance) -> Verdict {
+  require @rules.has(performance.competition)
+
+  if @refusal(performance.competition, performance.date) is some(refusal) {
+    return :not_allowed(refusal)
+  }
+
+  thresholds = @rules.level(performance.competition).placings
+  shortfall = @rules.judging.shortfall(thresholds, performance.outcome) else return :win
+  :no_win(shortfall)
+}
+
+pub fn Career.day(self, date: Date) -> Day {
+  Day { date, age: @rules.age_on.age(@pupil.born, date) }
+}
+
+// The groups that she may dance in. There's more than one if the rules let her dance up an age.
+pub fn Career.age_groups(self, date: Date) -> List<AgeGroup> {
+  claim every group in @rules.age_groups {
+    result.has(group)
+      == ages.is_within(@rules.age_on.age(@pupil.born, date), group.min_age, group.max_age)
+  }
+
+  age = @day(date).age
+  @rules.age_groups.filter(group => group.admits(age))
+}
+
+pub spec fn Career.is_allowed(self, competition: Competition, date: Date) -> Bool {
+  age = @rules.age_on.age(@pupil.born, date)
+  @rules.has(competition)
+    and (any group in @rules.age_groups { ages.is_within(age, group.min_age, group.max_age) })
+    and @tracks[competition.event].is_open(competition.level, Day { date, age })
+}
+
+// Returns none if she may enter the competition on that date.
+pub fn Career.refusal(self, competition: Competition, date: Date) -> Refusal? {
+  require @rules.has(competition)
+  claim (result is none) == @is_allowed(competition, date)
+
+  day = @day(date)
+  if not @rules.age_groups.any(group => group.admits(day.age)) { return :no_age_group }
+  :level(try @tracks[competition.event].refusal(competition.level, day))
+}
+
+// The levels that she may enter in one event, lowest first.
+pub fn Career.allowed_levels(self, event: Size, date: Date) -> List<Size> {
+  require event < @rules.event_count()
+  claim every level: Size {
+    result.has(level) == @is_allowed(Competition { event, level }, date)
+  }
+
+  var allowed = List<Size>()
+  for level in 0..@rules.levels(event).size {
+    if @refusal(Competition { event, level }, date) is none { allowed.push(level) }
+  }
+
+  allowed
+}

@@ -1,0 +1,75 @@
+import ./helpers { career_of, date, example_rules, rules_with }
+
+fn Career.allowed(self, event_name: Str, on: Str) -> List<Text> {
+  event = @rules.event(event_name)
+  @allowed_levels(event, date(on)).map(level => @rules.levels(event)[level].name)
+}
+
+fn Career.verdicts(self) -> List<Verdict> { @history.map(judged => judged.verdict) }
+
+test "a win moves her up in that dance alone, and only in a full field" {
+  career = career_of(
+    example_rules(),
+    "2016-05-01",
+    [("reel", "novice"), ("hornpipe", "novice")],
+    [("2027-02-06", "reel", "novice", 1, 5), ("2027-02-06", "hornpipe", "novice", 1, 4)],
+  )
+
+  expect career.verdicts() == [:win, :no_win(:too_few(5))]
+  expect career.allowed("reel", "2027-02-06") == ["novice"]
+  expect career.allowed("reel", "2027-02-07") == ["prizewinner"]
+  expect career.allowed("hornpipe", "2027-02-07") == ["novice"]
+  expect career.allowed("slip jig", "2027-02-07") == ["beginner"]
+}
+
+test "results are judged in the order of their dates" {
+  career = career_of(example_rules(), "2016-05-01", rows: [
+    ("2027-03-06", "reel", "novice", 1, 9),
+    ("2027-02-06", "reel", "beginner", 3, 9),
+  ])
+
+  expect career.verdicts() == [:win, :win]
+  expect career.allowed("reel", "2027-03-07") == ["prizewinner"]
+}
+
+test "a result at a level that she couldn't enter changes nothing" {
+  career = career_of(example_rules(), "2016-05-01", rows: [
+    ("2027-02-06", "reel", "beginner", 1, 9),
+    ("2027-02-06", "reel", "novice", 1, 9),
+  ])
+
+  expect career.verdicts() == [:win, :not_allowed(:level(:not_qualified))]
+  expect career.allowed("reel", "2027-02-07") == ["beginner", "novice"]
+}
+
+test "dancing the higher level closes the lower one, even without a win" {
+  career = career_of(example_rules(), "2016-05-01", rows: [
+    ("2027-02-06", "reel", "beginner", 1, 9),
+    ("2027-03-06", "reel", "novice", 9, 9),
+  ])
+
+  expect career.allowed("reel", "2027-03-07") == ["novice"]
+}
+
+test "she can enter nothing until an age group takes her" {
+  career = career_of(example_rules(), "2023-05-01")
+  expect career.allowed("reel", "2027-12-31") == []
+  expect career.allowed("reel", "2028-01-01") == ["beginner"]
+}
+
+test "groups that overlap let her dance up an age" {
+  career = career_of(rules_with(`"U12", "min_age": 10`, `"U12", "min_age": 8`), "2017-05-01")
+  expect career.age_groups(date("2027-06-01")).map(group => group.name) == ["U10", "U12"]
+}
+
+test "a repeated result, or one from before she was born, is refused" {
+  rules = example_rules()
+  expect career_of(rules, "2016-05-01", rows: [
+    ("2027-02-06", "reel", "beginner", 1, 9),
+    ("2027-02-06", "reel", "beginner", 2, 9),
+  ]) fails BadPerformance { index: 1, problem: :repeated }
+
+  expect career_of(rules, "2016-05-01", rows: [
+    ("2016-04-30", "reel", "beginner", 1, 9),
+  ]) fails BadPerformance { index: 0, problem: :before_birth }
+}
