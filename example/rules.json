@@ -11,6 +11,7 @@
   "dances": [
     { "name": "reel" },
     { "name": "light jig" },
+    { "name": "single jig" },
     { "name": "slip jig" },
     { "name": "treble jig" },
     { "name": "hornpipe" }
@@ -28,5 +29,6 @@
       "move_up": "at_once"
     },
     { "name": "prizewinner", "min_age": 7, "placings": [{ "places": 1, "competed": 5 }] }
-  ]
+  ],
+  "links": [{ "from": "light jig", "to": "single jig" }]
 }

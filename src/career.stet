@@ -39,12 +39,12 @@ pub type Career {
     }
   }
 
-spec fn earns(rules: Rulebook, performance: Performance, event: Int, win: Mark) -> Bool {
+spec fn earns(rules: Rulebook, performance: Performance, event: Size, win: Mark) -> Bool {
   danced = performance.competition
   rules.has(danced)
     and win.date == performance.date
     and win.level == danced.level
-    and event == danced.event
+    and (event == danced.event or rules.is_linked(danced, event))
     and placing.is_win(rules.judging, rules.level(danced).placings, performance.outcome)
 }
 
@@ -93,6 +93,13 @@ fn check_performances(pupil: Pupil, performances: [Performance]) {
 fn Career.record(edit self, performance: Performance) {
   require @rules.has(performance.competition)
 
+  // It changes what she may enter in no other dance, on any date, unless a rule links the two.
+  claim every other: Competition, date: Date {
+    if not may_affect(@rules, performance.competition, other.event) {
+      @is_allowed(other, date) == (old self).is_allowed(other, date)
+    }
+  }
+
   verdict = @judge(performance)
   @history.push(Judged { performance, verdict })
   if verdict is :not_allowed(_) { return }
@@ -100,7 +107,22 @@ fn Career.record(edit self, performance: Performance) {
   danced = performance.competition
   mark = Mark { level: danced.level, date: performance.date }
   @tracks[danced.event].appearances.push(mark)
-  if verdict is :win { @tracks[danced.event].wins.push(mark) }
+  if verdict is not :win { return }
+
+  for event in 0..@tracks.size {
+    if event == danced.event or @is_carried(performance, event) { @tracks[event].wins.push(mark) }
+  }
+}
+
+spec fn may_affect(rules: Rulebook, danced: Competition, event: Size) -> Bool {
+  event == danced.event or rules.is_linked(danced, event)
+}
+
+// A linked win counts as if she had danced it there, so that level has to be open to her.
+fn Career.is_carried(self, performance: Performance, event: Size) -> Bool {
+  @rules.is_linked(performance.competition, event)
+    and @refusal(Competition { event, level: performance.competition.level }, performance.date)
+      is none
 }
 
 fn Career.judge(self, performance: Performance) -> Verdict {

@@ -73,3 +73,32 @@ test "a repeated result, or one from before she was born, is refused" {
     ("2016-04-30", "reel", "beginner", 1, 9),
   ]) fails BadPerformance { index: 0, problem: :before_birth }
 }
+
+test "a link carries a win one way" {
+  rules = example_rules()
+  light = career_of(rules, "2016-05-01", rows: [("2026-02-07", "light jig", "beginner", 1, 9)])
+  expect light.allowed("single jig", "2027-01-01") == ["novice"]
+  expect light.allowed("slip jig", "2027-01-01") == ["beginner"]
+
+  single = career_of(rules, "2016-05-01", rows: [("2026-02-07", "single jig", "beginner", 1, 9)])
+  expect single.allowed("light jig", "2027-01-01") == ["beginner"]
+}
+
+test "a carried win isn't carried on again" {
+  rules = rules_with(`"links": [`, `"links": [{ "from": "reel", "to": "light jig" }, `)
+  career = career_of(rules, "2016-05-01", rows: [("2026-02-07", "reel", "beginner", 1, 9)])
+  expect career.allowed("light jig", "2027-01-01") == ["novice"]
+  expect career.allowed("single jig", "2027-01-01") == ["beginner"]
+}
+
+test "a win isn't carried to a level that she hasn't reached, or kept for later" {
+  career = career_of(
+    example_rules(),
+    "2016-05-01",
+    [("light jig", "novice")],
+    [("2026-02-07", "light jig", "novice", 1, 9), ("2026-03-07", "single jig", "beginner", 1, 9)],
+  )
+
+  expect career.allowed("single jig", "2026-03-07") == ["beginner"]
+  expect career.allowed("single jig", "2027-01-01") == ["novice"]
+}

@@ -7,18 +7,24 @@ import ./placing { Judging }
 
 pub data Dance { name: Text }
 
+// A win in the dance `from` also counts in the dance `to`. It goes no further than that.
+pub data Link { from: Text, to: Text } where from != to, "a dance can't be linked to itself"
+
 pub data Rulebook {
   age_on: AgeRule,
   age_groups: List<AgeGroup>,
   judging: Judging,
   dances: List<Dance>,
   grades: Ladder,  // Every dance has these levels.
+  links: List<Link> = [],
 }
   where age_groups.size > 0, "needs at least one age group",
     dances.size > 0, "needs at least one dance",
     are_distinct(age_groups.map(group => group.name)), "each age group needs a name of its own",
     are_distinct(dances.map(dance => dance.name)), "each dance needs a name of its own",
-    are_distinct(grades.map(grade => grade.name)), "each grade needs a name of its own"
+    are_distinct(grades.map(grade => grade.name)), "each grade needs a name of its own",
+    links.all(link => is_listed(dances, link.from) and is_listed(dances, link.to)),
+    "a link has to spell its dances as they are in dances"
 
 Rulebook is Json
 
@@ -26,6 +32,8 @@ fn are_distinct(names: [Text]) -> Bool {
   keys = Set.of(names.map(name => unicode.name_key(name)))
   keys.size == names.size and not keys.has("")
 }
+
+fn is_listed(dances: [Dance], name: Str) -> Bool { dances.any(dance => dance.name == name) }
 
 // A misspelled rule is an error, since ignoring it would give wrong entries.
 pub fn Rulebook.parse(source: [u8]) -> Rulebook { json.decode_strict<Rulebook>(source) }
@@ -48,6 +56,15 @@ pub fn Rulebook.level(self, competition: Competition) -> read Level {
   require @has(competition)
 
   @levels(competition.event)[competition.level]
+}
+
+// Whether a win in `won` also counts in another event. A win in the top grade never does, since
+// there's no level for it to move her to.
+pub fn Rulebook.is_linked(self, won: Competition, other: Size) -> Bool {
+  won.event < @dances.size
+    and other < @dances.size
+    and won.level < @grades.size - 1
+    and @links.any(link => link.from == @dances[won.event].name and link.to == @dances[other].name)
 }
 
 pub type UnknownName = event(Text) | level(event: Text, level: Text)

@@ -7,14 +7,14 @@ fn problem_with(original: Str, replacement: Str) -> Text {
 
 test "names are found whatever their case" {
   rules = example_rules()
-  expect rules.competition(" Slip Jig", "NOVICE ") == Competition { event: 2, level: 1 }
+  expect rules.competition(" Slip Jig", "NOVICE ") == Competition { event: 3, level: 1 }
   expect rules.competition("waltz", "novice") fails UnknownName.event("waltz")
   expect rules.competition("Reel", "expert") fails UnknownName.level("reel", "expert")
 }
 
 test "a misspelled or missing rule is refused" {
   expect problem_with(`"max_age": 11,`, `"max_aeg": 11,`)
-    == `"grades[0]": line 21: max_aeg isn't allowed here. Did you mean max_age?`
+    == `"grades[0]": line 22: max_aeg isn't allowed here. Did you mean max_age?`
   expect problem_with(`"ties": "highest_place", `, "") == `"judging.ties": is needed`
   expect problem_with(`"min_age": 7,`, `"move_up": "at_once",`)
     == `"grades": every level but the last needs a move_up, and the last can't have one`
@@ -34,4 +34,11 @@ test "two things can't share a name" {
   expect problem_with(`"name": "novice"`, `"name": "beginner"`)
     == `each grade needs a name of its own`
   expect problem_with(`"name": "U8"`, `"name": " "`) == `each age group needs a name of its own`
+}
+
+test "a link joins two different dances of the rules" {
+  expect problem_with(`"to": "single jig"`, `"to": "hop jig"`)
+    == "a link has to spell its dances as they are in dances"
+  expect problem_with(`"to": "single jig"`, `"to": "light jig"`)
+    == `"links[0]": a dance can't be linked to itself`
 }
