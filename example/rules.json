@@ -9,12 +9,12 @@
   ],
   "judging": { "ties": "highest_place", "merged_ages": "whole_field", "merged_levels": "own_group" },
   "dances": [
-    { "name": "reel" },
-    { "name": "light jig" },
-    { "name": "single jig" },
-    { "name": "slip jig" },
-    { "name": "treble jig" },
-    { "name": "hornpipe" }
+    { "name": "reel", "shoe": "soft" },
+    { "name": "light jig", "shoe": "soft", "counts_for_championship": false },
+    { "name": "single jig", "shoe": "soft", "counts_for_championship": false },
+    { "name": "slip jig", "shoe": "soft" },
+    { "name": "treble jig", "shoe": "hard" },
+    { "name": "hornpipe", "shoe": "hard" }
   ],
   "grades": [
     {
@@ -30,5 +30,21 @@
     },
     { "name": "prizewinner", "min_age": 7, "placings": [{ "places": 1, "competed": 5 }] }
   ],
-  "links": [{ "from": "light jig", "to": "single jig" }]
+  "links": [{ "from": "light jig", "to": "single jig" }],
+  "championship": {
+    "soft_shoe": 1,
+    "hard_shoe": 1,
+    "closes_grades": true,
+    "levels": [
+      {
+        "name": "preliminary",
+        "min_age": 8,
+        "placings": [{ "places": 1, "competed": 5 }],
+        "wins": 2,
+        "move_up": "next_year",
+        "win_limit": 3
+      },
+      { "name": "open", "min_age": 8 }
+    ]
+  }
 }

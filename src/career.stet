@@ -4,15 +4,20 @@ import unicode
 import ./ages { AgeGroup }
 import ./ladder { Day, Mark, Track }
 import ./placing { Outcome, Shortfall }
-import ./rulebook { Competition, Rulebook }
+import ./rulebook { Competition, Rulebook, Shoe }
 
-// `starts` has her level in each event when her results begin. Otherwise she starts at the bottom.
+// `starts` has her level in each event when her results begin. Otherwise she starts in the lowest
+// grade, and has yet to qualify for the championship.
 pub data Pupil { name: Text, born: Date, starts: List<Competition> = [] }
   where every start in starts { starts.count(other => other.event == start.event) == 1 }
 
 pub data Performance { date: Date, feis: Text, competition: Competition, outcome: Outcome }
 
-pub type Refusal = no_age_group | level(ladder.Refusal)
+pub type Refusal =
+  | no_age_group
+  | lacks_prerequisites
+  | is_championship_dancer
+  | level(ladder.Refusal)
 
 pub type Verdict = win | no_win(Shortfall) | not_allowed(Refusal)
 
@@ -95,7 +100,8 @@ fn Career.record(edit self, performance: Performance) {
 
   // It changes what she may enter in no other dance, on any date, unless a rule links the two.
   claim every other: Competition, date: Date {
-    if not may_affect(@rules, performance.competition, other.event) {
+    if other.event < @rules.dances.size
+        and not may_affect(@rules, performance.competition, other.event) {
       @is_allowed(other, date) == (old self).is_allowed(other, date)
     }
   }
@@ -110,12 +116,20 @@ fn Career.record(edit self, performance: Performance) {
   if verdict is not :win { return }
 
   for event in 0..@tracks.size {
+    invariant every other, track in @tracks {
+      if other != danced.event and not @rules.is_linked(danced, other) {
+        track == (old @tracks)[other]
+      }
+    }
+
     if event == danced.event or @is_carried(performance, event) { @tracks[event].wins.push(mark) }
   }
 }
 
 spec fn may_affect(rules: Rulebook, danced: Competition, event: Size) -> Bool {
-  event == danced.event or rules.is_linked(danced, event)
+  event == danced.event
+    or rules.is_linked(danced, event)
+    or (danced.event == rules.championship_event() and rules.championship_closes_grades())
 }
 
 // A linked win counts as if she had danced it there, so that level has to be open to her.
@@ -152,11 +166,38 @@ pub fn Career.age_groups(self, date: Date) -> List<AgeGroup> {
   @rules.age_groups.filter(group => group.admits(age))
 }
 
+// How many dances of this shoe count toward her championship prerequisites.
+pub fn Career.dances_won(self, shoe: Shoe, date: Date) -> Int {
+  @rules.dances_for(shoe).count(event => @tracks[event].has_wins(@rules.top_grade(), date))
+}
+
+fn Career.starts_in_championship(self) -> Bool {
+  @pupil.start_in(@rules.championship_event()) is not none
+}
+
+pub fn Career.has_prerequisites(self, date: Date) -> Bool {
+  championship = @rules.championship else return false
+  @starts_in_championship()
+    or (@dances_won(:soft, date) >= championship.soft_shoe
+      and @dances_won(:hard, date) >= championship.hard_shoe)
+}
+
+pub fn Career.are_grades_closed(self, date: Date) -> Bool {
+  @rules.championship_closes_grades()
+    and (@starts_in_championship()
+      or @tracks[@rules.championship_event()].appearances.any(appearance => appearance.date < date))
+}
+
 pub spec fn Career.is_allowed(self, competition: Competition, date: Date) -> Bool {
   age = @rules.age_on.age(@pupil.born, date)
   @rules.has(competition)
     and (any group in @rules.age_groups { ages.is_within(age, group.min_age, group.max_age) })
     and @tracks[competition.event].is_open(competition.level, Day { date, age })
+    and if competition.event == @rules.championship_event() {
+      @has_prerequisites(date)
+    } else {
+      not @are_grades_closed(date)
+    }
 }
 
 // Returns none if she may enter the competition on that date.
@@ -166,6 +207,12 @@ pub fn Career.refusal(self, competition: Competition, date: Date) -> Refusal? {
 
   day = @day(date)
   if not @rules.age_groups.any(group => group.admits(day.age)) { return :no_age_group }
+  if competition.event == @rules.championship_event() {
+    if not @has_prerequisites(date) { return :lacks_prerequisites }
+  } else if @are_grades_closed(date) {
+    return if @starts_in_championship() { :level(:below_start) } else { :is_championship_dancer }
+  }
+
   :level(try @tracks[competition.event].refusal(competition.level, day))
 }
 
@@ -182,4 +229,39 @@ pub fn Career.allowed_levels(self, event: Size, date: Date) -> List<Size> {
   }
 
   allowed
+}
+
+// Nobody reaches the championship on one kind of shoe. Unless her teacher placed her there, she has
+// herself danced and won the top grade, before that date, in each kind that the rules ask for.
+pub proof fn championship_is_earned(career: Career, level: Size, date: Date, shoe: Shoe) {
+  spec rules = career.rules
+
+  require career.is_allowed(Competition { event: rules.championship_event(), level }, date)
+  require every start in career.pupil.starts { start.event != rules.championship_event() }
+  require rules.championship is some(championship) and championship.dances_required(shoe) > 0
+
+  claim any judged in career.history {
+    danced = judged.performance.competition
+    danced.event < rules.dances.size
+      and rules.dances[danced.event].shoe == shoe
+      and rules.dances[danced.event].counts_for_championship
+      and danced.level == rules.grades.size - 1
+      and judged.performance.date < date
+      and placing.is_win(
+        rules.judging,
+        rules.grades[danced.level].placings,
+        judged.performance.outcome,
+      )
+  }
+
+  prove career.dances_won(shoe, date) > 0
+  prove any event in rules.dances_for(shoe) {
+    career.tracks[event].has_wins(rules.top_grade(), date)
+  }
+
+  prove every event in rules.dances_for(shoe) {
+    if career.tracks[event].has_wins(rules.top_grade(), date) {
+      any win in career.tracks[event].wins { win.level == rules.top_grade() and win.date < date }
+    }
+  }
 }

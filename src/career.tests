@@ -102,3 +102,73 @@ test "a win isn't carried to a level that she hasn't reached, or kept for later"
   expect career.allowed("single jig", "2026-03-07") == ["beginner"]
   expect career.allowed("single jig", "2027-01-01") == ["novice"]
 }
+
+const prizewinner: List<(Str, Str)> = [
+  ("reel", "prizewinner"),
+  ("light jig", "prizewinner"),
+  ("slip jig", "prizewinner"),
+  ("hornpipe", "prizewinner"),
+]
+
+test "the championship needs a win in each kind of shoe" {
+  career = career_of(example_rules(), "2014-05-01", prizewinner, [
+    ("2027-02-06", "reel", "prizewinner", 1, 9),
+    ("2027-02-06", "slip jig", "prizewinner", 1, 9),
+    ("2027-02-06", "hornpipe", "prizewinner", 1, 4),
+    ("2027-03-06", "hornpipe", "prizewinner", 1, 5),
+  ])
+
+  expect career.allowed("championship", "2027-03-06") == []
+  expect career.allowed("championship", "2027-03-07") == ["preliminary"]
+  expect career.allowed("reel", "2027-03-07") == ["prizewinner"]
+}
+
+test "two wins in one dance are one dance, and some dances don't count" {
+  career = career_of(rules_with(`"soft_shoe": 1`, `"soft_shoe": 2`), "2014-05-01", prizewinner, [
+    ("2027-02-06", "hornpipe", "prizewinner", 1, 9),
+    ("2027-02-06", "light jig", "prizewinner", 1, 9),
+    ("2027-02-06", "reel", "prizewinner", 1, 9),
+    ("2027-03-06", "reel", "prizewinner", 1, 9),
+    ("2027-04-03", "slip jig", "prizewinner", 1, 9),
+  ])
+
+  expect career.allowed("championship", "2027-04-03") == []
+  expect career.allowed("championship", "2027-04-04") == ["preliminary"]
+}
+
+test "a link can't stand in for a hard shoe win" {
+  rules = rules_with(`"links": [`, `"links": [{ "from": "reel", "to": "hornpipe" }, `)
+  career =
+    career_of(rules, "2014-05-01", prizewinner, [("2027-02-06", "reel", "prizewinner", 1, 9)])
+  expect career.allowed("championship", "2027-03-06") == []
+}
+
+test "dancing a championship closes the grades only if the rules say so" {
+  closes = each(true, false)
+  rules = rules_with(`"closes_grades": true`, "\"closes_grades\": {closes}")
+  career = career_of(rules, "2014-05-01", prizewinner, [
+    ("2027-02-06", "reel", "prizewinner", 1, 9),
+    ("2027-02-06", "hornpipe", "prizewinner", 1, 9),
+    ("2027-03-06", "championship", "preliminary", 7, 9),
+  ])
+
+  expect career.allowed("slip jig", "2027-03-06") == ["prizewinner"]
+  expect career.allowed("slip jig", "2027-03-07").is_empty() == closes
+}
+
+test "a pupil who starts in the championship needs no prerequisites" {
+  career = career_of(
+    example_rules(),
+    "2014-05-01",
+    [("championship", "preliminary")],
+    [
+      ("2025-02-01", "reel", "novice", 1, 9),
+      ("2027-02-06", "championship", "preliminary", 1, 9),
+      ("2027-03-06", "championship", "preliminary", 1, 9),
+    ],
+  )
+
+  expect career.verdicts() == [:not_allowed(:level(:below_start)), :win, :win]
+  expect career.allowed("championship", "2027-03-07") == ["preliminary", "open"]
+  expect career.allowed("championship", "2028-01-01") == ["open"]
+}

@@ -42,3 +42,11 @@ test "a link joins two different dances of the rules" {
   expect problem_with(`"to": "single jig"`, `"to": "light jig"`)
     == `"links[0]": a dance can't be linked to itself`
 }
+
+test "a championship that nobody could reach is refused" {
+  expect problem_with(`"soft_shoe": 1`, `"soft_shoe": 2`) == "no problem"
+  expect problem_with(`"soft_shoe": 1`, `"soft_shoe": 3`)
+    == "the championship asks for more soft or hard shoe dances than count for it"
+  expect problem_with(`"name": "reel"`, `"name": "Championship"`)
+    == "a dance can't be called championship"
+}
