@@ -1,0 +1,64 @@
+// What a pupil still needs before her next level opens.
+import time { Date }
+import ./career { Career }
+import ./rulebook { Shoe }
+
+pub type Need =
+  | wins(level: Size, count: Int)                      // at this level, to reach the next
+  | top_grade_wins(count: Int)                         // for this dance to count as a prerequisite
+  | dances(shoe: Shoe, count: Int, among: List<Size>)  // to meet a championship prerequisite
+  | age(level: Size)                                   // to be old enough for this level
+
+// This is empty if there's nothing to aim for, or no placing that would get her there.
+pub fn remaining(career: Career, event: Size, date: Date) -> List<Need> {
+  require event < career.rules.event_count()
+
+  track = career.tracks[event]
+  day = career.day(date)
+  level = track.highest(day)
+  if track.ladder[level].is_outgrown(day.age) { return [] }
+
+  if event == career.rules.championship_event() {
+    if not career.has_prerequisites(date) {
+      return Shoe.all.filter_map(shoe => prerequisite(career, shoe, date))
+    }
+  } else if career.are_grades_closed(date) {
+    return []
+  }
+
+  if day.age < track.ladder[level].min_age { return [:age(level)] }
+
+  var needs = List<Need>()
+  count = track.ladder[level].wins - track.wins_before(level, date)
+  can_win = count > 0 and not track.ladder[level].placings.is_empty()
+  if track.ladder.get(level + 1) is some(next) {
+    if can_win { needs.push(:wins(level, count)) }
+    if day.age < next.min_age { needs.push(:age(level + 1)) }
+  } else if can_win and helps_to_qualify(career, event, date) {
+    needs.push(:top_grade_wins(count))
+  }
+
+  needs
+}
+
+fn prerequisite(career: Career, shoe: Shoe, date: Date) -> Need? {
+  count = dances_lacking(career, shoe, date)
+  if count == 0 { return none }
+
+  top = career.rules.top_grade()
+  among =
+    career.rules.dances_for(shoe).filter(event => not career.tracks[event].has_wins(top, date))
+  :dances(shoe, count, among)
+}
+
+fn dances_lacking(career: Career, shoe: Shoe, date: Date) -> Int {
+  championship = career.rules.championship else return 0
+  if career.has_prerequisites(date) { return 0 }
+  max(championship.dances_required(shoe) - career.dances_won(shoe, date), 0)
+}
+
+fn helps_to_qualify(career: Career, event: Size, date: Date) -> Bool {
+  Shoe.all.any(
+    shoe => career.rules.dances_for(shoe).has(event) and dances_lacking(career, shoe, date) > 0
+  )
+}

@@ -1,0 +1,67 @@
+import ./helpers { career_of, date, example_rules, rules_with }
+
+fn needs_in(career: Career, event: Str, on: Str) -> List<Need> {
+  remaining(career, career.rules.event(event), date(on))
+}
+
+test "each win that counts leaves one fewer to get" {
+  career = career_of(
+    example_rules(),
+    "2012-05-01",
+    [("championship", "preliminary")],
+    [
+      ("2027-02-06", "championship", "preliminary", 1, 4),
+      ("2027-03-06", "championship", "preliminary", 1, 9),
+      ("2027-04-03", "championship", "preliminary", 1, 9),
+    ],
+  )
+
+  expect needs_in(career, "championship", "2027-03-06") == [:wins(0, 2)]
+  expect needs_in(career, "championship", "2027-03-07") == [:wins(0, 1)]
+  expect needs_in(career, "championship", "2027-04-04") == []
+  expect needs_in(career, "reel", "2027-03-06") == []
+}
+
+test "a young dancer needs the age as well as the wins" {
+  career = career_of(
+    example_rules(),
+    "2021-05-01",
+    [("reel", "novice"), ("hornpipe", "prizewinner")],
+    [("2027-02-06", "reel", "novice", 1, 9)],
+  )
+
+  expect needs_in(career, "reel", "2027-02-06") == [:wins(1, 1), :age(2)]
+  expect needs_in(career, "reel", "2027-02-07") == [:age(2)]
+  expect needs_in(career, "hornpipe", "2027-02-07") == [:age(2)]
+}
+
+test "a top grade win is needed only while it would help toward the championship" {
+  starts = [("reel", "prizewinner"), ("light jig", "prizewinner"), ("slip jig", "prizewinner")]
+  career =
+    career_of(example_rules(), "2014-05-01", starts, [("2027-02-06", "reel", "prizewinner", 1, 9)])
+
+  expect needs_in(career, "slip jig", "2027-02-06") == [:top_grade_wins(1)]
+  expect needs_in(career, "light jig", "2027-02-06") == []
+  expect needs_in(career, "championship", "2027-02-06")
+    == [:dances(:soft, 1, [0, 3]), :dances(:hard, 1, [4, 5])]
+
+  expect needs_in(career, "slip jig", "2027-02-07") == []
+  expect needs_in(career, "championship", "2027-02-07") == [:dances(:hard, 1, [4, 5])]
+}
+
+test "a dance that she has won isn't offered as a second prerequisite" {
+  rules = rules_with(`"soft_shoe": 1`, `"soft_shoe": 2`)
+  career = career_of(
+    rules,
+    "2014-05-01",
+    [("reel", "prizewinner")],
+    [("2027-02-06", "reel", "prizewinner", 1, 9)],
+  )
+  expect needs_in(career, "championship", "2027-02-07")[0] == :dances(:soft, 1, [3])
+  expect needs_in(career, "reel", "2027-02-07") == []
+}
+
+test "no wins are asked for where no placing counts" {
+  rules = rules_with(`[{ "places": 3, "competed": 5 }]`, "[]")
+  expect needs_in(career_of(rules, "2019-05-01"), "reel", "2027-02-06") == []
+}
