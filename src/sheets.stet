@@ -1,0 +1,177 @@
+// Reads the teacher's two spreadsheets, which are saved as CSV.
+import csv
+import time { Date }
+import unicode
+import ./career { BadPerformance, Career, Performance, Pupil }
+import ./placing { Count, Merge, MergeKind, Outcome, Standing }
+import ./rulebook { Competition, Rulebook }
+
+pub data SheetError { line: Int, message: Text }
+
+SheetError is Shown {
+  fn text(self) -> Text { "line {@line}: {@message}" }
+}
+
+// Each row has a name, a birth date, and her starting level under the name of any event.
+pub fn read_pupils(rules: Rulebook, sheet: Str) -> List<Pupil> {
+  events = List.filled_by(rules.event_count(), event => unicode.name_key(rules.event_name(event)))
+  var pupils = List<Pupil>(), names = Set<Text>()
+  for row in read_rows(sheet, ["name", "born"], events) {
+    name = row.required("name")
+    if not names.add(unicode.name_key(name)) { fail row.error("two pupils are called {name}") }
+
+    var starts = List<Competition>()
+    for event in events {
+      if row.cell(event) is some(level) { starts.push(row.competition(rules, event, level)) }
+    }
+
+    pupils.push(Pupil { name, born: row.date("born"), starts })
+  }
+
+  pupils
+}
+
+// Returns a career for each pupil, in their order.
+pub fn read_results(rules: Rulebook, pupils: [Pupil], sheet: Str) -> List<Career> {
+  var positions = Map<Text, Size>()
+  for position, pupil in pupils { positions[unicode.name_key(pupil.name)] = position }
+
+  var rows_by_pupil = List.filled(pupils.size, List<(Size, Performance)>())
+  for row in read_rows(
+    sheet,
+    ["pupil", "date", "feis", "dance", "level", "place", "competed"],
+    ["tied", "merged", "group_place", "group_competed", "group_tied"],
+  ) {
+    name = row.required("pupil")
+    position =
+      positions.get(unicode.name_key(name)) else fail row.error("there is no pupil called {name}")
+    rows_by_pupil[position].push((row.line, row.performance(rules)))
+  }
+
+  var careers = List<Career>()
+  for position, rows in rows_by_pupil {
+    career = Career.new(rules, pupils[position], rows.map(row => row.1)) catch BadPerformance(bad) {
+      message = match bad.problem {
+        :before_birth => "this result is from before {pupils[position].name} was born"
+        :repeated => "an earlier line has the same pupil, date, feis, dance and level"
+      }
+
+      fail SheetError { line: rows[bad.index].0, message }
+    }
+
+    careers.push(career)
+  }
+
+  careers
+}
+
+// `cells` leaves out the ones that are blank.
+type Row { line: Size, cells: Map<Text, Text> }
+
+fn read_rows(sheet: Str, required: [Text], optional: [Text]) -> List<Row> {
+  var rows = List<Row>()
+  {
+    var reader = csv.named_reader(sheet, ',')
+    reader.rename_columns(name => unicode.name_key(name))
+    check_columns(reader.names, required, optional)
+    while reader.next() {
+      var row = Row { line: reader.line, cells: Map() }
+      for column, cell in reader.row {
+        if not unicode.trim(cell).is_empty() {
+          row.cells[reader.names[column]] = unicode.trim(cell)
+        }
+      }
+
+      if row.cells.has("") { fail row.error("a cell is in a column that has no name") }
+      if not row.cells.is_empty() { rows.push(row) }
+    }
+  } catch csv.ParseError(e) {
+    fail SheetError { line: e.line, message: "{e.kind.message()}" }
+  }
+
+  rows
+}
+
+// An unknown column is refused, since skipping a misspelled one could hide a tie or a level.
+fn check_columns(names: [Text], required: [Text], optional: [Text]) {
+  if required.first_where(name => not names.has(name)) is some(missing) {
+    fail SheetError { line: 1, message: "there is no column called {missing}" }
+  }
+
+  known = required + optional + ["notes"]
+  if names.first_where(name => name != "" and not known.has(name)) is some(unknown) {
+    fail SheetError {
+      line: 1,
+      message: "\"{unknown}\" isn't one of these columns: {known.join(", ")}",
+    }
+  }
+}
+
+fn Row.error(self, message: Str) -> SheetError { SheetError { line: @line, message } }
+
+fn Row.cell(self, column: Str) -> Str? { try @cells.get(column) }
+
+fn Row.required(self, column: Str) -> Str { @cell(column) else fail @error("{column} is blank") }
+
+fn Row.date(self, column: Str) -> Date {
+  Date.parse(@required(column)) else fail @error("{column} has to be a date such as 2027-03-17")
+}
+
+fn Row.count(self, column: Str) -> Count? {
+  text = try @cell(column)
+  if text.to_int() is some(number) and Count.of(number) is some(count) { return count }
+  fail @error("{column} has to be a whole number, at least 1")
+}
+
+fn Row.competition(self, rules: Rulebook, event: Str, level: Str) -> Competition {
+  rules.competition(event, level) catch unknown { fail @error("{unknown}") }
+}
+
+fn Row.performance(self, rules: Rulebook) -> Performance {
+  Performance {
+    date: @date("date"),
+    feis: @required("feis"),
+    competition: @competition(rules, @required("dance"), @required("level")),
+    outcome: @outcome(),
+  }
+}
+
+fn Row.outcome(self) -> Outcome {
+  overall = @standing("")
+  merged = @cell("merged") else {
+    if @cells.any((column, _) => column.starts_with("group_")) {
+      fail @error("the group columns are filled in, but merged is blank")
+    }
+
+    return Outcome { overall }
+  }
+
+  kind = MergeKind.from_name(merged.lower_ascii())
+    else fail @error("merged has to be ages, levels or blank")
+  own_group = @standing("group_")
+  if own_group.competed > overall.competed { fail @error("group_competed is more than competed") }
+  if overall.place is not none and own_group.place is none {
+    fail @error("group_place is blank, though she was placed")
+  }
+
+  Outcome { overall, merge: Merge { kind, own_group } }
+}
+
+// Reads the columns place, tied and competed, with a prefix before each name.
+fn Row.standing(self, prefix: Str) -> Standing {
+  competed = @count("{prefix}competed") else fail @error("{prefix}competed is blank")
+  tied = @count("{prefix}tied") else 1
+  place = @count("{prefix}place") else {
+    if tied > 1 {
+      fail @error("{prefix}tied is filled in, but {prefix}place is blank")
+    }
+
+    return Standing { competed }
+  }
+
+  if tied - 1 > competed - place {
+    fail @error("{prefix}competed is too few for that place and tie")
+  }
+
+  Standing { competed, place, tied }
+}

@@ -1,0 +1,96 @@
+import ./helpers { date, example_rules }
+
+const pupils_sheet = "name,born\nAoife,2016-05-01\nSeán,2014-02-03\n"
+const columns = "pupil,date,feis,dance,level,place,tied,competed,merged,group_place,group_competed"
+
+fn careers_from(rows: Str) -> List<Career> {
+  rules = example_rules()
+  read_results(rules, read_pupils(rules, pupils_sheet), "{columns}\n{rows}")
+}
+
+fn pupils_problem(sheet: Str) -> Text {
+  _ = read_pupils(example_rules(), sheet) catch e { return "{e}" }
+  "no problem"
+}
+
+fn results_problem(rows: Str) -> Text {
+  _ = careers_from(rows) catch e { return "{e}" }
+  "no problem"
+}
+
+// The cells from `place` on, in a row that's otherwise right.
+fn outcome_problem(cells: Str) -> Text {
+  results_problem("Aoife,2027-02-06,Cork,reel,beginner,{cells}")
+}
+
+test "pupils are read as a spreadsheet saves them" {
+  rules = example_rules()
+  sheet = "\u{feff}Name,Born,Slip Jig,reel,Notes,\r\n\"Byrne, Aoife \",2016-05-01, Novice,,shy,\r\n,,,,,\r\n"
+  expect read_pupils(rules, sheet) == [
+    Pupil {
+      name: "Byrne, Aoife",
+      born: date("2016-05-01"),
+      starts: [rules.competition("slip jig", "novice")],
+    },
+  ]
+}
+
+test pupils_problem {
+  ""                                      => "line 1: there is no column called name"
+  "name,born,Name"                        => "line 1: two columns have the same name"
+  "name,born\nAoife"                      => "line 2: a row has a different number of cells than the header"
+  "name,born\n,2016-05-01"                => "line 2: name is blank"
+  "name,born\nAoife,01/05/2016"           => "line 2: born has to be a date such as 2027-03-17"
+  "name,born\nAoife,2016-05-01\nAOIFE,2017-05-01" => "line 3: two pupils are called AOIFE"
+  "name,born,reel\nAoife,2016-05-01,open" => `line 2: the rules have no level called "open" in reel`
+  "name,born,\nAoife,2016-05-01,novice"   => "line 2: a cell is in a column that has no name"
+}
+
+test "a misspelled column is refused" {
+  expect pupils_problem("name,born,slipjig").starts_with(`line 1: "slipjig" isn't one of these`)
+}
+
+test "each result goes to its pupil, with its tie and its merge" {
+  careers = careers_from(
+    "SEÁN,2027-02-06,Cork,reel,novice,2,3,9,Levels,1,4\nAoife,2027-02-06,Cork,reel,beginner,,,7,,,"
+  )
+  expect careers[0].history.map(judged => judged.performance.outcome)
+    == [Outcome { overall: Standing { competed: 7 } }]
+  expect careers[1].history.map(judged => judged.performance.outcome) == [
+    Outcome {
+      overall: Standing { competed: 9, place: 2, tied: 3 },
+      merge: Merge { kind: :levels, own_group: Standing { competed: 4, place: 1 } },
+    },
+  ]
+}
+
+test results_problem {
+  "Niamh,2027-02-06,Cork,reel,novice,1,,9,,,"  => "line 2: there is no pupil called Niamh"
+  "Aoife,2027-02-30,Cork,reel,novice,1,,9,,,"  => "line 2: date has to be a date such as 2027-03-17"
+  "Aoife,2027-02-06,Cork,waltz,novice,1,,9,,," => `line 2: the rules have no dance called "waltz"`
+  "Aoife,2007-02-06,Cork,reel,novice,1,,9,,,"  => "line 2: this result is from before Aoife was born"
+}
+
+test "a repeated result is refused, but two feiseanna on one day are not" {
+  first = "Aoife,2027-02-06,Cork,reel,beginner,1,,9,,,\nSeán,2027-02-06,Cork,reel,novice,1,,9,,,\n"
+  expect results_problem("{first}aoife,2027-02-06,CORK,Reel,beginner,2,,9,,,")
+    == "line 4: an earlier line has the same pupil, date, feis, dance and level"
+  expect results_problem("{first}Aoife,2027-02-06,Cobh,reel,beginner,2,,9,,,") == "no problem"
+}
+
+test outcome_problem {
+  "5,,5,,,"                    => "no problem"
+  "4,2,5,,,"                   => "no problem"
+  "6,,5,,,"                    => "line 2: competed is too few for that place and tie"
+  "4,3,5,,,"                   => "line 2: competed is too few for that place and tie"
+  "1,,,,,"                     => "line 2: competed is blank"
+  "0,,5,,,"                    => "line 2: place has to be a whole number, at least 1"
+  "1,,99999999999999999999,,," => "line 2: competed has to be a whole number, at least 1"
+  ",2,5,,,"                    => "line 2: tied is filled in, but place is blank"
+  "1,,5,yes,1,3"               => "line 2: merged has to be ages, levels or blank"
+  "1,,5,,1,3"                  => "line 2: the group columns are filled in, but merged is blank"
+  "1,,5,ages,1,"               => "line 2: group_competed is blank"
+  "1,,5,ages,1,6"              => "line 2: group_competed is more than competed"
+  "1,,5,ages,,3"               => "line 2: group_place is blank, though she was placed"
+  ",,9,ages,2,3"               => "no problem"
+}
