@@ -151,6 +151,16 @@ fn Career.judge(self, performance: Performance) -> Verdict {
   :no_win(shortfall)
 }
 
+// Why a result wasn't allowed, if that points to a wrong level or a missing result in the records.
+// One from below where she starts is just older than they are.
+pub fn Career.mistake(self, judged: Judged) -> Refusal? {
+  match judged.verdict {
+    :win | :no_win(_) | :not_allowed(:level(:below_start)) => none
+    :not_allowed(:is_championship_dancer) if @starts_in_championship() => none
+    :not_allowed(refusal) => refusal
+  }
+}
+
 pub fn Career.day(self, date: Date) -> Day {
   Day { date, age: @rules.age_on.age(@pupil.born, date) }
 }
@@ -210,7 +220,7 @@ pub fn Career.refusal(self, competition: Competition, date: Date) -> Refusal? {
   if competition.event == @rules.championship_event() {
     if not @has_prerequisites(date) { return :lacks_prerequisites }
   } else if @are_grades_closed(date) {
-    return if @starts_in_championship() { :level(:below_start) } else { :is_championship_dancer }
+    return :is_championship_dancer
   }
 
   :level(try @tracks[competition.event].refusal(competition.level, day))

@@ -168,7 +168,19 @@ test "a pupil who starts in the championship needs no prerequisites" {
     ],
   )
 
-  expect career.verdicts() == [:not_allowed(:level(:below_start)), :win, :win]
+  expect career.verdicts() == [:not_allowed(:is_championship_dancer), :win, :win]
+  expect career.mistake(career.history[0]) is none
   expect career.allowed("championship", "2027-03-07") == ["preliminary", "open"]
   expect career.allowed("championship", "2028-01-01") == ["open"]
+}
+
+test "a result below her starting level is no mistake, but one above her level is" {
+  career = career_of(
+    example_rules(),
+    "2016-05-01",
+    [("reel", "novice")],
+    [("2025-02-01", "reel", "beginner", 1, 9), ("2027-02-06", "reel", "prizewinner", 1, 9)],
+  )
+
+  expect career.history.map(judged => career.mistake(judged)) == [none, :level(:not_qualified)]
 }

@@ -1,0 +1,106 @@
+// Words the library's answers for a teacher.
+import printf
+import time { Date }
+import unicode
+import ./career { Career, Judged, Refusal }
+import ./moves { Move }
+import ./needs { Need }
+import ./rulebook { Competition, Rulebook }
+
+// What each pupil may enter on one date, has to move up to, and still needs.
+pub fn entries(careers: [Career], date: Date) -> Text {
+  var report = "Entries for {date}\n"
+  for career in careers { report.add("\n{pupil_entries(career, date)}") }
+  report
+}
+
+fn pupil_entries(career: Career, date: Date) -> Text {
+  groups = career.age_groups(date).map(group => group.name)
+  if groups.is_empty() {
+    return line("{career.pupil.name}: fits no age group on this date")
+  }
+
+  var rows = List<List<Text>>()
+  for event in 0..career.rules.event_count() { rows.append(event_rows(career, event, date)) }
+
+  var text = line("{career.pupil.name}, age {career.day(date).age}: {groups.join(" or ")}")
+  text.add(indented_table(rows))
+  for judged in career.history {
+    if judged.performance.date < date and career.mistake(judged) is some(refusal) {
+      text.add(line("  Check {title(career.rules, judged)}: not counted, {reason(refusal)}"))
+    }
+  }
+
+  text
+}
+
+// The first row has the event and its levels. Each remark after the first gets a row of its own.
+fn event_rows(career: Career, event: Size, date: Date) -> List<List<Text>> {
+  rules = career.rules
+  allowed = career.allowed_levels(event, date).map(level => rules.levels(event)[level].name)
+  var remarks =
+    moves.compulsory(career, event, date).map(move => move_text(rules, event, move, date))
+  remarks.append(needs.remaining(career, event, date).map(need => need_text(rules, event, need)))
+
+  highest = Competition { event, level: career.tracks[event].highest(career.day(date)) }
+  if remarks.is_empty() and career.refusal(highest, date) is some(refusal) {
+    remarks.push(reason(refusal))
+  }
+
+  levels = if allowed.is_empty() { "-" } else { allowed.join(" or ") }
+  var rows: List<List<Text>> = [[rules.event_name(event), levels]]
+  for at, remark in remarks {
+    if at == 0 { rows[0].push(remark) } else { rows.push(["", "", remark]) }
+  }
+
+  rows
+}
+
+fn move_text(rules: Rulebook, event: Size, move: Move, date: Date) -> Text {
+  level = rules.levels(event)[move.to].name
+  when = if move.from <= date { "now" } else { "from {move.from}" }
+  "must move up to {level} {when} ({move.cause})"
+}
+
+fn need_text(rules: Rulebook, event: Size, need: Need) -> Text {
+  levels = rules.levels(event)
+  top_grade = rules.grades[rules.top_grade()].name
+  match need {
+    :wins(level, count) =>
+      "needs {wins(count)} in {levels[level].name} for {levels[level + 1].name}"
+    :top_grade_wins(count) => "needs {wins(count)} in {top_grade} to count for the championship"
+    :dances(shoe, count, among) => {
+      names = among.map(dance => rules.dances[dance].name).join(", ")
+      "needs to win {top_grade} in {count.with_noun("{shoe} shoe dance", "{shoe} shoe dances")} ({names})"
+    }
+    :age(level) => "needs to be age {levels[level].min_age} for {levels[level].name}"
+  }
+}
+
+fn wins(count: Int) -> Text { count.with_noun("win", "wins") }
+
+fn title(rules: Rulebook, judged: Judged) -> Text {
+  danced = judged.performance
+  event = rules.event_name(danced.competition.event)
+  "{danced.date} {danced.feis}, {rules.level(danced.competition).name} {event}"
+}
+
+fn reason(refusal: Refusal) -> Str {
+  match refusal {
+    :no_age_group => "in no age group"
+    :lacks_prerequisites => "without the championship prerequisites"
+    :is_championship_dancer => "closed to a championship dancer"
+    :level(:below_start) => "below the starting level"
+    :level(:too_young) => "too young for the level"
+    :level(:too_old) => "too old for the level"
+    :level(:not_qualified) => "not yet qualified for the level"
+    :level(:moved_up) => "already moved up from the level"
+  }
+}
+
+// Names come from files, so they mustn't be able to send commands to a terminal.
+fn line(text: Str) -> Text { "{printf.replace_control_chars(text)}\n" }
+
+fn indented_table(rows: [List<Text>]) -> Text {
+  unicode.format_table(rows, []).lines().map(row => "  {row}\n").join("")
+}
