@@ -13,6 +13,8 @@ import ./sheets
 type Command =
   // list allowed entries, moves and wins needed
   | entries(rules: cli.File, pupils: cli.File, results: cli.File, Feis)
+  // say why each result did or didn't count
+  | placings(rules: cli.File, pupils: cli.File, results: cli.File)
 
 data Feis {
   on: Date,  // the date of the competition, such as 2027-03-17
@@ -40,6 +42,7 @@ fn load(rules_file: cli.File, pupils_file: cli.File, results_file: cli.File) -> 
 fn run(command: Command) -> Text {
   match command {
     :entries(rules, pupils, results, feis) => report.entries(load(rules, pupils, results), feis.on)
+    :placings(rules, pupils, results) => report.placings(load(rules, pupils, results))
   }
 }
 

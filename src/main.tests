@@ -5,6 +5,7 @@ const rules_file: [u8] = embed "../example/rules.json"
 const pupils_file: [u8] = embed "../example/pupils.csv"
 const results_file: [u8] = embed "../example/results.csv"
 const expected_entries: [u8] = embed "../example/entries.txt"
+const expected_placings: [u8] = embed "../example/placings.txt"
 
 const no_results = "pupil,date,feis,dance,level,place,competed\n"
 const list_entries = "entries rules pupils results --on 2027-03-17"
@@ -21,6 +22,36 @@ fn with_example(scene: fn()) {
 test "the example's entries" with scenarios {
   with_example(() => {
     expect run_command(list_entries) == CommandResult { stdout: expected_entries.utf8_lossy() }
+  })
+}
+
+test "the example's placings" with scenarios {
+  with_example(() => {
+    expect run_command("placings rules pupils results")
+      == CommandResult { stdout: expected_placings.utf8_lossy() }
+  })
+}
+
+test "a low place, a lost tie and a pupil with no results are explained" with scenarios {
+  with_example(() => {
+    write_file("rules", rules_file.replace("highest_place", "lowest_place"))
+    write_file("pupils", "name,born\nAoife,2016-05-01\nOrla,2016-05-01\n")
+    write_file(
+      "results",
+      """
+        pupil,date,feis,dance,level,place,competed,tied
+        Aoife,2027-02-06,Cork,reel,beginner,3,9,2
+        Aoife,2027-01-09,Cobh,reel,beginner,4,9,
+        """,
+    )
+    expect run_command("placings rules pupils results").stdout == """
+      Aoife
+        2027-01-09 Cobh, beginner reel  4 of 9           no win, that place doesn't count
+        2027-02-06 Cork, beginner reel  3 of 9 (2 tied)  no win, the tie counts as a lower place
+
+      Orla: no results
+
+      """
   })
 }
 

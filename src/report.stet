@@ -2,9 +2,10 @@
 import printf
 import time { Date }
 import unicode
-import ./career { Career, Judged, Refusal }
+import ./career { Career, Judged, Refusal, Verdict }
 import ./moves { Move }
 import ./needs { Need }
+import ./placing { Outcome, Standing }
 import ./rulebook { Competition, Rulebook }
 
 // What each pupil may enter on one date, has to move up to, and still needs.
@@ -78,6 +79,46 @@ fn need_text(rules: Rulebook, event: Size, need: Need) -> Text {
 }
 
 fn wins(count: Int) -> Text { count.with_noun("win", "wins") }
+
+// Every result, oldest first, and why it did or didn't count.
+pub fn placings(careers: [Career]) -> Text {
+  careers.map(career => pupil_placings(career)).join("\n")
+}
+
+fn pupil_placings(career: Career) -> Text {
+  if career.history.is_empty() { return line("{career.pupil.name}: no results") }
+
+  rows: List<List<Text>> = career.history.map(judged => [
+    title(career.rules, judged),
+    outcome_text(judged.performance.outcome),
+    verdict_text(judged.verdict),
+  ])
+
+  line(career.pupil.name) + indented_table(rows)
+}
+
+fn outcome_text(outcome: Outcome) -> Text {
+  overall = standing_text(outcome.overall)
+  merge = outcome.merge else return overall
+  "{overall}, own group {standing_text(merge.own_group)}"
+}
+
+fn standing_text(standing: Standing) -> Text {
+  place = standing.place else return "unplaced of {standing.competed}"
+  tie = if standing.tied > 1 { " ({standing.tied} tied)" } else { "" }
+  "{place} of {standing.competed}{tie}"
+}
+
+fn verdict_text(verdict: Verdict) -> Text {
+  match verdict {
+    :win => "a win"
+    :no_win(:unplaced) => "no win"
+    :no_win(:placed_too_low) => "no win, that place doesn't count"
+    :no_win(:lost_on_tie) => "no win, the tie counts as a lower place"
+    :no_win(:too_few(needed)) => "no win, {needed} had to compete"
+    :not_allowed(refusal) => "not counted, {reason(refusal)}"
+  }
+}
 
 fn title(rules: Rulebook, judged: Judged) -> Text {
   danced = judged.performance
