@@ -1,0 +1,331 @@
+// Compares the library with a plain model, on random rulebooks and careers. The model lives through
+// the dates in order and keeps a range of levels for each event, as a teacher with a card index
+// would. It calls none of the library's rules.
+import random { Rng }
+import time { Date }
+import ./ages { AgeGroup, AgeRule }
+import ./career { Career, Performance, Pupil }
+import ./helpers { date }
+import ./ladder { Level, MoveRule }
+import ./placing { Judging, Merge, MergeKind, MergeRule, Outcome, Standing, Threshold, TieRule }
+import ./rulebook { Championship, Competition, Dance, Link, Rulebook }
+
+type Card {
+  levels: List<Level>,
+  lowest: Int,
+  highest: Int,
+  win_years: List<List<Int>>,  // For each level.
+}
+
+type Model {
+  rules: Rulebook,
+  born: Date,
+  cards: List<Card>,
+  is_admitted: Bool,
+  is_champion: Bool,
+  age: Int = 0,
+}
+
+fn Model.new(rules: Rulebook, pupil: Pupil) -> Model {
+  var ladders = rules.dances.map(_ => copy rules.grades[..])
+  if rules.championship is some(championship) { ladders.push(championship.levels) }
+
+  var cards = ladders.map(levels => Card {
+    levels,
+    lowest: 0,
+    highest: 0,
+    win_years: List.filled(levels.size, List<Int>()),
+  })
+
+  for start in pupil.starts {
+    cards[start.event].lowest = start.level
+    cards[start.event].highest = start.level
+  }
+
+  is_placed = pupil.starts.any(start => start.event == rules.dances.size)
+  Model { rules, born: pupil.born, cards, is_admitted: is_placed, is_champion: is_placed }
+}
+
+fn Model.begin_day(edit self, today: Date) {
+  taken_on = match @rules.age_on {
+    :competition_day => today
+    :january_1 => Date { year: today.year, month: 1, day: 1 }
+    :last_december_31 => Date { year: today.year - 1, month: 12, day: 31 }
+  }
+
+  age = @born.months_until(taken_on) / 12
+  @age = age
+  for edit card in @cards {
+    while card.levels.get(card.highest + 1) is some(next) and age >= next.min_age {
+      level = card.levels[card.highest]
+      if card.win_years[card.highest].size < level.wins and age <= (level.max_age else age) {
+        break
+      }
+
+      card.highest += 1
+    }
+
+    for at in 0..card.highest {
+      level = card.levels[at]
+      years = card.win_years[at]
+      if years.size < level.wins { continue }
+      if level.move_up == :at_once
+          or (level.move_up == :next_year and years[level.wins - 1] < today.year)
+          or (level.win_limit is some(limit) and years.size >= limit) {
+        card.lowest = max(card.lowest, at + 1)
+      }
+    }
+  }
+
+  championship = @rules.championship else return
+  var soft = 0, hard = 0
+  for at, dance in @rules.dances {
+    top = @rules.grades.size - 1
+    if dance.counts_for_championship and @cards[at].win_years[top].size >= @rules.grades[top].wins {
+      if dance.shoe == :soft { soft += 1 } else { hard += 1 }
+    }
+  }
+
+  if soft >= championship.soft_shoe and hard >= championship.hard_shoe { @is_admitted = true }
+}
+
+fn Model.allowed(self, event: Int) -> List<Size> {
+  if not @rules.age_groups.any(group => group.min_age <= @age <= (group.max_age else @age)) {
+    return []
+  }
+
+  if event == @rules.dances.size and not @is_admitted { return [] }
+  if event < @rules.dances.size and @is_champion and @rules.championship?.closes_grades == true {
+    return []
+  }
+
+  card = @cards[event]
+  var allowed = List<Size>()
+  for at in card.lowest..=card.highest {
+    if card.levels[at].min_age <= @age <= (card.levels[at].max_age else @age) { allowed.push(at) }
+  }
+
+  allowed
+}
+
+fn Model.is_win(self, level: Level, outcome: Outcome) -> Bool {
+  var standing = outcome.overall
+  if outcome.merge is some(merge) {
+    rule = if merge.kind == :ages {
+      @rules.judging.merged_ages
+    } else {
+      @rules.judging.merged_levels
+    }
+
+    if rule == :own_group { standing = merge.own_group }
+  }
+
+  var place = standing.place else return false
+  if @rules.judging.ties == :lowest_place { place += standing.tied - 1 }
+  level.placings.any(placing => place <= placing.places and standing.competed >= placing.competed)
+}
+
+fn Model.end_day(edit self, performances: [Performance]) {
+  morning = copy self
+  for performance in performances {
+    Competition { event, level } = performance.competition
+    if not morning.allowed(event).has(level) { continue }
+
+    @cards[event].lowest = max(@cards[event].lowest, level)
+    if event == @rules.dances.size { @is_champion = true }
+    if not morning.is_win(@cards[event].levels[level], performance.outcome) { continue }
+
+    @cards[event].win_years[level].push(performance.date.year)
+    if event == @rules.dances.size or level == @rules.grades.size - 1 { continue }
+    for other, dance in @rules.dances {
+      if @rules.links.any(link => link.from == @rules.dances[event].name and link.to == dance.name)
+          and morning.allowed(other).has(level) {
+        @cards[other].win_years[level].push(performance.date.year)
+      }
+    }
+  }
+}
+
+fn pick<T: Copy>(edit rng: Rng, choices: [T]) -> T { choices[rng.below(choices.size)] }
+
+fn random_ladder(edit rng: Rng, size: Int) -> List<Level> {
+  var levels = List<Level>(), min_age = 0
+  var max_age: Int? = pick(edit rng, [7, 9, none, none])
+  for at in 0..size {
+    is_top = at == size - 1
+    wins = pick(edit rng, [1, 1, 2])
+    levels.push(Level {
+      name: "level {at}",
+      min_age,
+      max_age,
+      placings: [
+        Threshold { places: 1 + rng.below(2), competed: 4 },
+        Threshold { places: 3, competed: 8 },
+      ],
+      wins,
+      move_up: if is_top { none } else { pick(edit rng, MoveRule.all) },
+      win_limit: if is_top or rng.below(2) == 0 { none } else { wins + rng.below(2) },
+    })
+
+    min_age = min(min_age + pick(edit rng, [0, 0, 4, 8]), (max_age else 9) + 1)
+    max_age = if max_age is some(oldest) and rng.below(2) == 0 {
+      max(oldest + rng.below(3), min_age)
+    } else {
+      none
+    }
+  }
+
+  levels
+}
+
+fn random_rules(edit rng: Rng) -> Rulebook {
+  dances: List<Dance> = [
+    Dance { name: "reel", shoe: :soft },
+    Dance { name: "slip jig", shoe: :soft, counts_for_championship: rng.below(2) == 0 },
+    Dance { name: "hornpipe", shoe: :hard },
+  ]
+
+  var links = List<Link>()
+  for from in dances {
+    for to in dances {
+      if from != to and rng.below(5) == 0 { links.push(Link { from: from.name, to: to.name }) }
+    }
+  }
+
+  championship = Championship {
+    soft_shoe: if dances[1].counts_for_championship { rng.below(3) } else { 1 },
+    hard_shoe: pick(edit rng, [0, 1, 1]),
+    closes_grades: rng.below(2) == 0,
+    levels: random_ladder(edit rng, 2),
+  }
+
+  Rulebook {
+    age_on: pick(edit rng, AgeRule.all),
+    age_groups: [
+      AgeGroup { name: "young", min_age: 5, max_age: 8 },
+      AgeGroup { name: "old", min_age: 8, max_age: 13 },
+    ],
+    judging: Judging {
+      ties: pick(edit rng, TieRule.all),
+      merged_ages: pick(edit rng, MergeRule.all),
+      merged_levels: pick(edit rng, MergeRule.all),
+    },
+    dances,
+    grades: random_ladder(edit rng, 1 + rng.below(4)),
+    links,
+    championship: if rng.below(5) == 0 { none } else { championship },
+  }
+}
+
+fn random_standing(edit rng: Rng, competed: Int) -> Standing {
+  place = 1 + rng.below(4)
+  tied = pick(edit rng, [1, 1, 2])
+  if place + tied - 1 > competed {
+    Standing { competed }
+  } else {
+    Standing { competed, place, tied }
+  }
+}
+
+fn random_outcome(edit rng: Rng) -> Outcome {
+  overall = random_standing(edit rng, 3 + rng.below(7))
+  if rng.below(3) > 0 { return Outcome { overall } }
+
+  own_group = random_standing(edit rng, 1 + rng.below(overall.competed))
+  Outcome { overall, merge: Merge { kind: pick(edit rng, MergeKind.all), own_group } }
+}
+
+// Each year's dates are bunched around New Year and her possible birthdays.
+fn feis_dates() -> List<Date> {
+  var dates = List<Date>()
+  for year in 2024..2030 {
+    for day in ["01-01", "01-02", "02-28", "03-01", "07-15", "12-31"] {
+      dates.push(date("{year}-{day}"))
+    }
+  }
+
+  dates
+}
+
+// `allowed` is what the model allowed on each feis date, in each event.
+type Life {
+  rules: Rulebook,
+  pupil: Pupil,
+  performances: List<Performance>,
+  allowed: List<List<List<Size>>>,
+}
+
+// She mostly enters what the model allows, so that she gets far, and sometimes what it doesn't.
+fn random_life(seed: u64) -> Life {
+  var rng = random.new(seed)
+  rules = random_rules(edit rng)
+  born = date(pick(edit rng, ["2019-01-01", "2016-02-29", "2018-07-15", "2015-12-31"]))
+  var pupil = Pupil { name: "Aoife", born }
+  for event, card in Model.new(rules, pupil).cards {
+    if rng.below(5) == 0 {
+      pupil.starts.push(Competition { event, level: rng.below(card.levels.size) })
+    }
+  }
+
+  var model = Model.new(rules, pupil)
+  var life = Life { rules, pupil, performances: [], allowed: [] }
+  for today in feis_dates() {
+    model.begin_day(today)
+    life.allowed.push(List.filled_by(model.cards.size, event => model.allowed(event)))
+
+    var danced = List<Performance>()
+    for feis in 0..rng.below(5) {
+      event = rng.below(model.cards.size)
+      allowed = model.allowed(event)
+      level = if allowed.is_empty() or rng.below(6) == 0 {
+        rng.below(model.cards[event].levels.size)
+      } else {
+        pick(edit rng, allowed)
+      }
+
+      danced.push(Performance {
+        date: today,
+        feis: "feis {feis}",
+        competition: Competition { event, level },
+        outcome: random_outcome(edit rng),
+      })
+    }
+
+    model.end_day(danced)
+    life.performances.append(danced)
+  }
+
+  life
+}
+
+fn Life.career(self, is_kept: fn(Performance) -> Bool) -> Career {
+  Career.new(@rules, @pupil, @performances.filter(is_kept))
+}
+
+test "the allowed entries are the model's, in whatever order the results come" (seed: u64) {
+  var life = random_life(seed)
+  var rng = random.new(seed)
+  rng.shuffle(edit life.performances)
+
+  career = life.career(_ => true)
+  for at, today in feis_dates() {
+    for event, allowed in life.allowed[at] { expect career.allowed_levels(event, today) == allowed }
+  }
+}
+
+test "her level in the reel is the same without the results that no rule links to it" (seed: u64) {
+  life = random_life(seed)
+  if life.rules.championship?.closes_grades == true { return }
+
+  var linked: List<Text> = ["reel"]
+  for _ in life.rules.dances {
+    for link in life.rules.links {
+      if linked.has(link.to) { linked.push_unique(link.from) }
+    }
+  }
+
+  career = life.career(kept => linked.has(life.rules.event_name(kept.competition.event)))
+  for at, today in feis_dates() {
+    expect career.allowed_levels(0, today) == life.allowed[at][0]
+  }
+}
