@@ -6,7 +6,9 @@ import time { Date }
 import ./ages { AgeGroup, AgeRule }
 import ./career { Career, Performance, Pupil }
 import ./helpers { date }
-import ./ladder { Level, MoveRule }
+import ./ladder { Day, Level, MoveRule, Track }
+import ./moves
+import ./needs
 import ./placing { Judging, Merge, MergeKind, MergeRule, Outcome, Standing, Threshold, TieRule }
 import ./rulebook { Championship, Competition, Dance, Link, Rulebook }
 
@@ -167,7 +169,7 @@ fn random_ladder(edit rng: Rng, size: Int) -> List<Level> {
       win_limit: if is_top or rng.below(2) == 0 { none } else { wins + rng.below(2) },
     })
 
-    min_age = min(min_age + pick(edit rng, [0, 0, 4, 8]), (max_age else 9) + 1)
+    min_age = min(min_age + pick(edit rng, [0, 0, 4, 8]), (max_age else 99) + 1)
     max_age = if max_age is some(oldest) and rng.below(2) == 0 {
       max(oldest + rng.below(3), min_age)
     } else {
@@ -327,5 +329,82 @@ test "her level in the reel is the same without the results that no rule links t
   career = life.career(kept => linked.has(life.rules.event_name(kept.competition.event)))
   for at, today in feis_dates() {
     expect career.allowed_levels(0, today) == life.allowed[at][0]
+  }
+}
+
+test "a compulsory move closes the lower levels on its date, and no sooner" (seed: u64) {
+  life = random_life(seed)
+  whole_career = life.career(_ => true)
+  for today in feis_dates() {
+    career = life.career(kept => kept.date < today)
+    for event in 0..life.rules.event_count() {
+      lowest = career.allowed_levels(event, today).first() else continue
+      listed = moves.compulsory(whole_career, event, today)
+
+      // Each level that she has been put out of without dancing a higher one is accounted for.
+      track = career.tracks[event]
+      last_danced = track.appearances.map(mark => mark.level).max() else track.start
+      in_force = listed.first_where(move => move.from <= today)
+      expect (in_force?.to else last_danced) == lowest
+
+      if listed.first_where(move => move.from > today) is some(next) {
+        eve = next.from.plus_days(-1) else panic("it's later than today")
+        expect track.refusal(lowest, career.day(eve)) is none
+        expect lowest_open(track, career.day(next.from)) == next.to
+      } else {
+        later = career.day(date("2060-01-01"))
+        expect (lowest_open(track, later) else lowest) == lowest
+      }
+    }
+  }
+}
+
+fn lowest_open(track: Track, day: Day) -> Int? {
+  for level in 0..track.ladder.size {
+    if track.refusal(level, day) is none { return level }
+  }
+
+  none
+}
+
+// Her results before a date, and then some clear wins on it.
+fn Life.with_wins(self, today: Date, competition: Competition, count: Int) -> Career {
+  outcome = Outcome { overall: Standing { competed: 30, place: 1 } }
+  wins = List.filled_by(count, feis => Performance {
+    date: today,
+    feis: "feis {feis}",
+    competition,
+    outcome,
+  })
+
+  Career.new(@rules, @pupil, @performances.filter(kept => kept.date < today) + wins)
+}
+
+test "the wins that she's said to need are enough, and one fewer isn't" (seed: u64) {
+  life = random_life(seed)
+  career = life.career(_ => true)
+
+  // Nobody's age changes between these two days.
+  for year in 2024..2030 {
+    today = date("{year}-07-15")
+    tomorrow = date("{year}-07-16")
+    for event in 0..life.rules.event_count() {
+      level = career.allowed_levels(event, today).last() else continue
+      if level == life.rules.levels(event).size - 1 { continue }
+
+      remaining = needs.remaining(career, event, today)
+      expect not remaining.is_empty()
+      [:wins(at, count), ..] = remaining else continue
+
+      expect at == level
+      competition = Competition { event, level }
+      expect life.with_wins(today, competition, count)
+          .allowed_levels(event, tomorrow)
+          .has(level + 1)
+        == not remaining.has(:age(level + 1))
+      expect not life.with_wins(today, competition, count - 1)
+        .allowed_levels(event, tomorrow)
+        .has(level + 1)
+    }
   }
 }

@@ -1,7 +1,7 @@
 // The moves that a pupil has to make, and the dates from which she has to.
 import time { Date }
 import ./career { Career }
-import ./ladder { Track }
+import ./ladder { Level, Track }
 
 pub type Cause = wins | age
 
@@ -26,6 +26,9 @@ pub fn compulsory(career: Career, event: Size, date: Date) -> List<Move> {
       moves.push(Move { to: level + 1, from, cause: :age })
     }
   }
+
+  // If she outgrows the higher level by the same date, there's nowhere to move to.
+  moves.retain(move => not track.ladder[move.to].is_outgrown(career.day(move.from).age))
 
   in_force = moves.filter(move => move.from <= date).min_by(move => (-move.to, move.from))
   next = moves
@@ -65,7 +68,7 @@ fn by_wins(career: Career, track: Track, level: Size, date: Date) -> Date? {
 }
 
 // When she outgrows this level.
-fn by_age(career: Career, level: ladder.Level) -> Date? {
+fn by_age(career: Career, level: Level) -> Date? {
   oldest = try level.max_age
   career.rules.age_on.first_date_aged(career.pupil.born, try oldest.checked_add(1))
 }

@@ -1,4 +1,5 @@
 import ./helpers { career_of, date, example_rules, rules_with }
+import ./rulebook { Rulebook }
 
 fn moves_in(career: Career, event: Str, on: Str) -> List<Text> {
   number = career.rules.event(event)
@@ -63,4 +64,14 @@ test "a move after the end of the calendar isn't listed" {
   career =
     career_of(example_rules(), "9990-05-01", rows: [("9999-02-06", "reel", "beginner", 1, 9)])
   expect moves_in(career, "reel", "9999-12-31") == []
+}
+
+test "outgrowing every level at once is no move" {
+  grades: List<Level> = [
+    Level { name: "novice", max_age: 18, move_up: :at_once },
+    Level { name: "prizewinner", max_age: 18 },
+  ]
+
+  career = career_of(Rulebook { ..example_rules(), grades }, "2012-05-01")
+  expect moves_in(career, "reel", "2027-03-01") == []
 }
