@@ -36,6 +36,9 @@ pub type Career {
 }
   claim @tracks.size == @rules.event_count()
   claim every event, track in @tracks { track.ladder == @rules.levels(event) }
+  claim every event, track in @tracks {
+    track.start == 0 or @pupil.starts.has(Competition { event, level: track.start })
+  }
 
   // Behind each win is a placing that was high enough, in a field that was large enough.
   claim every event, track in @tracks {
@@ -239,6 +242,34 @@ pub fn Career.allowed_levels(self, event: Size, date: Date) -> List<Size> {
   }
 
   allowed
+}
+
+// Nobody moves up out of a small field. If she may enter a level above the one where she started,
+// and hasn't outgrown the one below it, then she placed in that one before the date, in this event
+// or one that's linked to it, and the required number competed.
+pub proof fn level_is_earned(career: Career, event: Size, below: Size, date: Date) {
+  spec rules = career.rules
+
+  require career.is_allowed(Competition { event, level: below + 1 }, date)
+  require every start in career.pupil.starts { start.event != event or start.level <= below }
+  require career.day(date).age <= (rules.levels(event)[below].max_age else Int.max_value())
+
+  claim any judged in career.history {
+    danced = judged.performance.competition
+    judged.performance.date < date
+      and danced.level == below
+      and (danced.event == event
+        or (any link in rules.links {
+          link.from == rules.dances.get(danced.event)?.name
+            and link.to == rules.dances.get(event)?.name
+        }))
+      and (any threshold in rules.levels(event)[below].placings {
+        judged.performance.outcome.overall.competed >= threshold.competed
+      })
+  }
+
+  prove career.tracks[event].has_wins(below, date)
+  prove any win in career.tracks[event].wins { win.level == below and win.date < date }
 }
 
 // Nobody reaches the championship on one kind of shoe. Unless her teacher placed her there, she has
