@@ -53,7 +53,8 @@ fn prerequisite(career: Career, shoe: Shoe, date: Date) -> Need? {
 
 fn dances_lacking(career: Career, shoe: Shoe, date: Date) -> Int {
   championship = career.rules.championship else return 0
-  if career.has_prerequisites(date) { return 0 }
+  is_too_old = championship.levels.all(level => level.is_outgrown(career.day(date).age))
+  if is_too_old or career.has_prerequisites(date) { return 0 }
   max(championship.dances_required(shoe) - career.dances_won(shoe, date), 0)
 }
 

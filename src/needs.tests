@@ -1,4 +1,6 @@
 import ./helpers { career_of, date, example_rules, rules_with }
+import ./ladder
+import ./rulebook { Championship, Rulebook }
 
 fn needs_in(career: Career, event: Str, on: Str) -> List<Need> {
   remaining(career, career.rules.event(event), date(on))
@@ -64,4 +66,24 @@ test "a dance that she has won isn't offered as a second prerequisite" {
 test "no wins are asked for where no placing counts" {
   rules = rules_with(`[{ "places": 3, "competed": 5 }]`, "[]")
   expect needs_in(career_of(rules, "2019-05-01"), "reel", "2027-02-06") == []
+}
+
+test "nothing is needed for a championship that she has reached or outgrown, or that isn't held" {
+  starts = [("reel", "prizewinner")]
+  open_grades = rules_with(`"closes_grades": true`, `"closes_grades": false`)
+  champion = career_of(open_grades, "2014-05-01", starts + [("championship", "preliminary")])
+  expect needs_in(champion, "reel", "2027-02-06") == []
+
+  grades_only = Rulebook { ..example_rules(), championship: none }
+  expect needs_in(career_of(grades_only, "2014-05-01", starts), "reel", "2027-02-06") == []
+
+  junior = Championship {
+    soft_shoe: 1,
+    hard_shoe: 1,
+    levels: [ladder.Level { name: "junior", max_age: 11 }],
+  }
+
+  outgrown = career_of(Rulebook { ..example_rules(), championship: junior }, "2014-05-01", starts)
+  expect needs_in(outgrown, "championship", "2027-02-06") == []
+  expect needs_in(outgrown, "reel", "2027-02-06") == []
 }
