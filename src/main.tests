@@ -110,3 +110,32 @@ test "a missing file or a wrong date exits with 2" with scenarios {
     expect run_command("entries rules pupils results --on 2027-02-30").exit_code == 2
   })
 }
+
+test "each reason for not counting a result is explained" with scenarios {
+  with_example(() => {
+    write_file("pupils", "name,born,reel,hornpipe\nAoife,2016-05-01,prizewinner,\n")
+    write_file(
+      "results",
+      """
+        pupil,date,feis,dance,level,place,competed
+        Aoife,2019-03-01,A,hornpipe,beginner,1,9
+        Aoife,2022-03-01,B,reel,prizewinner,1,9
+        Aoife,2023-03-01,C,reel,novice,1,9
+        Aoife,2024-03-01,D,hornpipe,beginner,1,9
+        Aoife,2025-03-01,E,hornpipe,beginner,1,9
+        Aoife,2026-03-01,F,championship,preliminary,1,9
+        Aoife,2029-03-01,G,slip jig,beginner,1,9
+        """,
+    )
+    printed = run_command("placings rules pupils results").stdout
+    expect printed.lines().filter_map(line => line.cut_text("1 of 9  ").1) == [
+      "not counted, in no age group",
+      "not counted, too young for the level",
+      "not counted, below the starting level",
+      "a win",
+      "not counted, already moved up from the level",
+      "not counted, without the championship prerequisites",
+      "not counted, too old for the level",
+    ]
+  })
+}
