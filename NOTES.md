@@ -19,3 +19,23 @@ points had to be decided for all of them:
    that she's already there.
 5. Winning never leaves her with nothing to enter.
 6. No result is counted twice, and the order in which I list results makes no difference.
+
+## Other rules
+- Entries for a date use only the results from before it.
+- One rulebook judges a pupil's whole history. After a rule change, give her current levels as her
+  starting levels.
+- Once she has danced a level, the ones below it are closed, whatever `move_up` says.
+- Only placings and age move her up. A rule such as "one year as a beginner" is applied by raising her
+  starting level.
+- Results below her starting level don't count, and aren't flagged. Nor are her old grade results if
+  she starts in a championship that closes the grades.
+- A linked win counts only if that level was open to her in the other dance that day. It isn't passed
+  along a second link, and a top grade win is never carried.
+- Qualifying for the championship never forces her to enter it.
+- In a merge of levels, a win belongs to the level that she entered.
+- Someone born on February 29 turns a year older on March 1 in other years.
+- The report lists a compulsory move until she dances the new level, and the next one to come.
+- Names in the sheets match whatever their case. Two pupils can't share a name.
+- A result that repeats a pupil, date, feis, dance and level is refused, and so is one from before her
+  birth, an unknown column or an unknown rule. Nothing is printed until the files are right.
+- Rules are refused if their age limits go down or leave a gap from one level to the next.
