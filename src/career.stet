@@ -170,6 +170,7 @@ pub fn Career.day(self, date: Date) -> Day {
 
 // The groups that she may dance in. There's more than one if the rules let her dance up an age.
 pub fn Career.age_groups(self, date: Date) -> List<AgeGroup> {
+  claim every group in result { @rules.age_groups.has(group) }
   claim every group in @rules.age_groups {
     result.has(group)
       == ages.is_within(@rules.age_on.age(@pupil.born, date), group.min_age, group.max_age)
