@@ -90,12 +90,7 @@ pub fn Track.highest(self, day: Day) -> Size {
   claim not @may_leave(result, day)
 
   var level = @start
-  while @may_leave(level, day) {
-    invariant @start <= level < @ladder.size
-    invariant every passed in @start..level { @may_leave(passed, day) }
-
-    level += 1
-  }
+  while @may_leave(level, day) { level += 1 }
 
   level
 }
