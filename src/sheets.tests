@@ -1,4 +1,4 @@
-import ./helpers { date, example_rules }
+import ./helpers { date, example_rules, rules_with }
 
 const pupils_sheet = "name,born\nAoife,2016-05-01\nSeán,2014-02-03\n"
 const columns = "pupil,date,feis,dance,level,place,tied,competed,merged,group_place,group_competed"
@@ -62,6 +62,46 @@ test "each result goes to its pupil, with its tie and its merge" {
       merge: Merge { kind: :levels, own_group: Standing { competed: 4, place: 1 } },
     },
   ]
+}
+
+test "a tie within her own group counts as the rules say" {
+  (ties, verdict) =
+    each(("highest_place", career.Verdict.win), ("lowest_place", :no_win(:lost_on_tie)))
+  rules = rules_with("highest_place", ties)
+  sheet = "{columns},group_tied\nAoife,2027-02-06,Cork,reel,beginner,4,2,12,levels,3,6,2"
+  careers = read_results(rules, read_pupils(rules, pupils_sheet), sheet)
+  expect careers[0].history.map(judged => judged.verdict) == [verdict]
+}
+
+// The cells for place, tied and competed.
+fn standing_cells(standing: Standing) -> Text {
+  place = standing.place else return ",,{standing.competed}"
+  "{place},{standing.tied},{standing.competed}"
+}
+
+test "every cell of an outcome is read from its own column" (outcome: Outcome) {
+  merge_cells = match outcome.merge {
+    some(merge) => "{merge.kind},{standing_cells(merge.own_group)}"
+    none => ",,,"
+  }
+
+  rules = example_rules()
+  pupils = read_pupils(rules, pupils_sheet)
+  sheet = """
+    pupil,date,feis,dance,level,place,tied,competed,merged,group_place,group_tied,group_competed
+    Aoife,2027-02-06,Cork,reel,beginner,{standing_cells(outcome.overall)},{merge_cells}
+    """
+  if outcome.overall.place is not none
+      and outcome.merge is some(merge)
+      and merge.own_group.place is none {
+    expect read_results(rules, pupils, sheet) fails SheetError {
+      line: 2,
+      message: "group_place is blank, though she was placed",
+    }
+  } else {
+    expect read_results(rules, pupils, sheet)[0].history.map(judged => judged.performance.outcome)
+      == [outcome]
+  }
 }
 
 test results_problem {
