@@ -24,7 +24,7 @@ usually means that a level is mistyped or an earlier win is missing. `placings` 
 [why each result did or didn't count](example/placings.txt).
 
 It exits with 1 for a mistake in a file, 2 for a wrong command or a file that can't be read, and 3
-if its output was lost.
+if its output was lost. A reader that stops early, such as `head`, ends it with the usual 141.
 
 ## The files
 **Pupils** is a CSV file in UTF-8, with the columns `name` and `born` (as 2016-05-14). A column that's

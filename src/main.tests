@@ -1,5 +1,5 @@
 // These tests run the real main on a simulated machine.
-import server/scenarios { CommandResult, run_command, write_file }
+import server/scenarios { CommandResult, run_command, start_command, write_file }
 
 const rules_file: [u8] = embed "../example/rules.json"
 const pupils_file: [u8] = embed "../example/pupils.csv"
@@ -108,6 +108,14 @@ test "a missing file or a wrong date exits with 2" with scenarios {
     expect run_command("entries rules absent results --on 2027-03-17")
       == CommandResult { exit_code: 2, stderr: "stepdance: absent: no such file or folder\n" }
     expect run_command("entries rules pupils results --on 2027-02-30").exit_code == 2
+  })
+}
+
+test "a reader that stops early ends it with 141" with scenarios {
+  with_example(() => {
+    command = start_command(list_entries)
+    command.close_output()
+    expect command.wait_for_exit(5s) == 141
   })
 }
 

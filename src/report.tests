@@ -1,0 +1,38 @@
+import ./helpers { career_of, date, example_rules, rules_with }
+import ./ladder
+
+// One pupil's entries, with a single space between columns.
+fn entry_lines(career: Career, on: Str) -> List<Text> {
+  entries([career], date(on)).lines().map(line => line.words().list().join(" "))
+}
+
+test "all of her age groups are named when they overlap" {
+  career = career_of(rules_with(`"U12", "min_age": 10`, `"U12", "min_age": 8`), "2017-05-01")
+  expect entry_lines(career, "2027-06-01").has("Aoife, age 9: U10 or U12")
+}
+
+test "a move has a date until the day that it takes effect" {
+  career =
+    career_of(example_rules(), "2019-05-01", rows: [("2027-02-06", "reel", "beginner", 1, 9)])
+  expect entry_lines(career, "2027-12-31")
+    .has("reel beginner or novice must move up to novice from 2028-01-01 (wins)")
+  expect entry_lines(career, "2028-01-01").has("reel novice must move up to novice now (wins)")
+}
+
+test "a doubtful result is flagged from the day after it" {
+  career = career_of(example_rules(), "2019-05-01", rows: [("2027-02-06", "reel", "novice", 1, 9)])
+  expect entry_lines(career, "2027-02-06").filter(line => line.starts_with("Check")) == []
+  expect entry_lines(career, "2027-02-07").filter(line => line.starts_with("Check"))
+    == ["Check 2027-02-06 Feis, novice reel: not counted, not yet qualified for the level"]
+}
+
+test "a need for several wins or dances says how many" {
+  var rules = rules_with(`"soft_shoe": 1`, `"soft_shoe": 2`)
+  rules.grades = rules.grades.map(grade => ladder.Level { ..grade, wins: 3 })
+  career = career_of(rules, "2014-05-01", [("reel", "prizewinner"), ("hornpipe", "novice")])
+
+  lines = entry_lines(career, "2027-02-06")
+  expect lines.has("reel prizewinner needs 3 wins in prizewinner to count for the championship")
+  expect lines.has("hornpipe novice needs 3 wins in novice for prizewinner")
+  expect lines.has("championship - needs to win prizewinner in 2 soft shoe dances (reel, slip jig)")
+}
