@@ -8,9 +8,9 @@ import ./career { Career, Performance, Pupil }
 import ./helpers { date }
 import ./ladder { Day, Level, MoveRule, Track }
 import ./moves
-import ./needs
+import ./needs { Need }
 import ./placing { Judging, Merge, MergeKind, MergeRule, Outcome, Standing, Threshold, TieRule }
-import ./rulebook { Championship, Competition, Dance, Link, Rulebook }
+import ./rulebook { Championship, Competition, Dance, Link, Rulebook, Shoe }
 
 type Card {
   levels: List<Level>,
@@ -405,6 +405,63 @@ test "the wins that she's said to need are enough, and one fewer isn't" (seed: u
       expect not life.with_wins(today, competition, count - 1)
         .allowed_levels(event, tomorrow)
         .has(level + 1)
+    }
+  }
+}
+
+// The model on the morning of a feis date.
+fn Life.model_on(self, morning: Date) -> Model {
+  var model = Model.new(@rules, @pupil)
+  for today in feis_dates() {
+    model.begin_day(today)
+    if today == morning { break }
+    model.end_day(@performances.filter(danced => danced.date == today))
+  }
+
+  model
+}
+
+fn Model.top_wins_lacking(self, dance: Size) -> Int {
+  top = @rules.grades.size - 1
+  @rules.grades[top].wins - @cards[dance].win_years[top].size
+}
+
+// What stands between her and the championship, in one kind of shoe.
+fn Model.prerequisite(self, shoe: Shoe) -> Need? {
+  championship = try @rules.championship
+  if @is_admitted or @age > (championship.levels.last()?.max_age else @age) { return none }
+
+  var count = if shoe == :soft { championship.soft_shoe } else { championship.hard_shoe }
+  var among = List<Size>()
+  for at, dance in @rules.dances {
+    if dance.shoe != shoe or not dance.counts_for_championship { continue }
+    if @top_wins_lacking(at) > 0 { among.push(at) } else { count -= 1 }
+  }
+
+  if count > 0 { :dances(shoe, count, among) } else { none }
+}
+
+test "the dances and wins that she's said to need for the championship are the model's" (
+  seed: u64,
+) {
+  life = random_life(seed)
+  if life.rules.championship is none { return }
+
+  career = life.career(_ => true)
+  for year in 2024..2030 {
+    today = date("{year}-07-15")
+    model = life.model_on(today)
+    prerequisites = Shoe.all.filter_map(shoe => model.prerequisite(shoe))
+    expect needs.remaining(career, life.rules.dances.size, today)
+        .filter(need => need is :dances(_, _, _))
+      == prerequisites
+
+    for dance in 0..life.rules.dances.size {
+      if not model.allowed(dance).has(life.rules.grades.size - 1) { continue }
+
+      would_help = prerequisites.any(need => need is :dances(_, _, among) and among.has(dance))
+      expect needs.remaining(career, dance, today)
+        == if would_help { [Need.top_grade_wins(model.top_wins_lacking(dance))] } else { [] }
     }
   }
 }

@@ -37,6 +37,12 @@ test "a young dancer needs the age as well as the wins" {
   expect needs_in(career, "hornpipe", "2027-02-07") == [:age(2)]
 }
 
+test "she is old enough for a level at exactly its lowest age" {
+  career = career_of(example_rules(), "2020-05-01", [("reel", "prizewinner")])
+  expect needs_in(career, "reel", "2027-12-31") == [:age(2)]
+  expect needs_in(career, "reel", "2028-01-01") == [:top_grade_wins(1)]
+}
+
 test "a top grade win is needed only while it would help toward the championship" {
   starts = [("reel", "prizewinner"), ("light jig", "prizewinner"), ("slip jig", "prizewinner")]
   career =
@@ -49,6 +55,14 @@ test "a top grade win is needed only while it would help toward the championship
 
   expect needs_in(career, "slip jig", "2027-02-07") == []
   expect needs_in(career, "championship", "2027-02-07") == [:dances(:hard, 1, [4, 5])]
+}
+
+test "every dance that a shoe lacks is asked for" {
+  var rules = example_rules()
+  rules.championship =
+    rules.championship.map(held => Championship { ..held, soft_shoe: 2, hard_shoe: 2 })
+  expect needs_in(career_of(rules, "2014-05-01"), "championship", "2027-02-06")
+    == [:dances(:soft, 2, [0, 3]), :dances(:hard, 2, [4, 5])]
 }
 
 test "a dance that she has won isn't offered as a second prerequisite" {
@@ -86,4 +100,17 @@ test "nothing is needed for a championship that she has reached or outgrown, or 
   outgrown = career_of(Rulebook { ..example_rules(), championship: junior }, "2014-05-01", starts)
   expect needs_in(outgrown, "championship", "2027-02-06") == []
   expect needs_in(outgrown, "reel", "2027-02-06") == []
+}
+
+test "no wins are asked for in a top grade that she has outgrown" {
+  rules = Rulebook {
+    ..example_rules(),
+    grades: [
+      ladder.Level { name: "only", max_age: 11, placings: example_rules().grades[0].placings },
+    ],
+  }
+
+  career = career_of(rules, "2015-05-01")
+  expect needs_in(career, "reel", "2027-12-31") == [:top_grade_wins(1)]
+  expect needs_in(career, "reel", "2028-01-01") == []
 }
