@@ -60,6 +60,21 @@ test "a move in force is followed by the next one" {
     == ["novice from 2027-01-01 by age", "prizewinner from 2030-01-01 by age"]
 }
 
+test "a move is listed once on the day that it takes effect" {
+  career =
+    career_of(example_rules(), "2019-05-01", rows: [("2027-02-06", "reel", "beginner", 2, 9)])
+  expect moves_in(career, "reel", "2028-01-01") == ["novice from 2028-01-01 by wins"]
+}
+
+test "two moves that fall due on one day are one move, to the higher level" {
+  career = career_of(rules_with(`"at_once"`, `"next_year"`), "2019-05-01", rows: [
+    ("2027-02-06", "light jig", "beginner", 1, 9),
+    ("2027-03-06", "light jig", "novice", 1, 9),
+  ])
+
+  expect moves_in(career, "single jig", "2027-04-03") == ["prizewinner from 2028-01-01 by wins"]
+}
+
 test "a move after the end of the calendar isn't listed" {
   career =
     career_of(example_rules(), "9990-05-01", rows: [("9999-02-06", "reel", "beginner", 1, 9)])

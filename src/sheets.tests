@@ -132,5 +132,6 @@ test outcome_problem {
   "1,,5,ages,1,"               => "line 2: group_competed is blank"
   "1,,5,ages,1,6"              => "line 2: group_competed is more than competed"
   "1,,5,ages,,3"               => "line 2: group_place is blank, though she was placed"
+  " , ,9, , , "                => "no problem"
   ",,9,ages,2,3"               => "no problem"
 }
