@@ -62,6 +62,9 @@ pub fn Career.new(rules: Rulebook, pupil: Pupil, performances: [Performance]) ->
   require performances.all(performance => rules.has(performance.competition))
   claim if succeeds { result.rules == rules and result.pupil == pupil }
 
+  // A list with a result twice, or with one from before she was born, is refused. No other is.
+  claim succeeds == are_possible(pupil, performances)
+
   // The history is what was given, with nothing added, lost or repeated.
   claim if succeeds {
     is_permutation(result.history.map(judged => judged.performance), performances)
@@ -88,9 +91,32 @@ fn Pupil.start_in(self, event: Size) -> Size? {
   @starts.first_where(start => start.event == event)?.level
 }
 
+spec fn are_possible(pupil: Pupil, performances: [Performance]) -> Bool {
+  every at, performance in performances {
+    performance.date >= pupil.born
+      and (every earlier in performances[..at] { not is_same_result(earlier, performance) })
+  }
+}
+
+// The places needn't agree, since she can only have danced it once.
+spec fn is_same_result(a: Performance, b: Performance) -> Bool {
+  a.date == b.date
+    and a.competition == b.competition
+    and unicode.name_key(a.feis) == unicode.name_key(b.feis)
+}
+
 fn check_performances(pupil: Pupil, performances: [Performance]) {
+  claim succeeds == are_possible(pupil, performances)
+
   var seen = Set<(Date, Text, Competition)>()
   for index, performance in performances {
+    invariant are_possible(pupil, performances[..index])
+    invariant every key: (Date, Text, Competition) {
+      seen.has(key) == any earlier in performances[..index] {
+        key == (earlier.date, unicode.name_key(earlier.feis), earlier.competition)
+      }
+    }
+
     if performance.date < pupil.born { fail BadPerformance { index, problem: :before_birth } }
     key = (performance.date, unicode.name_key(performance.feis), performance.competition)
     if not seen.add(key) { fail BadPerformance { index, problem: :repeated } }
