@@ -1,5 +1,5 @@
 // One pupil's results, judged by one rulebook, and the entries that follow from them.
-part promises
+part promises, proofs/counts
 
 import time { Date }
 import unicode
@@ -48,6 +48,25 @@ pub type Career {
       any judged in @history { earns(@rules, judged.performance, event, win) }
     }
   }
+
+  // No placing stands behind two wins in one event.
+  claim every event, track in @tracks {
+    every level: Size, date: Date {
+      track.wins_before(level, date)
+        <= @history.count(judged => earns_before(@rules, judged.performance, event, level, date))
+    }
+  }
+
+spec fn earns_before(
+  rules: Rulebook,
+  performance: Performance,
+  event: Size,
+  level: Size,
+  date: Date,
+) -> Bool {
+  performance.date < date
+    and earns(rules, performance, event, Mark { level, date: performance.date })
+}
 
 spec fn earns(rules: Rulebook, performance: Performance, event: Size, win: Mark) -> Bool {
   danced = performance.competition
@@ -151,6 +170,13 @@ fn Career.record(edit self, performance: Performance) {
       if other != danced.event and not @rules.is_linked(danced, other) {
         track == (old @tracks)[other]
       }
+    }
+
+    invariant every other, track in @tracks {
+      track.wins == (old @tracks)[other].wins
+        or (other < event
+          and track.wins == (old @tracks)[other].wins + [mark]
+          and earns(@rules, performance, other, mark))
     }
 
     if event == danced.event or @is_carried(performance, event) { @tracks[event].wins.push(mark) }

@@ -103,6 +103,8 @@ pub fn Rulebook.top_grade(self) -> Size { @grades.size - 1 }
 pub fn Rulebook.dances_for(self, shoe: Shoe) -> List<Size> {
   claim every event in result { event < @dances.size and @dances[event].counts_as(shoe) }
   claim result.size == @dances.count(dance => dance.counts_as(shoe))
+  claim result.map(event => Int(event)) == range_list(0, @dances.size)
+    .filter(event => @dances.get(event) is some(dance) and dance.counts_as(shoe))
 
   var events = List<Size>()
   for event, dance in @dances {
