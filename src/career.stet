@@ -1,5 +1,5 @@
 // One pupil's results, judged by one rulebook, and the entries that follow from them.
-part promises, proofs/counts
+part promises, proofs/counts, proofs/recording
 
 import time { Date }
 import unicode
@@ -77,6 +77,50 @@ spec fn earns(rules: Rulebook, performance: Performance, event: Size, win: Mark)
     and placing.is_win(rules.judging, rules.level(danced).placings, performance.outcome)
 }
 
+// Her record holds each result that counts exactly once, and nothing else. This says nothing of
+// their order, or of how they were recorded.
+spec fn Career.follows_from(self, performances: [Performance]) -> Bool {
+  every event, track in @tracks {
+    track.start == (@pupil.start_in(event) else 0) and every level: Size, date: Date {
+      track.wins_before(level, date)
+          == performances.count(danced => @is_win_before(danced, event, level, date))
+        and track.has_danced(level, date)
+          == performances.any(danced => @is_entry_before(danced, event, level, date))
+    }
+  }
+}
+
+spec fn Career.is_win_before(
+  self,
+  danced: Performance,
+  event: Size,
+  level: Size,
+  date: Date,
+) -> Bool {
+  danced.date < date and danced.competition.level == level and @is_win_in(danced, event)
+}
+
+spec fn Career.is_entry_before(
+  self,
+  danced: Performance,
+  event: Size,
+  level: Size,
+  date: Date,
+) -> Bool {
+  danced.date < date
+    and danced.competition == Competition { event, level }
+    and @is_allowed(danced.competition, danced.date)
+}
+
+// A placing is a win if she was allowed to enter. It's also one in each linked dance where that
+// level was open to her.
+spec fn Career.is_win_in(self, danced: Performance, event: Size) -> Bool {
+  mark = Mark { level: danced.competition.level, date: danced.date }
+  earns(@rules, danced, event, mark)
+    and @is_allowed(danced.competition, danced.date)
+    and @is_allowed(Competition { event, level: mark.level }, danced.date)
+}
+
 // The performances can be in any order.
 pub fn Career.new(rules: Rulebook, pupil: Pupil, performances: [Performance]) -> Career {
   require pupil.starts.all(start => rules.has(start))
@@ -91,6 +135,9 @@ pub fn Career.new(rules: Rulebook, pupil: Pupil, performances: [Performance]) ->
     is_permutation(result.history.map(judged => judged.performance), performances)
   }
 
+  // No result is counted twice, and none that counts is left out.
+  claim if succeeds { result.follows_from(performances) }
+
   check_performances(pupil, performances)
   tracks = List.filled_by(rules.event_count(), event => Track {
     ladder: rules.levels(event),
@@ -101,9 +148,14 @@ pub fn Career.new(rules: Rulebook, pupil: Pupil, performances: [Performance]) ->
   in_order = performances.sorted_by(performance => performance.date)
   for at, performance in in_order {
     invariant career.history.map(judged => judged.performance) == in_order[..at]
+    invariant career.follows_from(in_order[..at])
 
+    spec before = career
     career.record(performance)
+    proof still_follows(before, career, in_order[..at], performance)
   }
+
+  proof follows_in_any_order(career, in_order, performances)
 
   career
 }
@@ -148,6 +200,8 @@ fn check_performances(pupil: Pupil, performances: [Performance]) {
 fn Career.record(edit self, performance: Performance) {
   require @rules.has(performance.competition)
 
+  claim @is_after(old self, performance)
+
   // It changes what she may enter in no other dance, on any date, unless a rule links the two.
   claim every other: Competition, date: Date {
     if other.event < @rules.dances.size
@@ -179,6 +233,13 @@ fn Career.record(edit self, performance: Performance) {
           and earns(@rules, performance, other, mark))
     }
 
+    invariant every other, track in @tracks {
+      track.wins
+        == (old @tracks)[other].wins
+          + if other < event and (old self).is_win_in(performance, other) { [mark] } else { [] }
+    }
+
+    proof same_entries_until(old self, self, performance.date)
     if event == danced.event or @is_carried(performance, event) { @tracks[event].wins.push(mark) }
   }
 }
@@ -257,6 +318,8 @@ pub fn Career.are_grades_closed(self, date: Date) -> Bool {
 }
 
 pub spec fn Career.is_allowed(self, competition: Competition, date: Date) -> Bool {
+  opaque
+
   age = @rules.age_on.age(@pupil.born, date)
   @rules.has(competition)
     and (any group in @rules.age_groups { ages.is_within(age, group.min_age, group.max_age) })

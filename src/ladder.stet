@@ -135,3 +135,25 @@ pub proof fn some_level_is_open(track: Track, day: Day) {
   require not track.ladder[track.ladder.size - 1].is_outgrown(day.age)
   claim track.refusal(track.highest(day), day) is none
 }
+
+// The two have the same wins and appearances before each day up to this one.
+pub spec fn Track.is_same_until(self, other: Track, until: Date) -> Bool {
+  @ladder == other.ladder and @start == other.start and every level: Size, date: Date {
+    if date <= until {
+      @wins_before(level, date) == other.wins_before(level, date)
+        and @has_danced(level, date) == other.has_danced(level, date)
+    }
+  }
+}
+
+// What's open on a day depends only on the marks before it, and not on their order.
+pub proof fn same_levels_are_open(a: Track, b: Track, level: Size, day: Day) {
+  require a.is_same_until(b, day.date)
+  claim a.is_open(level, day) == b.is_open(level, day)
+
+  prove every lower: Size { a.may_leave(lower, day) == b.may_leave(lower, day) }
+  prove a.highest(day) == b.highest(day)
+  prove every left in 0..a.ladder.size - 1 {
+    a.has_left(left, day.date) == b.has_left(left, day.date)
+  }
+}
