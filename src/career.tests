@@ -1,4 +1,4 @@
-import ./helpers { career_of, date, example_rules, rules_with }
+import ./helpers { Row, career_of, date, example_rules, rules_with }
 
 fn Career.allowed(self, event_name: Str, on: Str) -> List<Text> {
   event = @rules.event(event_name)
@@ -91,6 +91,17 @@ test "a carried win isn't carried on again" {
   expect career.allowed("single jig", "2027-01-01") == ["beginner"]
 }
 
+test "a result can reach along a chain of links, by making a later one count" {
+  rules = rules_with(`"links": [`, `"links": [{ "from": "reel", "to": "light jig" }, `)
+  starts = [("single jig", "novice")]
+  jig: Row = ("2026-03-07", "light jig", "novice", 1, 9)
+  reel: Row = ("2026-02-07", "reel", "beginner", 1, 9)
+  expect career_of(rules, "2016-05-01", starts, [jig]).allowed("single jig", "2026-04-04")
+    == ["novice"]
+  expect career_of(rules, "2016-05-01", starts, [jig, reel]).allowed("single jig", "2026-04-04")
+    == ["prizewinner"]
+}
+
 test "a win isn't carried to a level that she hasn't reached, or kept for later" {
   career = career_of(
     example_rules(),
@@ -154,6 +165,20 @@ test "dancing a championship closes the grades only if the rules say so" {
 
   expect career.allowed("slip jig", "2027-03-06") == ["prizewinner"]
   expect career.allowed("slip jig", "2027-03-07").is_empty() == closes
+}
+
+test "a result can close another dance, by making a later championship count" {
+  rows: List<Row> = [
+    ("2027-02-06", "reel", "prizewinner", 1, 9),
+    ("2027-03-06", "championship", "preliminary", 7, 9),
+  ]
+
+  without = career_of(example_rules(), "2014-05-01", prizewinner, rows)
+  expect without.allowed("slip jig", "2027-03-07") == ["prizewinner"]
+
+  hornpipe: Row = ("2027-02-13", "hornpipe", "prizewinner", 1, 9)
+  qualified = career_of(example_rules(), "2014-05-01", prizewinner, rows + [hornpipe])
+  expect qualified.allowed("slip jig", "2027-03-07") == []
 }
 
 test "a pupil who starts in the championship needs no prerequisites" {

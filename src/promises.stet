@@ -106,3 +106,88 @@ spec fn is_own_top_win(rules: Rulebook, performance: Performance, event: Int, da
     and performance.date < date
     and placing.is_win(rules.judging, rules.grades[top].placings, performance.outcome)
 }
+
+// Her entries for a date are the same in whatever order her results are listed, and whatever is
+// listed from that date on.
+pub proof fn only_earlier_results_matter(
+  rules: Rulebook,
+  pupil: Pupil,
+  results: [Performance],
+  others: [Performance],
+  competition: Competition,
+  date: Date,
+) {
+  require are_in_rulebook(rules, pupil, results), are_in_rulebook(rules, pupil, others)
+  require is_permutation(
+    results.filter(danced => danced.date < date),
+    others.filter(danced => danced.date < date),
+  )
+
+  claim if Career.new(rules, pupil, results) returns a
+      and Career.new(rules, pupil, others) returns b {
+    a.is_allowed(competition, date) == b.is_allowed(competition, date)
+  }
+
+  if Career.new(rules, pupil, results) returns a and Career.new(rules, pupil, others) returns b {
+    spec events = all_events(rules.event_count())
+    prove results_in(results, events, date) == results.filter(danced => danced.date < date)
+    prove results_in(others, events, date) == others.filter(danced => danced.date < date)
+    same_entries_in(a, b, results, others, events, date, date)
+  }
+}
+
+// Take some dances, along with each dance that has a link to any of them. Results in the other
+// events can be added, changed or removed, anywhere in her history, and her entries in these stay
+// the same. The exception is a championship that she has danced, if the rules close the grades
+// then.
+pub proof fn only_linked_results_matter(
+  rules: Rulebook,
+  pupil: Pupil,
+  results: [Performance],
+  others: [Performance],
+  dances: [Size],
+  competition: Competition,
+  date: Date,
+) {
+  require are_in_rulebook(rules, pupil, results), are_in_rulebook(rules, pupil, others)
+  require dances.has(competition.event), every dance in dances { dance < rules.dances.size }
+  require every link in rules.links {
+    every from, dance in rules.dances {
+      if link.from == dance.name and dances.any(to => link.to == rules.dances[to].name) {
+        dances.has(from)
+      }
+    }
+  }
+
+  require is_permutation(results_in(results, dances, date), results_in(others, dances, date))
+  require not may_close_grades(rules, results, date), not may_close_grades(rules, others, date)
+
+  claim if Career.new(rules, pupil, results) returns a
+      and Career.new(rules, pupil, others) returns b {
+    a.is_allowed(competition, date) == b.is_allowed(competition, date)
+  }
+
+  if Career.new(rules, pupil, results) returns a and Career.new(rules, pupil, others) returns b {
+    prove is_self_contained(rules, dances)
+    prove every day: Date {
+      if day <= date { a.are_grades_closed(day) == b.are_grades_closed(day) }
+    } by {
+      closed_by_a_result(a, results, day)
+      closed_by_a_result(b, others, day)
+    }
+
+    same_entries_in(a, b, results, others, dances, date, date)
+  }
+}
+
+// What `Career.new` requires.
+spec fn are_in_rulebook(rules: Rulebook, pupil: Pupil, results: [Performance]) -> Bool {
+  pupil.starts.all(start => rules.has(start))
+    and results.all(danced => rules.has(danced.competition))
+}
+
+spec fn may_close_grades(rules: Rulebook, results: [Performance], date: Date) -> Bool {
+  rules.championship is some(championship)
+    and championship.closes_grades
+    and results.any(danced => danced.date < date and danced.competition.event == rules.dances.size)
+}
