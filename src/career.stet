@@ -121,6 +121,12 @@ spec fn Career.is_win_in(self, danced: Performance, event: Size) -> Bool {
     and @is_allowed(Competition { event, level: mark.level }, danced.date)
 }
 
+spec fn Career.agrees_with(self, judged: Judged) -> Bool {
+  danced = judged.performance
+  (judged.verdict is :win) == @is_win_in(danced, danced.competition.event)
+    and (judged.verdict is not :not_allowed(_)) == @is_allowed(danced.competition, danced.date)
+}
+
 // The performances can be in any order.
 pub fn Career.new(rules: Rulebook, pupil: Pupil, performances: [Performance]) -> Career {
   require pupil.starts.all(start => rules.has(start))
@@ -138,6 +144,11 @@ pub fn Career.new(rules: Rulebook, pupil: Pupil, performances: [Performance]) ->
   // No result is counted twice, and none that counts is left out.
   claim if succeeds { result.follows_from(performances) }
 
+  // The verdicts, which the teacher is shown, say which results those are.
+  claim if succeeds {
+    every judged in result.history { result.agrees_with(judged) }
+  }
+
   check_performances(pupil, performances)
   tracks = List.filled_by(rules.event_count(), event => Track {
     ladder: rules.levels(event),
@@ -149,10 +160,12 @@ pub fn Career.new(rules: Rulebook, pupil: Pupil, performances: [Performance]) ->
   for at, performance in in_order {
     invariant career.history.map(judged => judged.performance) == in_order[..at]
     invariant career.follows_from(in_order[..at])
+    invariant every judged in career.history { career.agrees_with(judged) }
 
     spec before = career
     career.record(performance)
     proof still_follows(before, career, in_order[..at], performance)
+    proof verdicts_stand(before, career, performance)
   }
 
   proof follows_in_any_order(career, in_order, performances)
@@ -201,6 +214,10 @@ fn Career.record(edit self, performance: Performance) {
   require @rules.has(performance.competition)
 
   claim @is_after(old self, performance)
+  claim @history.last() is some(latest)
+    and latest.performance == performance
+    and @history == old @history + [latest]
+    and (old self).agrees_with(latest)
 
   // It changes what she may enter in no other dance, on any date, unless a rule links the two.
   claim every other: Competition, date: Date {

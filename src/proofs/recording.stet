@@ -111,6 +111,19 @@ proof fn still_follows(before: Career, after: Career, earlier: [Performance], la
   }
 }
 
+proof fn verdicts_stand(before: Career, after: Career, latest: Performance) {
+  require after.is_after(before, latest)
+  claim every judged: Judged {
+    if judged.performance.date <= latest.date {
+      before.agrees_with(judged) == after.agrees_with(judged)
+    }
+  }
+
+  prove before.is_same_until(after, latest.date)
+
+  same_entries_until(before, after, latest.date)
+}
+
 // Two careers that allowed the same entries on the days of some results count those results alike.
 proof fn same_counts(
   a: Career,
