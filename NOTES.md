@@ -10,6 +10,10 @@ points had to be decided for all of them:
   is until she's old enough, since she'd otherwise have nothing to enter.
 - **When does a win take effect?** Here it's the day after, since the entries for its own day were
   already made.
+- **What if she outgrows a championship that has closed her grades?** Here they stay closed, as
+  `closes_grades` says, so she has nothing to enter. That goes against the aim of rule 5, but
+  reopening them could offer entries that the organization forbids. It takes rules whose last
+  championship level has a `max_age`.
 
 ## Rules that must always hold
 1. A placing moves my pupil up only when the required number actually competed.

@@ -181,6 +181,21 @@ test "a result can close another dance, by making a later championship count" {
   expect qualified.allowed("slip jig", "2027-03-07") == []
 }
 
+// NOTES.md has this as an open question.
+test "the grades stay closed after she outgrows the championship" {
+  levels = [ladder.Level { name: "junior", max_age: 12 }]
+  junior = rulebook.Championship { soft_shoe: 1, hard_shoe: 0, closes_grades: true, levels }
+  career = career_of(
+    Rulebook { ..example_rules(), championship: junior },
+    "2014-05-01",
+    prizewinner,
+    [("2027-02-06", "reel", "prizewinner", 1, 9), ("2027-03-06", "championship", "junior", 7, 9)],
+  )
+
+  expect career.allowed("championship", "2027-12-31") == ["junior"]
+  expect career.allowed(each("championship", "reel"), "2028-01-01") == []
+}
+
 test "a pupil who starts in the championship needs no prerequisites" {
   career = career_of(
     example_rules(),

@@ -157,3 +157,15 @@ pub proof fn same_levels_are_open(a: Track, b: Track, level: Size, day: Day) {
     a.has_left(left, day.date) == b.has_left(left, day.date)
   }
 }
+
+pub proof fn min_ages_rise(ladder: Ladder, lower: Size, higher: Size) {
+  require lower <= higher < ladder.size
+  claim ladder[lower].min_age <= ladder[higher].min_age
+
+  if lower < higher { min_ages_rise(ladder, lower, higher - 1) }
+}
+
+pub proof fn wins_last(track: Track, level: Size, earlier: Date, date: Date) {
+  require earlier <= date
+  claim track.wins_before(level, earlier) <= track.wins_before(level, date)
+}

@@ -191,3 +191,64 @@ spec fn may_close_grades(rules: Rulebook, results: [Performance], date: Date) ->
     and championship.closes_grades
     and results.any(danced => danced.date < date and danced.competition.event == rules.dances.size)
 }
+
+// Whatever she has won, she can enter some level of a dance, unless she's the wrong age for all of
+// them or the championship has closed the grades.
+pub proof fn some_grade_is_offered(
+  career: Career,
+  results: [Performance],
+  dance: Size,
+  date: Date,
+) {
+  spec rules = career.rules
+  spec age = rules.age_on.age(career.pupil.born, date)
+
+  require career.follows_from(results), dance < rules.dances.size
+  require is_of_age(rules, dance, age), age >= rules.grades[0].min_age
+  require every start in career.pupil.starts {
+    if start.event == dance {
+      rules.grades.get(start.level) is some(grade) and age >= grade.min_age
+    }
+  }
+
+  require not may_close_grades(rules, results, date)
+  require rules.championship?.closes_grades != true
+    or career.pupil.starts.all(start => start.event != rules.dances.size)
+
+  claim any level in 0..rules.grades.size {
+    career.is_allowed(Competition { event: dance, level }, date)
+  }
+
+  closed_by_a_result(career, results, date)
+  ladder.some_level_is_open(career.tracks[dance], career.day(date))
+  prove career.is_allowed(
+    Competition { event: dance, level: career.tracks[dance].highest(career.day(date)) },
+    date,
+  )
+}
+
+// Once she has been offered the championship, she's offered some level of it until she's too old.
+pub proof fn championship_stays_open(career: Career, level: Size, earlier: Date, date: Date) {
+  spec rules = career.rules
+  spec event = rules.dances.size
+
+  require career.is_allowed(Competition { event, level }, earlier), earlier <= date
+  require is_of_age(rules, event, rules.age_on.age(career.pupil.born, date))
+
+  claim any later in 0..rules.levels(event).size {
+    career.is_allowed(Competition { event, level: later }, date)
+  }
+
+  track = career.tracks[event]
+  prerequisites_last(career, earlier, date)
+  prove career.day(earlier).age <= career.day(date).age
+  ladder.min_ages_rise(track.ladder, track.start, level)
+  ladder.some_level_is_open(track, career.day(date))
+  prove career.is_allowed(Competition { event, level: track.highest(career.day(date)) }, date)
+}
+
+// Some age group takes her, and she hasn't outgrown the event's last level.
+spec fn is_of_age(rules: Rulebook, event: Size, age: Int) -> Bool {
+  (any group in rules.age_groups { group.min_age <= age <= (group.max_age else age) })
+    and age <= (rules.levels(event).last()?.max_age else age)
+}
