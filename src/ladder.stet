@@ -169,3 +169,17 @@ pub proof fn wins_last(track: Track, level: Size, earlier: Date, date: Date) {
   require earlier <= date
   claim track.wins_before(level, earlier) <= track.wins_before(level, date)
 }
+
+pub proof fn lower_levels_close(track: Track, danced: Size, then: Day, level: Size, day: Day) {
+  require track.is_open(danced, then), track.has_danced(danced, day.date)
+  require then.date <= day.date, then.age <= day.age
+  claim if track.is_open(level, day) { danced <= level }
+
+  prove every lower in track.start..danced { track.may_leave(lower, day) } by {
+    wins_last(track, lower, then.date, day.date)
+  }
+
+  prove danced <= track.highest(day)
+
+  if danced > 0 { prove track.has_left(danced - 1, day.date) }
+}

@@ -46,6 +46,103 @@ spec fn is_full_placing(
     and (any threshold in rule.placings { overall.competed >= threshold.competed })
 }
 
+// A pupil who has her wins isn't held back. If she's old enough for the next level, she's offered
+// it.
+pub proof fn wins_open_the_next_level(
+  career: Career,
+  results: [Performance],
+  event: Size,
+  level: Size,
+  date: Date,
+) {
+  spec levels = career.rules.levels(event)
+
+  require career.follows_from(results), career.is_allowed(Competition { event, level }, date)
+  require level + 1 < levels.size, career.day(date).age >= levels[level + 1].min_age
+  require win_count(career, results, event, level, date) >= levels[level].wins
+
+  claim career.is_allowed(Competition { event, level: level + 1 }, date)
+
+  track = career.tracks[event]
+  prove track.has_wins(level, date)
+  prove track.highest(career.day(date)) > level
+  prove track.is_open(level + 1, career.day(date))
+}
+
+// She isn't offered a level that her wins have put her out of, once she's old enough for the next.
+pub proof fn moves_are_enforced(
+  career: Career,
+  results: [Performance],
+  event: Size,
+  level: Size,
+  date: Date,
+) {
+  spec levels = career.rules.levels(event)
+  spec rule = levels[level]
+  spec wins = win_count(career, results, event, level, date)
+  spec new_year = Date { year: date.year, month: 1, day: 1 }
+
+  require career.follows_from(results), career.is_allowed(Competition { event, level }, date)
+  require level + 1 < levels.size, career.day(date).age >= levels[level + 1].min_age
+
+  claim if rule.move_up == :at_once { wins < rule.wins }
+  claim if rule.move_up == :next_year {
+    win_count(career, results, event, level, new_year) < rule.wins
+  }
+
+  claim if rule.win_limit is some(limit) { wins < limit }
+
+  track = career.tracks[event]
+  ladder.wins_last(track, level, new_year, date)
+  prove track.wins_before(level, date) == wins
+  prove track.wins_before(level, new_year) == win_count(career, results, event, level, new_year)
+  prove if wins >= rule.wins { track.highest(career.day(date)) > level }
+}
+
+spec fn win_count(
+  career: Career,
+  results: [Performance],
+  event: Size,
+  level: Size,
+  date: Date,
+) -> Int {
+  results.count(danced => career.is_win_before(danced, event, level, date))
+}
+
+// She's never offered a level below the one where she started, or below one that she has danced.
+pub proof fn no_going_back(
+  career: Career,
+  results: [Performance],
+  offered: Competition,
+  date: Date,
+) {
+  require career.follows_from(results), career.is_allowed(offered, date)
+
+  claim every start in career.pupil.starts {
+    if start.event == offered.event { start.level <= offered.level }
+  }
+
+  claim every danced in results {
+    if danced.date < date
+        and danced.competition.event == offered.event
+        and career.is_allowed(danced.competition, danced.date) {
+      danced.competition.level <= offered.level
+    }
+  } by {
+    track = career.tracks[offered.event]
+    prove career.is_entry_before(danced, offered.event, danced.competition.level, date)
+    prove track.has_danced(danced.competition.level, date)
+    prove career.day(danced.date).age <= career.day(date).age
+    ladder.lower_levels_close(
+      track,
+      danced.competition.level,
+      career.day(danced.date),
+      offered.level,
+      career.day(date),
+    )
+  }
+}
+
 // Nobody reaches the championship on too few dances of a shoe. Unless her teacher placed her there,
 // she has won the top grade in as many different dances of each kind as the rules ask for.
 pub proof fn championship_is_earned(career: Career, level: Size, date: Date, shoe: Shoe) {
