@@ -34,11 +34,13 @@ points had to be decided for all of them:
 - Results below her starting level don't count, and aren't flagged. Nor are her old grade results if
   she starts in a championship that closes the grades.
 - A linked win counts only if that level was open to her in the other dance that day. It isn't passed
-  along a second link, and a top grade win is never carried.
+  along a second link, and a top grade win is never carried. But a result at a level that it opened
+  counts as usual, so one dance can matter to another through a chain of links.
 - Qualifying for the championship never forces her to enter it.
 - In a merge of levels, a win belongs to the level that she entered.
 - Someone born on February 29 turns a year older on March 1 in other years.
 - The report lists a compulsory move until she dances the new level, and the next one to come.
+- Results from one day are printed in the order that they're listed.
 - Names in the sheets match whatever their case. Two pupils can't share a name.
 - A result that repeats a pupil, date, feis, dance and level is refused, and so is one from before her
   birth, an unknown column or an unknown rule. Nothing is printed until the files are right.

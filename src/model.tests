@@ -10,6 +10,7 @@ import ./ladder { Day, Level, MoveRule, Track }
 import ./moves
 import ./needs { Need }
 import ./placing { Judging, Merge, MergeKind, MergeRule, Outcome, Standing, Threshold, TieRule }
+import ./report
 import ./rulebook { Championship, Competition, Dance, Link, Rulebook, Shoe }
 
 type Card {
@@ -313,6 +314,32 @@ test "the allowed entries are the model's, in whatever order the results come" (
   for at, today in feis_dates() {
     for event, allowed in life.allowed[at] { expect career.allowed_levels(event, today) == allowed }
   }
+}
+
+test "the order of the results changes only the order in which one day's are printed" (seed: u64) {
+  life = random_life(seed)
+  var rng = random.new(seed), performances = copy life.performances
+  rng.shuffle(edit performances)
+
+  listed = life.career(_ => true)
+  shuffled = Career.new(life.rules, life.pupil, performances)
+  expect shuffled.history.map(judged => judged.performance.date)
+    == life.performances.map(danced => danced.date)
+  expect report.placings([shuffled]).lines().sorted() == report.placings([listed]).lines().sorted()
+  for year in 2025..=2030 {
+    today = date("{year}-01-01")
+    expect entries_and_checks(shuffled, today) == entries_and_checks(listed, today)
+  }
+}
+
+// The lines of her entries as they're printed, and then the "Check" lines, sorted.
+fn entries_and_checks(career: Career, today: Date) -> (List<Text>, List<Text>) {
+  printed = report.entries([career], today)
+  lines: List<Text> = printed.lines().map(line => "{line}")
+  (
+    lines.filter(line => not line.starts_with("  Check")),
+    lines.filter(line => line.starts_with("  Check")).sorted(),
+  )
 }
 
 test "her level in the reel is the same without the results that no rule links to it" (seed: u64) {
