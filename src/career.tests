@@ -224,3 +224,8 @@ test "a result below her starting level is no mistake, but one above her level i
 
   expect career.history.map(judged => career.mistake(judged)) == [none, :level(:not_qualified)]
 }
+
+test "nobody has the prerequisites of a championship that isn't held" {
+  career = career_of(Rulebook { ..example_rules(), championship: none }, "2014-05-01")
+  expect not career.has_prerequisites(date("2027-02-06"))
+}
