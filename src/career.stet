@@ -196,7 +196,6 @@ fn check_performances(pupil: Pupil, performances: [Performance]) {
 
   var seen = Set<(Date, Text, Competition)>()
   for index, performance in performances {
-    invariant are_possible(pupil, performances[..index])
     invariant every key: (Date, Text, Competition) {
       seen.has(key) == any earlier in performances[..index] {
         key == (earlier.date, unicode.name_key(earlier.feis), earlier.competition)

@@ -152,17 +152,6 @@ pub proof fn same_levels_are_open(a: Track, b: Track, level: Size, day: Day) {
   claim a.is_open(level, day) == b.is_open(level, day)
 
   prove every lower: Size { a.may_leave(lower, day) == b.may_leave(lower, day) }
-  prove a.highest(day) == b.highest(day)
-  prove every left in 0..a.ladder.size - 1 {
-    a.has_left(left, day.date) == b.has_left(left, day.date)
-  }
-}
-
-pub proof fn min_ages_rise(ladder: Ladder, lower: Size, higher: Size) {
-  require lower <= higher < ladder.size
-  claim ladder[lower].min_age <= ladder[higher].min_age
-
-  if lower < higher { min_ages_rise(ladder, lower, higher - 1) }
 }
 
 pub proof fn wins_last(track: Track, level: Size, earlier: Date, date: Date) {
@@ -170,16 +159,10 @@ pub proof fn wins_last(track: Track, level: Size, earlier: Date, date: Date) {
   claim track.wins_before(level, earlier) <= track.wins_before(level, date)
 }
 
+// A level that was open to her stays within her reach, so once she has danced it, the ones below
+// are closed.
 pub proof fn lower_levels_close(track: Track, danced: Size, then: Day, level: Size, day: Day) {
   require track.is_open(danced, then), track.has_danced(danced, day.date)
   require then.date <= day.date, then.age <= day.age
   claim if track.is_open(level, day) { danced <= level }
-
-  prove every lower in track.start..danced { track.may_leave(lower, day) } by {
-    wins_last(track, lower, then.date, day.date)
-  }
-
-  prove danced <= track.highest(day)
-
-  if danced > 0 { prove track.has_left(danced - 1, day.date) }
 }

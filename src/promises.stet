@@ -1,4 +1,5 @@
-// What a teacher can rely on, for any rules and results.
+// What a teacher can rely on, for any rules and results. Some of these require that the career
+// `follows_from` its results, which `Career.new` claims of every career that it makes.
 part of career
 
 // Nobody moves up out of a small field, or on too few wins. If she may enter a level above the one
@@ -130,9 +131,6 @@ pub proof fn no_going_back(
     }
   } by {
     track = career.tracks[offered.event]
-    prove career.is_entry_before(danced, offered.event, danced.competition.level, date)
-    prove track.has_danced(danced.competition.level, date)
-    prove career.day(danced.date).age <= career.day(date).age
     ladder.lower_levels_close(
       track,
       danced.competition.level,
@@ -173,13 +171,6 @@ pub proof fn championship_is_earned(career: Career, level: Size, date: Date, sho
     <= counted.count(event => has_won_top_grade(career, event, shoe, date))
   prove counted.count(event => has_won_top_grade(career, event, shoe, date))
     == counted.map(event => Int(event)).count(event => has_won_top_grade(career, event, shoe, date))
-  count_of_filter(
-    events,
-    event => rules.dances.get(event) is some(dance)
-      and dance.counts_for_championship
-      and dance.shoe == shoe,
-    event => has_won_top_grade(career, event, shoe, date),
-  )
   prove counted.count(event => has_won_top_grade(career, event, shoe, date))
     <= events.count(event => has_won_top_grade(career, event, shoe, date))
 }
@@ -317,7 +308,6 @@ pub proof fn some_grade_is_offered(
   }
 
   closed_by_a_result(career, results, date)
-  ladder.some_level_is_open(career.tracks[dance], career.day(date))
   prove career.is_allowed(
     Competition { event: dance, level: career.tracks[dance].highest(career.day(date)) },
     date,
@@ -339,7 +329,6 @@ pub proof fn championship_stays_open(career: Career, level: Size, earlier: Date,
   track = career.tracks[event]
   prerequisites_last(career, earlier, date)
   prove career.day(earlier).age <= career.day(date).age
-  ladder.min_ages_rise(track.ladder, track.start, level)
   ladder.some_level_is_open(track, career.day(date))
   prove career.is_allowed(Competition { event, level: track.highest(career.day(date)) }, date)
 }

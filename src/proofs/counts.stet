@@ -8,7 +8,3 @@ proof fn count_at_most<T: Exact>(xs: [T], narrow: fn(T) -> Bool, wide: fn(T) -> 
 
   claim xs.count(narrow) <= xs.count(wide)
 }
-
-proof fn count_of_filter<T: Exact>(xs: [T], is_kept: fn(T) -> Bool, passes: fn(T) -> Bool) {
-  claim xs.filter(is_kept).count(passes) <= xs.count(passes)
-}

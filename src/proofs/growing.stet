@@ -8,8 +8,6 @@ proof fn prerequisites_last(career: Career, earlier: Date, date: Date) {
   top = career.rules.top_grade()
   prove every track in career.tracks {
     track.wins_before(top, earlier) <= track.wins_before(top, date)
-  } by {
-    ladder.wins_last(track, top, earlier, date)
   }
 
   prove career.dances_won(:soft, earlier) <= career.dances_won(:soft, date)

@@ -49,14 +49,11 @@ proof fn same_entry(a: Career, b: Career, competition: Competition, date: Date) 
     )
     prove a.dances_won(:soft, date) == b.dances_won(:soft, date)
     prove a.dances_won(:hard, date) == b.dances_won(:hard, date)
-    prove a.has_prerequisites(date) == b.has_prerequisites(date)
     if a.rules.championship is not none {
       championship = a.rules.championship_event()
       still_danced(a.tracks[championship], b.tracks[championship], date)
       still_danced(b.tracks[championship], a.tracks[championship], date)
     }
-
-    prove a.are_grades_closed(date) == b.are_grades_closed(date)
   }
 }
 
@@ -118,8 +115,6 @@ proof fn verdicts_stand(before: Career, after: Career, latest: Performance) {
       before.agrees_with(judged) == after.agrees_with(judged)
     }
   }
-
-  prove before.is_same_until(after, latest.date)
 
   same_entries_until(before, after, latest.date)
 }
