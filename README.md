@@ -95,26 +95,56 @@ fn reel_levels(rules_json: [u8], on: Date) -> List<Text> {
 the rest of the report.
 
 ## What's proved and what's tested
-Proved, for any rules and results:
+The proofs are about the library, for any rules and results. They start from the values that
+`Career.new` is given, and end at its entries, age groups and verdicts. Most are stated in
+[src/promises.stet](src/promises.stet), or on `Career.new`. They cover the calls that return, so
+they don't rule out a crash.
+
+**Which results count**
 - A placing is a win exactly when its place and field meet one of the level's `placings`, under the
-  rules for ties and merges.
-- A pupil is offered a level above her starting one only if she has outgrown the level below, or
-  danced it before that date, in that dance or a linked one, with the required number competing.
-  Every win on her record comes from such a placing that was high enough.
-- Recording a result changes what she may enter in no other dance, unless there's a link to it, or
-  it's a championship that closes the grades.
+  rules for ties and merges, and she was allowed to enter. Its verdict says the same.
+- Each win counts exactly once in its own dance, and at most once in each dance that it's linked to.
+- A list of results is refused exactly when it repeats a date, feis, dance and level, or has one from
+  before her birth. A result that's listed again under another name for the feis isn't noticed.
+- Her entries for a date don't depend on the order of her results, or on any from that date on.
+
+**What she's offered**
 - Her competition age is right. She's offered just the age groups that it fits, and a level only if
   it fits that level and some group.
-- Unless you start her in the championship, she's offered it only after her own top grade win in each
-  kind of shoe that the rules ask for.
+- She's offered a level above her starting one only if she has outgrown the level below, or has as
+  many separate wins there as it asks for. Each is from before that date, in that dance or a linked
+  one, with the required number competing.
+- If she may enter a level, has its wins and is old enough for the next, she's offered the next.
+- She's never offered a level below her starting one, or below one that she was allowed to enter and
+  has danced. Once she's old enough for the next, she isn't offered one that `move_up` or `win_limit`
+  has put her out of.
+- Unless you start her in the championship, she's offered it only after she has won the top grade in
+  as many different dances of each shoe as the rules ask for, with all of its wins in each, and none
+  by a link.
 - Wins never close every level of a dance. Only her age, or a championship that closes the grades,
-  can leave her none.
+  can leave her none. Once she's offered the championship, only her age can take it away. If she
+  outgrows one that has closed her grades, she has nothing to enter.
 
-Tested against a separate model, on random rules and careers:
-- Exactly which levels are open. That includes how many wins and how many championship dances are
-  needed, when a lower level closes, and which results were allowed.
-- That the order of the results makes no difference.
+**One dance and another**
+- Add, change or remove results anywhere in her history, and her entries in a dance stay the same,
+  unless those results are in that dance or one with a chain of links to it. A chain matters because
+  a carried win can make a later result count, which is then carried itself.
+- That proof stops at her first championship result, if the rules have `closes_grades`. From then on
+  any dance can matter, by deciding whether she was allowed to dance that championship.
 
-The dates of moves and the wins needed for the next level are tested against the entries that follow
-from them. The other needs, reading the files, refusing a repeated result and the wording of the
-reports are tested by examples. A school of 500 pupils with 180,000 results takes about half a second.
+**Only tested.** On random rules and careers:
+- Exactly which levels are open, against a separate model. Beyond the proofs, that covers that a link
+  does carry a win, that outgrowing a level opens the next, that the championship opens once she has
+  its prerequisites, and just when a lower level or the grades close.
+- The dances and wins needed for the championship, against the same model.
+- The dates of moves and the wins needed for the next level, against the entries that follow.
+- That the order of the results changes no move or need.
+
+Reading a result's places, ties and fields is tested on generated values. The rest of reading the
+files, the other needs, the reason given for a refusal or a move, the wording of the reports and the
+exit codes are tested by examples. A school of 500 pupils with 180,000 results takes about half a
+second.
+
+**Checked at run time.** Rules that make no sense are refused as they're read. `Career.new`,
+`refusal` and `allowed_levels` panic if they're given the number of an event or a level that the
+rules don't have.
