@@ -135,3 +135,12 @@ test outcome_problem {
   " , ,9, , , "                => "no problem"
   ",,9,ages,2,3"               => "no problem"
 }
+
+// The cells are place, tied, competed, merged, group_place and group_competed.
+test "a place in her own group that the whole field's rules out is refused" {
+  last_but_first = "9,,9,levels,1,5"
+  swapped_places = "1,,9,ages,4,5"
+  tie_left_out = "1,3,6,levels,1,5"
+  expect outcome_problem(each(last_but_first, swapped_places, tie_left_out))
+    == "line 2: the group columns don't fit her place and tie in the whole field"
+}
