@@ -234,7 +234,11 @@ fn random_outcome(edit rng: Rng) -> Outcome {
   overall = random_standing(edit rng, 3 + rng.below(7))
   if rng.below(3) > 0 { return Outcome { overall } }
 
-  own_group = random_standing(edit rng, 1 + rng.below(overall.competed))
+  var own_group = random_standing(edit rng, 1 + rng.below(overall.competed))
+  while not own_group.is_within(overall) {
+    own_group = random_standing(edit rng, 1 + rng.below(overall.competed))
+  }
+
   Outcome { overall, merge: Merge { kind: pick(edit rng, MergeKind.all), own_group } }
 }
 

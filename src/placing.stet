@@ -7,13 +7,22 @@ pub type Count = Int where it >= 1, "must be at least 1"
 pub data Standing { competed: Count, place: Count? = none, tied: Count = 1 }
   where if place is some(held) { tied - 1 <= competed - held } else { tied == 1 }
 
+// Whether this could be her standing among some of the dancers in `whole`. Leaving dancers out
+// can't add to those who were ahead of her, level with her or behind her.
+pub fn Standing.is_within(self, whole: Standing) -> Bool {
+  (some(own), some(overall)) = (@place, whole.place) else return @competed <= whole.competed
+  own <= overall
+    and @tied <= whole.tied
+    and @competed - own - @tied <= whole.competed - overall - whole.tied
+}
+
 pub type MergeKind = ages | levels
 
 // Says that several groups danced as one competition, and how she did within her own.
 pub data Merge { kind: MergeKind, own_group: Standing }
 
 pub data Outcome { overall: Standing, merge: Merge? = none }
-  where if merge is some(merged) { merged.own_group.competed <= overall.competed }
+  where if merge is some(merged) { merged.own_group.is_within(overall) }
 
 // Two dancers who tie for 1st are both 1st under `highest_place`, and both 2nd under
 // `lowest_place`.

@@ -79,6 +79,8 @@ fn standing_cells(standing: Standing) -> Text {
   "{place},{standing.tied},{standing.competed}"
 }
 
+const outcome_columns = "place,tied,competed,merged,group_place,group_tied,group_competed"
+
 test "every cell of an outcome is read from its own column" (outcome: Outcome) {
   merge_cells = match outcome.merge {
     some(merge) => "{merge.kind},{standing_cells(merge.own_group)}"
@@ -88,7 +90,7 @@ test "every cell of an outcome is read from its own column" (outcome: Outcome) {
   rules = example_rules()
   pupils = read_pupils(rules, pupils_sheet)
   sheet = """
-    pupil,date,feis,dance,level,place,tied,competed,merged,group_place,group_tied,group_competed
+    pupil,date,feis,dance,level,{outcome_columns}
     Aoife,2027-02-06,Cork,reel,beginner,{standing_cells(outcome.overall)},{merge_cells}
     """
   if outcome.overall.place is not none
@@ -143,4 +145,50 @@ test "a place in her own group that the whole field's rules out is refused" {
   tie_left_out = "1,3,6,levels,1,5"
   expect outcome_problem(each(last_but_first, swapped_places, tie_left_out))
     == "line 2: the group columns don't fit her place and tie in the whole field"
+}
+
+type Rival { marks: Int, is_in_her_group: Bool }
+
+// Her own marks are 1.
+fn standing_among(rivals: [Rival]) -> Standing {
+  Standing {
+    competed: 1 + rivals.size,
+    place: 1 + rivals.count(rival => rival.marks > 1),
+    tied: 1 + rivals.count(rival => rival.marks == 1),
+  }
+}
+
+// Her standings overall and in her group, in every competition that adds up to `more` rivals.
+fn real_standings(rivals: [Rival], more: Int) -> Set<(Standing, Standing)> {
+  own_group = rivals.filter(rival => rival.is_in_her_group)
+  var standings = Set.of([(standing_among(rivals), standing_among(own_group))])
+  if more == 0 { return standings }
+
+  for marks in 0..3 {
+    for is_in_her_group in [true, false] {
+      standings.add_all(real_standings(rivals + [Rival { marks, is_in_her_group }], more - 1))
+    }
+  }
+
+  standings
+}
+
+test "a merged result is read exactly when some competition could have ended that way" {
+  rules = example_rules()
+  pupils = read_pupils(rules, pupils_sheet)
+  real = real_standings([], 4)
+  standings = Set.of(real.map(pair => pair.0))
+  for overall in standings {
+    for own_group in standings {
+      sheet = """
+        pupil,date,feis,dance,level,{outcome_columns}
+        Aoife,2027-02-06,Cork,reel,beginner,{standing_cells(overall)},ages,{standing_cells(own_group)}
+        """
+      if real.has((overall, own_group)) {
+        expect read_results(rules, pupils, sheet)[0].history.size == 1
+      } else {
+        expect read_results(rules, pupils, sheet) fails SheetError { line: 2, .. }
+      }
+    }
+  }
 }
