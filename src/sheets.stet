@@ -154,6 +154,10 @@ fn Row.outcome(self) -> Outcome {
     fail @error("group_place is blank, though she was placed")
   }
 
+  if not own_group.is_within(overall) {
+    fail @error("the group columns don't fit her place and tie in the whole field")
+  }
+
   Outcome { overall, merge: Merge { kind, own_group } }
 }
 
