@@ -192,3 +192,11 @@ test "a merged result is read exactly when some competition could have ended tha
     }
   }
 }
+
+test "a repeated result is refused even if its apostrophe is curly" {
+  expect results_problem("""
+    Aoife,2027-02-06,St Brigid's Feis,reel,beginner,1,,9,,,
+    Aoife,2027-02-06,St Brigid’s Feis,reel,beginner,1,,9,,,
+    """)
+    == "line 3: an earlier line has the same pupil, date, feis, dance and level"
+}
