@@ -1,3 +1,4 @@
+import random
 import ./helpers { Row, career_of, date, example_rules, rules_with }
 
 fn Career.allowed(self, event_name: Str, on: Str) -> List<Text> {
@@ -228,4 +229,53 @@ test "a result below her starting level is no mistake, but one above her level i
 test "nobody has the prerequisites of a championship that isn't held" {
   career = career_of(Rulebook { ..example_rules(), championship: none }, "2014-05-01")
   expect not career.has_prerequisites(date("2027-02-06"))
+}
+
+// Each row has the ways in which one word might be typed.
+const feis_words: List<List<Text>> = [
+  ["St", "ST", "St."],
+  ["Brigid's", "Brigid’s", "Brigids", "Brigid`s"],
+  ["Féile", "FÉILE", "Feile", "Fe\u{301}ile"],
+  ["1", "#1", "(1)"],
+  ["2", "#2", "(2)"],
+  ["Ceilí", "ceili"],
+]
+
+const word_gaps: List<Text> = [" ", "  ", "\u{a0}", "\u{200b} ", "-", " – ", ", ", "\n"]
+
+fn random_spelling(edit rng: random.Rng, words: [Size]) -> Text {
+  var name = ""
+  for word in words {
+    name.add(feis_words[word][rng.below(feis_words[word].size)])
+    name.add(word_gaps[rng.below(word_gaps.size)])
+  }
+
+  name
+}
+
+test "a feis is told from another by its words, and not by how they're typed" (seed: u64) {
+  var rng = random.new(seed)
+  words: List<Size> = List.filled_by(1 + rng.below(4), _ => rng.below(feis_words.size))
+  var other_words = copy words
+  if rng.below(2) == 0 {
+    other_words[rng.below(words.size)] = rng.below(feis_words.size)
+  }
+
+  rules = example_rules()
+  pupil = Pupil { name: "Aoife", born: date("2016-05-01") }
+  performances = [words, other_words].map(name => Performance {
+    date: date("2027-02-06"),
+    feis: random_spelling(edit rng, name),
+    competition: rules.competition("reel", "beginner"),
+    outcome: Outcome { overall: placing.Standing { place: 1, competed: 9 } },
+  })
+
+  if other_words == words {
+    expect Career.new(rules, pupil, performances) fails BadPerformance {
+      index: 1,
+      problem: :repeated,
+    }
+  } else {
+    expect Career.new(rules, pupil, performances).verdicts() == [:win, :win]
+  }
 }
