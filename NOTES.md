@@ -44,6 +44,7 @@ points had to be decided for all of them:
 - Names in the sheets match whatever their case. Two pupils can't share a name.
 - A result that repeats a pupil, date, feis, dance and level is refused, and so is one from before her
   birth, an unknown column or an unknown rule. Nothing is printed until the files are right.
+- Two feis names are the same if they differ only in case, accents, punctuation or spaces.
 - A merged result is refused if more dancers are ahead of her, level with her or behind her in her own
   group than in the whole field. So a tie within her group goes in both `tied` and `group_tied`.
 - Rules are refused if their age limits go down or leave a gap from one level to the next.

@@ -186,9 +186,18 @@ spec fn are_possible(pupil: Pupil, performances: [Performance]) -> Bool {
 
 // The places needn't agree, since she can only have danced it once.
 spec fn is_same_result(a: Performance, b: Performance) -> Bool {
-  a.date == b.date
-    and a.competition == b.competition
-    and unicode.name_key(a.feis) == unicode.name_key(b.feis)
+  a.date == b.date and a.competition == b.competition and feis_key(a.feis) == feis_key(b.feis)
+}
+
+// A feis has no list to be spelled from, so only the letters and digits of its name are compared,
+// without their case or accents.
+fn feis_key(name: Str) -> Text {
+  var key = ""
+  for char in unicode.nfkd(unicode.name_key(name)).chars {
+    if unicode.is_letter(char) or unicode.is_digit(char) { key.push_char(char) }
+  }
+
+  key
 }
 
 fn check_performances(pupil: Pupil, performances: [Performance]) {
@@ -198,12 +207,12 @@ fn check_performances(pupil: Pupil, performances: [Performance]) {
   for index, performance in performances {
     invariant every key: (Date, Text, Competition) {
       seen.has(key) == any earlier in performances[..index] {
-        key == (earlier.date, unicode.name_key(earlier.feis), earlier.competition)
+        key == (earlier.date, feis_key(earlier.feis), earlier.competition)
       }
     }
 
     if performance.date < pupil.born { fail BadPerformance { index, problem: :before_birth } }
-    key = (performance.date, unicode.name_key(performance.feis), performance.competition)
+    key = (performance.date, feis_key(performance.feis), performance.competition)
     if not seen.add(key) { fail BadPerformance { index, problem: :repeated } }
   }
 }
