@@ -114,3 +114,18 @@ test "no wins are asked for in a top grade that she has outgrown" {
   expect needs_in(career, "reel", "2027-12-31") == [:top_grade_wins(1)]
   expect needs_in(career, "reel", "2028-01-01") == []
 }
+
+test "no dances are asked for if the top grade can't be won" {
+  open_top = example_rules().grades[2]
+  top = each(ladder.Level { ..open_top, max_age: 17 }, ladder.Level { ..open_top, placings: [] })
+
+  rules = Rulebook { ..example_rules(), grades: [top] }
+  expect needs_in(career_of(rules, "2005-05-01"), "championship", "2027-02-06") == []
+}
+
+test "no wins are asked for once she's too old for every age group" {
+  rules = rules_with(`"min_age": 15`, `"min_age": 15, "max_age": 17`)
+  career = career_of(rules, "2009-05-01")
+  expect needs_in(career, "reel", "2027-12-31") == [:wins(1, 1)]
+  expect needs_in(career, each("reel", "championship"), "2028-01-01") == []
+}
