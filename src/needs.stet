@@ -9,9 +9,26 @@ pub type Need =
   | dances(shoe: Shoe, count: Int, among: List<Size>)  // to meet a championship prerequisite
   | age(level: Size)                                   // to be old enough for this level
 
+// If the need is for wins, some placing at their level counts, and she isn't too old to dance it.
+spec fn is_within_reach(career: Career, event: Size, need: Need, date: Date) -> Bool {
+  rules = career.rules
+  age = rules.age_on.age(career.pupil.born, date)
+  to_win = match need {
+    :wins(level, _) => rules.levels(event).get(level)
+    :top_grade_wins(_) | :dances(_, _, _) => rules.grades.last()
+    :age(_) => return true
+  }
+
+  to_win is some(level)
+    and level.placings.size > 0
+    and age <= (level.max_age else age)
+    and (any group in rules.age_groups { age <= (group.max_age else age) })
+}
+
 // This is empty if there's nothing to aim for, or no placing that would get her there.
 pub fn remaining(career: Career, event: Size, date: Date) -> List<Need> {
   require event < career.rules.event_count()
+  claim every need in result { is_within_reach(career, event, need, date) }
 
   track = career.tracks[event]
   day = career.day(date)
