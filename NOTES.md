@@ -40,6 +40,7 @@ points had to be decided for all of them:
 - In a merge of levels, a win belongs to the level that she entered.
 - Someone born on February 29 turns a year older on March 1 in other years.
 - The report lists a compulsory move until she dances the new level, and the next one to come.
+- No win is listed as needed at a level where no placing counts, or that she's too old to dance.
 - Results from one day are printed in the order that they're listed.
 - Names in the sheets match whatever their case. Two pupils can't share a name.
 - A result that repeats a pupil, date, feis, dance and level is refused, and so is one from before her

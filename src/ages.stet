@@ -54,3 +54,5 @@ pub data AgeGroup { name: Text, min_age: Age = 0, max_age: Age? = none }
   where min_age <= (max_age else min_age), "min_age is above max_age"
 
 pub fn AgeGroup.admits(self, age: Int) -> Bool { is_within(age, @min_age, @max_age) }
+
+pub fn AgeGroup.is_outgrown(self, age: Int) -> Bool { @max_age is some(oldest) and age > oldest }

@@ -461,6 +461,7 @@ fn Model.top_wins_lacking(self, dance: Size) -> Int {
 fn Model.prerequisite(self, shoe: Shoe) -> Need? {
   championship = try @rules.championship
   if @is_admitted or @age > (championship.levels.last()?.max_age else @age) { return none }
+  if @age > (@rules.grades.last()?.max_age else @age) { return none }
 
   var count = if shoe == :soft { championship.soft_shoe } else { championship.hard_shoe }
   var among = List<Size>()

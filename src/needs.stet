@@ -34,9 +34,12 @@ pub fn remaining(career: Career, event: Size, date: Date) -> List<Need> {
   day = career.day(date)
   level = track.highest(day)
   if track.ladder[level].is_outgrown(day.age) { return [] }
+  if career.rules.age_groups.all(group => group.is_outgrown(day.age)) { return [] }
 
   if event == career.rules.championship_event() {
     if not career.has_prerequisites(date) {
+      top = career.rules.grades[career.rules.top_grade()]
+      if top.placings.is_empty() or top.is_outgrown(day.age) { return [] }
       return Shoe.all.filter_map(shoe => prerequisite(career, shoe, date))
     }
   } else if career.are_grades_closed(date) {
