@@ -36,3 +36,16 @@ test "a need for several wins or dances says how many" {
   expect lines.has("hornpipe novice needs 3 wins in novice for prizewinner")
   expect lines.has("championship - needs to win prizewinner in 2 soft shoe dances (reel, slip jig)")
 }
+
+test "a win that a raised starting level takes from a linked dance is flagged" {
+  career = career_of(
+    example_rules(),
+    "2019-05-01",
+    [("light jig", "novice")],
+    [("2026-02-07", "light jig", "beginner", 1, 9)],
+  )
+
+  expect entry_lines(career, "2027-03-17").filter(line => line.starts_with("Check")) == [
+    "Check 2026-02-07 Feis, beginner light jig: not counted, below the starting level, so it isn't carried to single jig",
+  ]
+}
