@@ -497,3 +497,30 @@ test "the dances and wins that she's said to need for the championship are the m
     }
   }
 }
+
+// The teacher's records are in order, and then she moves the pupil up in one dance.
+test "a raised starting level changes no other event's entries without a warning" (seed: u64) {
+  life = random_life(seed)
+  results = life
+    .career(_ => true).history
+    .filter(judged => judged.verdict is not :not_allowed(_))
+    .map(judged => judged.performance)
+  before = Career.new(life.rules, life.pupil, results)
+  for dance in 0..life.rules.dances.size {
+    for level in before.tracks[dance].start + 1..life.rules.grades.size {
+      var pupil = copy life.pupil
+      pupil.starts.retain(start => start.event != dance)
+      pupil.starts.push(Competition { event: dance, level })
+
+      raised = Career.new(life.rules, pupil, results)
+      first_warning = raised.history.first_where(judged => raised.mistake(judged) is not none)
+      for today in feis_dates() {
+        if first_warning is some(warning) and warning.performance.date < today { break }
+        for event in 0..life.rules.event_count() {
+          if event == dance { continue }
+          expect raised.allowed_levels(event, today) == before.allowed_levels(event, today)
+        }
+      }
+    }
+  }
+}
