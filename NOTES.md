@@ -31,8 +31,9 @@ points had to be decided for all of them:
 - Once she has danced a level, the ones below it are closed, whatever `move_up` says.
 - Only placings and age move her up. A rule such as "one year as a beginner" is applied by raising her
   starting level.
-- Results below her starting level don't count, and aren't flagged. Nor are her old grade results if
-  she starts in a championship that closes the grades.
+- Results below her starting level don't count. They're flagged only if a link would have carried
+  one to another dance as a win. Her old grade results aren't flagged if she starts in a championship
+  that closes the grades.
 - A linked win counts only if that level was open to her in the other dance that day. It isn't passed
   along a second link, and a top grade win is never carried. But a result at a level that it opened
   counts as usual, so one dance can matter to another through a chain of links.

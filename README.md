@@ -20,8 +20,9 @@ a library in src/, with a small command.
       championship  -            needs to win prizewinner in 1 hard shoe dance (treble jig, hornpipe)
 
 A line that begins with "Check" is a result at a level that the pupil couldn't have entered, which
-usually means that a level is mistyped or an earlier win is missing. `placings` says
-[why each result did or didn't count](example/placings.txt).
+usually means that a level is mistyped or an earlier win is missing. If it says that a win isn't
+carried to a linked dance, and the win was real, check her starting level in that dance too.
+`placings` says [why each result did or didn't count](example/placings.txt).
 
 It exits with 1 for a mistake in a file, 2 for a wrong command or a file that can't be read, and 3
 if its output was lost. A reader that stops early, such as `head`, ends it with the usual 141.

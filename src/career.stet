@@ -295,13 +295,31 @@ fn Career.judge(self, performance: Performance) -> Verdict {
 }
 
 // Why a result wasn't allowed, if that points to a wrong level or a missing result in the records.
-// One from below where she starts is just older than they are.
+// One from below where she starts is just older than they are, unless another dance misses it.
 pub fn Career.mistake(self, judged: Judged) -> Refusal? {
   match judged.verdict {
-    :win | :no_win(_) | :not_allowed(:level(:below_start)) => none
+    :win | :no_win(_) => none
+    :not_allowed(:level(:below_start)) if @missed_links(judged).is_empty() => none
     :not_allowed(:is_championship_dancer) if @starts_in_championship() => none
     :not_allowed(refusal) => refusal
   }
+}
+
+// The dances that this result would have been a win in, if it weren't below her starting level in
+// its own. A starting level has no date, so only her teacher knows whether it was one.
+pub fn Career.missed_links(self, judged: Judged) -> List<Size> {
+  if judged.verdict is not :not_allowed(:level(:below_start)) { return [] }
+
+  danced = judged.performance
+  thresholds = @rules.level(danced.competition).placings
+  if @rules.judging.shortfall(thresholds, danced.outcome) is not none { return [] }
+
+  var missed = List<Size>()
+  for event in 0..@rules.dances.size {
+    if @is_carried(danced, event) { missed.push(event) }
+  }
+
+  missed
 }
 
 pub fn Career.day(self, date: Date) -> Day {

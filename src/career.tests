@@ -279,3 +279,15 @@ test "a feis is told from another by its words, and not by how they're typed" (s
     expect Career.new(rules, pupil, performances).verdicts() == [:win, :win]
   }
 }
+
+test "a result below her starting level is no mistake if it would change no linked dance" {
+  (single_jig, place) = each(("novice", 1), ("beginner", 4))
+  career = career_of(
+    example_rules(),
+    "2016-05-01",
+    [("light jig", "novice"), ("single jig", single_jig)],
+    [("2026-02-07", "light jig", "beginner", place, 9)],
+  )
+
+  expect career.mistake(career.history[0]) is none
+}

@@ -2,7 +2,7 @@
 import printf
 import time { Date }
 import unicode
-import ./career { Career, Judged, Refusal, Verdict }
+import ./career { Career, Judged, Refusal }
 import ./moves { Move }
 import ./needs { Need }
 import ./placing { Outcome, Standing }
@@ -27,8 +27,8 @@ fn pupil_entries(career: Career, date: Date) -> Text {
   var text = line("{career.pupil.name}, age {career.day(date).age}: {groups.join(" or ")}")
   text.add(indented_table(rows))
   for judged in career.history {
-    if judged.performance.date < date and career.mistake(judged) is some(refusal) {
-      text.add(line("  Check {title(career.rules, judged)}: not counted, {reason(refusal)}"))
+    if judged.performance.date < date and career.mistake(judged) is not none {
+      text.add(line("  Check {title(career.rules, judged)}: {verdict_text(career, judged)}"))
     }
   }
 
@@ -91,7 +91,7 @@ fn pupil_placings(career: Career) -> Text {
   rows: List<List<Text>> = career.history.map(judged => [
     title(career.rules, judged),
     outcome_text(judged.performance.outcome),
-    verdict_text(judged.verdict),
+    verdict_text(career, judged),
   ])
 
   line(career.pupil.name) + indented_table(rows)
@@ -109,15 +109,20 @@ fn standing_text(standing: Standing) -> Text {
   "{place} of {standing.competed}{tie}"
 }
 
-fn verdict_text(verdict: Verdict) -> Text {
-  match verdict {
+fn verdict_text(career: Career, judged: Judged) -> Text {
+  match judged.verdict {
     :win => "a win"
     :no_win(:unplaced) => "no win"
     :no_win(:placed_too_low) => "no win, that place doesn't count"
     :no_win(:lost_on_tie) => "no win, the tie counts as a lower place"
     :no_win(:too_few(needed)) => "no win, {needed} had to compete"
-    :not_allowed(refusal) => "not counted, {reason(refusal)}"
+    :not_allowed(refusal) => "not counted, {reason(refusal)}{missed_text(career, judged)}"
   }
+}
+
+fn missed_text(career: Career, judged: Judged) -> Text {
+  names = career.missed_links(judged).map(event => career.rules.event_name(event))
+  if names.is_empty() { "" } else { ", so it isn't carried to {names.join(" or ")}" }
 }
 
 fn title(rules: Rulebook, judged: Judged) -> Text {
