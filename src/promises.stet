@@ -2,6 +2,25 @@
 // `follows_from` its results, which `Career.new` claims of every career that it makes.
 part of career
 
+// She's never offered a level that she's the wrong age for. This reads the limits straight from the
+// rules, so that it doesn't depend on how the code looks them up.
+pub proof fn entry_fits_her_age(career: Career, offered: Competition, date: Date) {
+  spec rules = career.rules
+  spec age = rules.age_on.age(career.pupil.born, date)
+
+  require career.is_allowed(offered, date)
+
+  claim any group in rules.age_groups { group.min_age <= age <= (group.max_age else age) }
+  claim if offered.event < rules.dances.size {
+    rules.grades.get(offered.level) is some(grade)
+      and grade.min_age <= age <= (grade.max_age else age)
+  } else {
+    rules.championship is some(championship)
+      and championship.levels.get(offered.level) is some(level)
+      and level.min_age <= age <= (level.max_age else age)
+  }
+}
+
 // Nobody moves up out of a small field, or on too few wins. If she may enter a level above the one
 // where she started, and hasn't outgrown the one below it, then she has as many separate placings
 // in that one as it asks for.
