@@ -4,6 +4,10 @@
 SPEC.md names no organization, so whatever organizations differ on goes in a rules file. These
 points had to be decided for all of them:
 
+- **Should a move that the teacher makes have a date?** Here a starting level applies to all of the
+  pupil's listed results. So raising her single jig to novice also carries her earlier novice light
+  jig wins into it, and can offer her prizewinner with no warning. A date would settle that, but the
+  pupils file would need a place for it.
 - **Does a result count if the pupil wasn't allowed to enter that level?** Here it doesn't, and the
   teacher is told. Otherwise one mistyped level would move a pupil up for good.
 - **What if a pupil has to move up, but is too young for the next level?** Here she stays where she
@@ -14,6 +18,17 @@ points had to be decided for all of them:
   `closes_grades` says, so she has nothing to enter. That goes against the aim of rule 5, but
   reopening them could offer entries that the organization forbids. It takes rules whose last
   championship level has a `max_age`.
+- **Is a result a repeat if its feis is named in other words,** as "Brigid's Feis" and "St Brigid's
+  Feis"? Here it counts twice, against rule 6, since she can dance two feiseanna in a day. Allowing
+  one feis a day would stop that.
+- **Is a tie in a merged field also one in her own group?** Here it's only so if `group_tied` says it
+  is, since the other dancer may be from the other group. Under `lowest_place` and `own_group`, a
+  forgotten `group_tied` can make a win. It could be required whenever `tied` is given.
+- **Which rule judges a merge of both ages and levels?** Here the teacher has to call it one or the
+  other.
+- **May one dance matter to another with no link between the two?** Here it can, by making a later
+  result count that's then carried along another link, or that closes the grades. The alternative
+  is to count results that she wasn't allowed to enter.
 
 ## Rules that must always hold
 1. A placing moves my pupil up only when the required number actually competed.

@@ -30,7 +30,9 @@ if its output was lost. A reader that stops early, such as `head`, ends it with 
 ## The files
 **Pupils** is a CSV file in UTF-8, with the columns `name` and `born` (as 2016-05-14). A column that's
 named after a dance, or `championship`, gives the level that she starts at. Use it when you don't
-have all her old results, or have moved her up yourself. Blank means the lowest grade.
+have all her old results, or have moved her up yourself. Blank means the lowest grade. It has no
+date, so it applies to all of her listed results. If you move her up in a dance that a link leads to,
+her old wins at that level are carried to it too, and may move her further than you meant.
 
 **Results** is another, in any order. Either file may also have a `notes` column.
 
@@ -97,7 +99,7 @@ the rest of the report.
 
 ## What's proved and what's tested
 The proofs are about the library, for any rules and results. They start from the values that
-`Career.new` is given, and end at its entries, age groups and verdicts. Most are stated in
+`Career.new` is given, and end at its entries, age groups, verdicts and needs. Most are stated in
 [src/promises.stet](src/promises.stet), or on `Career.new`. They cover the calls that return, so
 they don't rule out a crash.
 
@@ -106,7 +108,8 @@ they don't rule out a crash.
   rules for ties and merges, and she was allowed to enter. Its verdict says the same.
 - Each win counts exactly once in its own dance, and at most once in each dance that it's linked to.
 - A list of results is refused exactly when it repeats a date, feis, dance and level, or has one from
-  before her birth. A result that's listed again under another name for the feis isn't noticed.
+  before her birth. Telling that two spellings name one feis is only tested, and a result that's
+  listed again under other words for the feis isn't noticed.
 - Her entries for a date don't depend on the order of her results, or on any from that date on.
 
 **What she's offered**
@@ -125,6 +128,8 @@ they don't rule out a crash.
 - Wins never close every level of a dance. Only her age, or a championship that closes the grades,
   can leave her none. Once she's offered the championship, only her age can take it away. If she
   outgrows one that has closed her grades, she has nothing to enter.
+- She's never told to win a level where no placing counts, or that she's too old to dance. That she's
+  told of every win that she needs is only tested.
 
 **One dance and another**
 - Add, change or remove results anywhere in her history, and her entries in a dance stay the same,
@@ -140,8 +145,10 @@ they don't rule out a crash.
 - The dances and wins needed for the championship, against the same model.
 - The dates of moves and the wins needed for the next level, against the entries that follow.
 - That the order of the results changes no move or need.
+- That raising her starting level in one dance changes no other event without a "Check" line.
 
-Reading a result's places, ties and fields is tested on generated values. The rest of reading the
+Reading a result's places, ties and fields is tested on generated values, and refusing a merged
+result that can't have happened is tested on every field of up to five. The rest of reading the
 files, the other needs, the reason given for a refusal or a move, the wording of the reports and the
 exit codes are tested by examples. A school of 500 pupils with 180,000 results takes about half a
 second.
