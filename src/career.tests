@@ -182,7 +182,6 @@ test "a result can close another dance, by making a later championship count" {
   expect qualified.allowed("slip jig", "2027-03-07") == []
 }
 
-// NOTES.md has this as an open question.
 test "the grades stay closed after she outgrows the championship" {
   levels = [ladder.Level { name: "junior", max_age: 12 }]
   junior = rulebook.Championship { soft_shoe: 1, hard_shoe: 0, closes_grades: true, levels }
