@@ -8,10 +8,31 @@ import ./ladder { Day, Mark, Track }
 import ./placing { Outcome, Shortfall }
 import ./rulebook { Competition, Rulebook, Shoe }
 
+// Her teacher moves her up to a level, on the date `from` or as soon after as she's old enough.
+pub data DatedMove { to: Competition, from: Date }
+
 // `starts` has her level in each event when her results begin. Otherwise she starts in the lowest
-// grade, and has yet to qualify for the championship.
-pub data Pupil { name: Text, born: Date, starts: List<Competition> = [] }
-  where every start in starts { starts.count(other => other.event == start.event) == 1 }
+// grade, and has yet to qualify for the championship. `moves` can be in any order.
+pub data Pupil {
+  name: Text,
+  born: Date,
+  starts: List<Competition> = [],
+  moves: List<DatedMove> = [],
+}
+  where every start in starts { starts.count(other => other.event == start.event) == 1 },
+    are_rising(starts, moves)
+
+// Within an event, each move is above her starting level, and the later of two is the higher.
+pub fn are_rising(starts: [Competition], moves: [DatedMove]) -> Bool {
+  moves.all(move => {
+    starts.all(start => start.event != move.to.event or start.level < move.to.level)
+      and moves.count(other => {
+        other.to.event == move.to.event
+          and other.from <= move.from
+          and other.to.level >= move.to.level
+      }) == 1
+  })
+}
 
 pub data Performance { date: Date, feis: Text, competition: Competition, outcome: Outcome }
 
@@ -129,7 +150,7 @@ spec fn Career.agrees_with(self, judged: Judged) -> Bool {
 
 // The performances can be in any order.
 pub fn Career.new(rules: Rulebook, pupil: Pupil, performances: [Performance]) -> Career {
-  require pupil.starts.all(start => rules.has(start))
+  require pupil.starts.all(start => rules.has(start)), pupil.moves.all(move => rules.has(move.to))
   require performances.all(performance => rules.has(performance.competition))
   claim if succeeds { result.rules == rules and result.pupil == pupil }
 
@@ -153,6 +174,7 @@ pub fn Career.new(rules: Rulebook, pupil: Pupil, performances: [Performance]) ->
   tracks = List.filled_by(rules.event_count(), event => Track {
     ladder: rules.levels(event),
     start: pupil.start_in(event) else 0,
+    moves: pupil.moves_in(rules, event),
   })
 
   var career = Career { rules, pupil, tracks }
@@ -175,6 +197,19 @@ pub fn Career.new(rules: Rulebook, pupil: Pupil, performances: [Performance]) ->
 
 fn Pupil.start_in(self, event: Size) -> Size? {
   @starts.first_where(start => start.event == event)?.level
+}
+
+// Her moves in one event, each dated when it takes effect.
+fn Pupil.moves_in(self, rules: Rulebook, event: Size) -> List<Mark> {
+  var marks = List<Mark>()
+  for move in @moves {
+    if move.to.event != event { continue }
+
+    old_enough = rules.age_on.first_date_aged(@born, rules.level(move.to).min_age) else continue
+    marks.push(Mark { level: move.to.level, date: max(move.from, old_enough) })
+  }
+
+  marks
 }
 
 spec fn are_possible(pupil: Pupil, performances: [Performance]) -> Bool {
@@ -379,6 +414,10 @@ pub fn Career.refusal(self, competition: Competition, date: Date) -> Refusal? {
   require @rules.has(competition)
   claim (result is none) == @is_allowed(competition, date)
 
+  // Her teacher's own move is the reason to give, whatever else also closes the level.
+  track = @tracks[competition.event]
+  if track.is_moved_past(competition.level, date) { return :level(:moved_up) }
+
   day = @day(date)
   if not @rules.age_groups.any(group => group.admits(day.age)) { return :no_age_group }
   if competition.event == @rules.championship_event() {
@@ -387,7 +426,7 @@ pub fn Career.refusal(self, competition: Competition, date: Date) -> Refusal? {
     return :is_championship_dancer
   }
 
-  :level(try @tracks[competition.event].refusal(competition.level, day))
+  :level(try track.refusal(competition.level, day))
 }
 
 // The levels that she may enter in one event, lowest first.

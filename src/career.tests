@@ -290,3 +290,71 @@ test "a result below her starting level is no mistake if it would change no link
 
   expect career.mistake(career.history[0]) is none
 }
+
+test "a linked win from before a dated move isn't carried to her new level, but a later one is" {
+  (won_on, level) = each(("2026-10-10", "novice"), ("2027-01-01", "prizewinner"))
+  career = career_of(
+    example_rules(),
+    "2016-05-14",
+    [("light jig", "novice")],
+    [(won_on, "light jig", "novice", 1, 8)],
+    [("single jig", "novice", "2027-01-01")],
+  )
+
+  expect career.allowed("single jig", "2026-12-31") == ["beginner"]
+  expect career.allowed("single jig", "2027-03-17") == [level]
+}
+
+test "a win from before a dated move is still carried from her old level" {
+  career = career_of(
+    example_rules(),
+    "2016-05-14",
+    rows: [("2026-10-10", "light jig", "beginner", 2, 11)],
+    moves: [("light jig", "novice", "2026-12-01")],
+  )
+
+  expect career.allowed("light jig", "2026-11-30") == ["beginner", "novice"]
+  expect career.allowed("light jig", "2026-12-01") == ["novice"]
+  expect career.allowed("single jig", "2027-01-01") == ["novice"]
+}
+
+test "a dated move waits until she's old enough, and opens no level on the way" {
+  career = career_of(example_rules(), "2020-06-01", moves: [("reel", "prizewinner", "2026-11-01")])
+  expect career.allowed("reel", "2027-12-31") == ["beginner"]
+  expect career.allowed("reel", "2028-01-01") == ["prizewinner"]
+}
+
+test "a dated move doesn't bring her down from a level that she has won or grown into" {
+  moves = [("reel", "novice", "2027-01-01"), ("hornpipe", "beginner", "2029-01-01")]
+  career = career_of(
+    example_rules(),
+    "2016-05-14",
+    rows: [("2026-02-07", "reel", "beginner", 1, 9), ("2026-03-07", "reel", "novice", 1, 9)],
+    moves: moves,
+  )
+
+  expect career.allowed("reel", "2027-01-01") == ["prizewinner"]
+  expect career.allowed("hornpipe", "2029-01-01") == ["novice"]
+}
+
+test "a result below a dated move is flagged from its day, whatever else is wrong with it" {
+  (born, starts) = each(
+    ("2016-05-14", List<(Str, Str)>()),
+    ("2010-05-14", []),
+    ("2025-05-14", []),
+    ("2016-05-14", [("reel", "novice")]),
+    ("2016-05-14", [("championship", "preliminary")]),
+  )
+
+  career = career_of(
+    rules_with(`"prizewinner", "min_age": 7`, `"prizewinner"`),
+    born,
+    starts,
+    [("2027-02-05", "reel", "beginner", 1, 9), ("2027-02-06", "reel", "beginner", 1, 9)],
+    [("reel", "prizewinner", "2027-02-06")],
+  )
+
+  expect career.verdicts()[0] != :not_allowed(:level(:moved_up))
+  expect career.verdicts()[1] == :not_allowed(:level(:moved_up))
+  expect career.mistake(career.history[1]) == :level(:moved_up)
+}

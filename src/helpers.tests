@@ -1,6 +1,6 @@
 // What the tests of several modules share.
 import time { Date }
-import ./career { Career, Performance, Pupil }
+import ./career { Career, DatedMove, Performance, Pupil }
 import ./placing { Count, Outcome, Standing }
 import ./rulebook { Rulebook }
 
@@ -24,11 +24,16 @@ pub fn career_of(
   born: Str,
   starts: [(Str, Str)] = [],
   rows: [Row] = [],
+  moves: [(Str, Str, Str)] = [],
 ) -> Career {
   pupil = Pupil {
     name: "Aoife",
     born: date(born),
     starts: starts.map(((event, level)) => rules.competition(event, level)),
+    moves: moves.map(((event, level, from)) => DatedMove {
+      to: rules.competition(event, level),
+      from: date(from),
+    }),
   }
 
   performances = rows.map(((on, event, level, place, competed)) => Performance {

@@ -43,8 +43,13 @@ pub data Day { date: Date, age: Int }
 pub data Mark { level: Size, date: Date }
 
 // A question about a day only looks at the marks before it, so one Track answers for any day.
-pub data Track { ladder: Ladder, start: Size, wins: List<Mark> = [], appearances: List<Mark> = [] }
-  where start < ladder.size
+pub data Track {
+  ladder: Ladder,
+  start: Size,
+  moves: List<Mark> = [],  // Her teacher's. Unlike the other marks, these count on their own day.
+  wins: List<Mark> = [],
+  appearances: List<Mark> = [],
+} where start < ladder.size, every move in moves { move.level < ladder.size }
 
 // Why a level can't be entered.
 pub type Refusal = below_start | too_young | too_old | not_qualified | moved_up
@@ -63,8 +68,15 @@ pub fn Track.has_wins(self, level: Size, date: Date) -> Bool {
   @wins_before(level, date) >= @ladder[level].wins
 }
 
+// Whether her teacher has moved her to a level above this one.
+pub fn Track.is_moved_past(self, level: Size, date: Date) -> Bool {
+  @moves.any(move => move.level > level and move.date <= date)
+}
+
 // Whether a pupil at this level may go on to the next.
 fn Track.may_leave(self, level: Size, day: Day) -> Bool {
+  if @is_moved_past(level, day.date) { return true }
+
   level < @ladder.size - 1
     and day.age >= @ladder[level + 1].min_age
     and (@has_wins(level, day.date) or @ladder[level].is_outgrown(day.age))
@@ -99,7 +111,7 @@ pub fn Track.highest(self, day: Day) -> Size {
 fn Track.has_left(self, level: Size, date: Date) -> Bool {
   require level < @ladder.size - 1
 
-  @is_move_due(level, date) or @has_danced(level + 1, date)
+  @is_move_due(level, date) or @is_moved_past(level, date) or @has_danced(level + 1, date)
 }
 
 // The age and level rules, as a rulebook would word them.

@@ -4,7 +4,7 @@
 import random { Rng }
 import time { Date }
 import ./ages { AgeGroup, AgeRule }
-import ./career { Career, Performance, Pupil }
+import ./career { Career, DatedMove, Performance, Pupil }
 import ./helpers { date }
 import ./ladder { Day, Level, MoveRule, Track }
 import ./moves
@@ -23,6 +23,7 @@ type Card {
 type Model {
   rules: Rulebook,
   born: Date,
+  moves: List<DatedMove>,
   cards: List<Card>,
   is_admitted: Bool,
   is_champion: Bool,
@@ -46,7 +47,14 @@ fn Model.new(rules: Rulebook, pupil: Pupil) -> Model {
   }
 
   is_placed = pupil.starts.any(start => start.event == rules.dances.size)
-  Model { rules, born: pupil.born, cards, is_admitted: is_placed, is_champion: is_placed }
+  Model {
+    rules,
+    born: pupil.born,
+    moves: pupil.moves,
+    cards,
+    is_admitted: is_placed,
+    is_champion: is_placed,
+  }
 }
 
 fn Model.begin_day(edit self, today: Date) {
@@ -58,6 +66,14 @@ fn Model.begin_day(edit self, today: Date) {
 
   age = @born.months_until(taken_on) / 12
   @age = age
+  for move in @moves {
+    edit card = @cards[move.to.event]
+    if today < move.from or age < card.levels[move.to.level].min_age { continue }
+
+    card.lowest = max(card.lowest, move.to.level)
+    card.highest = max(card.highest, move.to.level)
+  }
+
   for edit card in @cards {
     while card.levels.get(card.highest + 1) is some(next) and age >= next.min_age {
       level = card.levels[card.highest]
@@ -254,6 +270,21 @@ fn feis_dates() -> List<Date> {
   dates
 }
 
+// Some moves fall on a feis date, and some on the day before one.
+fn random_moves(edit rng: Rng, event: Size, lowest: Size, level_count: Size) -> List<DatedMove> {
+  dates = feis_dates()
+  var moves = List<DatedMove>(), at = rng.below(dates.size)
+  for level in lowest..level_count {
+    if at >= dates.size or rng.below(2) == 0 { continue }
+
+    from = dates[at].plus_days(-rng.below(2)) else panic("it's within the calendar")
+    moves.push(DatedMove { to: Competition { event, level }, from })
+    at += 2 + rng.below(12)
+  }
+
+  moves
+}
+
 // `allowed` is what the model allowed on each feis date, in each event.
 type Life {
   rules: Rulebook,
@@ -268,9 +299,17 @@ fn random_life(seed: u64) -> Life {
   rules = random_rules(edit rng)
   born = date(pick(edit rng, ["2019-01-01", "2016-02-29", "2018-07-15", "2015-12-31"]))
   var pupil = Pupil { name: "Aoife", born }
+  has_moves = rng.below(2) == 0
   for event, card in Model.new(rules, pupil).cards {
+    var lowest_move = 0
     if rng.below(5) == 0 {
-      pupil.starts.push(Competition { event, level: rng.below(card.levels.size) })
+      level = rng.below(card.levels.size)
+      pupil.starts.push(Competition { event, level })
+      lowest_move = level + 1
+    }
+
+    if has_moves and event < rules.dances.size {
+      pupil.moves.append(random_moves(edit rng, event, lowest_move, card.levels.size))
     }
   }
 
@@ -508,6 +547,9 @@ test "a raised starting level changes no other event's entries without a warning
   before = Career.new(life.rules, life.pupil, results)
   for dance in 0..life.rules.dances.size {
     for level in before.tracks[dance].start + 1..life.rules.grades.size {
+      // A starting level has to stay below her dated moves.
+      if life.pupil.moves.any(move => move.to.event == dance and move.to.level <= level) { break }
+
       var pupil = copy life.pupil
       pupil.starts.retain(start => start.event != dance)
       pupil.starts.push(Competition { event: dance, level })

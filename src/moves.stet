@@ -3,7 +3,7 @@ import time { Date }
 import ./career { Career }
 import ./ladder { Level, Track }
 
-pub type Cause = wins | age
+pub type Cause = wins | age | teacher
 
 // From the date `from`, she can't enter any level below `to`.
 pub data Move { to: Size, from: Date, cause: Cause }
@@ -16,14 +16,22 @@ pub fn compulsory(career: Career, event: Size, date: Date) -> List<Move> {
   if career.allowed_levels(event, date).is_empty() { return [] }
 
   track = career.tracks[event]
+  danced = last_danced(track, date)
   var moves = List<Move>()
-  for level in last_danced(track, date)..track.ladder.size - 1 {
+  for level in danced..track.ladder.size - 1 {
     if by_wins(career, track, level, date) is some(from) {
       moves.push(Move { to: level + 1, from, cause: :wins })
     }
 
     if by_age(career, track.ladder[level]) is some(from) {
       moves.push(Move { to: level + 1, from, cause: :age })
+    }
+  }
+
+  // These come last, so that wins or age is named where two moves share a level and a date.
+  for mark in track.moves {
+    if mark.level > danced {
+      moves.push(Move { to: mark.level, from: mark.date, cause: :teacher })
     }
   }
 

@@ -90,3 +90,43 @@ test "outgrowing every level at once is no move" {
   career = career_of(Rulebook { ..example_rules(), grades }, "2012-05-01")
   expect moves_in(career, "reel", "2027-03-01") == []
 }
+
+test "her teacher's move is listed from when it takes effect until she dances its level" {
+  career = career_of(
+    example_rules(),
+    "2020-06-01",
+    rows: [("2028-02-05", "reel", "prizewinner", 8, 9)],
+    moves: [("reel", "novice", "2026-10-01"), ("reel", "prizewinner", "2026-11-01")],
+  )
+
+  expect moves_in(career, "reel", "2026-09-30") == ["novice from 2026-10-01 by teacher"]
+  expect moves_in(career, "reel", "2026-11-01")
+    == ["novice from 2026-10-01 by teacher", "prizewinner from 2028-01-01 by teacher"]
+  expect moves_in(career, "reel", "2028-02-05") == ["prizewinner from 2028-01-01 by teacher"]
+  expect moves_in(career, "reel", "2028-02-06") == []
+}
+
+test "the earliest move to a level is named, and on one date it isn't the teacher's" {
+  (from, reel, hornpipe) = each(
+    ("2027-12-31", "2027-12-31 by teacher", "2027-12-31 by teacher"),
+    ("2028-01-01", "2028-01-01 by wins", "2028-01-01 by age"),
+    ("2028-01-02", "2028-01-01 by wins", "2028-01-01 by age"),
+  )
+
+  career = career_of(
+    example_rules(),
+    "2015-05-01",
+    rows: [("2027-02-06", "reel", "beginner", 1, 9)],
+    moves: [("reel", "novice", from), ("hornpipe", "novice", from)],
+  )
+
+  on = each("2027-03-01", "2028-03-01")
+  expect moves_in(career, "reel", on) == ["novice from {reel}"]
+  expect moves_in(career, "hornpipe", on) == ["novice from {hornpipe}"]
+}
+
+test "her teacher's move into the lowest level isn't listed" {
+  career = career_of(example_rules(), "2019-05-01", moves: [("reel", "beginner", "2027-01-01")])
+  expect moves_in(career, "reel", each("2026-03-01", "2027-03-01"))
+    == ["novice from 2032-01-01 by age"]
+}
