@@ -335,7 +335,9 @@ pub fn Career.mistake(self, judged: Judged) -> Refusal? {
   match judged.verdict {
     :win | :no_win(_) => none
     :not_allowed(:level(:below_start)) if @missed_links(judged).is_empty() => none
-    :not_allowed(:is_championship_dancer) if @starts_in_championship() => none
+    :not_allowed(:is_championship_dancer)
+      if @starts_in_championship() and not @is_moved_to_championship(judged.performance.date) =>
+        none
     :not_allowed(refusal) => refusal
   }
 }
@@ -382,9 +384,15 @@ fn Career.starts_in_championship(self) -> Bool {
   @pupil.start_in(@rules.championship_event()) is not none
 }
 
+fn Career.is_moved_to_championship(self, date: Date) -> Bool {
+  @tracks.get(@rules.championship_event()) is some(track)
+    and track.moves.any(move => move.date <= date)
+}
+
 pub fn Career.has_prerequisites(self, date: Date) -> Bool {
   championship = @rules.championship else return false
   @starts_in_championship()
+    or @is_moved_to_championship(date)
     or (@dances_won(:soft, date) >= championship.soft_shoe
       and @dances_won(:hard, date) >= championship.hard_shoe)
 }
@@ -392,6 +400,7 @@ pub fn Career.has_prerequisites(self, date: Date) -> Bool {
 pub fn Career.are_grades_closed(self, date: Date) -> Bool {
   @rules.championship_closes_grades()
     and (@starts_in_championship()
+      or @is_moved_to_championship(date)
       or @tracks[@rules.championship_event()].appearances.any(appearance => appearance.date < date))
 }
 

@@ -358,3 +358,30 @@ test "a result below a dated move is flagged from its day, whatever else is wron
   expect career.verdicts()[1] == :not_allowed(:level(:moved_up))
   expect career.mistake(career.history[1]) == :level(:moved_up)
 }
+
+test "a dated move into the championship needs no prerequisites, and may close the grades" {
+  closes = each(true, false)
+  rules = rules_with(`"closes_grades": true`, "\"closes_grades\": {closes}")
+
+  // If she's born in 2018, she's first old enough on that day.
+  (born, from) = each(("2014-05-01", "2027-01-01"), ("2018-05-01", "2025-06-01"))
+  level = each("preliminary", "open")
+  career = career_of(rules, born, [("reel", "novice")], moves: [("championship", level, from)])
+
+  expect career.allowed("championship", "2026-12-31") == []
+  expect career.allowed("reel", "2026-12-31") == ["novice"]
+  expect career.allowed("championship", "2027-01-01") == [level]
+  expect career.allowed("reel", "2027-01-01").is_empty() == closes
+}
+
+test "a grade result is flagged from the day of a dated move in the championship" {
+  career = career_of(
+    example_rules(),
+    "2016-05-01",
+    each(List<(Str, Str)>(), [("championship", "preliminary")]),
+    [("2027-02-05", "reel", "beginner", 1, 9), ("2027-02-06", "hornpipe", "beginner", 1, 9)],
+    [("championship", "open", "2027-02-06")],
+  )
+
+  expect career.history.map(judged => career.mistake(judged)) == [none, :is_championship_dancer]
+}

@@ -72,6 +72,10 @@ fn Model.begin_day(edit self, today: Date) {
 
     card.lowest = max(card.lowest, move.to.level)
     card.highest = max(card.highest, move.to.level)
+    if move.to.event == @rules.dances.size {
+      @is_admitted = true
+      @is_champion = true
+    }
   }
 
   for edit card in @cards {
@@ -308,7 +312,7 @@ fn random_life(seed: u64) -> Life {
       lowest_move = level + 1
     }
 
-    if has_moves and event < rules.dances.size {
+    if has_moves {
       pupil.moves.append(random_moves(edit rng, event, lowest_move, card.levels.size))
     }
   }

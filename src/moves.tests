@@ -130,3 +130,14 @@ test "her teacher's move into the lowest level isn't listed" {
   expect moves_in(career, "reel", each("2026-03-01", "2027-03-01"))
     == ["novice from 2032-01-01 by age"]
 }
+
+test "her teacher's move in the championship is listed only once she can enter it" {
+  career = career_of(example_rules(), "2014-05-01", moves: [
+    ("championship", "preliminary", "2027-01-01"),
+    ("championship", "open", "2027-06-01"),
+  ])
+
+  expect moves_in(career, "championship", "2026-12-31") == []
+  expect moves_in(career, "championship", each("2027-01-01", "2027-06-01"))
+    == ["open from 2027-06-01 by teacher"]
+}
