@@ -30,9 +30,19 @@ if its output was lost. A reader that stops early, such as `head`, ends it with 
 ## The files
 **Pupils** is a CSV file in UTF-8, with the columns `name` and `born` (as 2016-05-14). A column that's
 named after a dance, or `championship`, gives the level that she starts at. Use it when you don't
-have all her old results, or have moved her up yourself. Blank means the lowest grade. It has no
-date, so it applies to all of her listed results. If you move her up in a dance that a link leads to,
-her old wins at that level are carried to it too, and may move her further than you meant.
+have all her old results. Blank means the lowest grade. A starting level applies to all of her listed
+results, so raising it can carry old wins along a link, and move her further than you meant.
+
+When you move her up yourself, give the move a date, as in `novice from 2027-01-01`. Put several
+between semicolons, as in `novice; prizewinner from 2027-06-01`. Only the first may lack a date, and
+that's her starting level. The levels and the dates both have to rise.
+- A move takes effect on its date, or on the first later day that she's old enough for its level.
+  Until then it's only listed, as `must move up to novice from 2027-01-01 (teacher)`.
+- From that day the levels below it are closed, and she goes on by wins and age. Her earlier wins
+  stand, so it never moves her down.
+- In the championship she then needs no prerequisites, and `closes_grades` closes her grades.
+- No move is listed into an event's lowest level, or in an event that she can't enter on the `--on`
+  date.
 
 **Results** is another, in any order. Either file may also have a `notes` column.
 
@@ -95,7 +105,8 @@ fn reel_levels(rules_json: [u8], on: Date) -> List<Text> {
 ```
 
 `Career` also has `age_groups`, `refusal` and `history`. `moves.compulsory` and `needs.remaining` give
-the rest of the report.
+the rest of the report. A `Pupil` may have `starts`, and `moves` such as
+`DatedMove { to: rules.competition("reel", "novice"), from: date }`.
 
 ## What's proved and what's tested
 The proofs are about the library, for any rules and results. They start from the values that
@@ -155,4 +166,4 @@ second.
 
 **Checked at run time.** Rules that make no sense are refused as they're read. `Career.new`,
 `refusal` and `allowed_levels` panic if they're given the number of an event or a level that the
-rules don't have.
+rules don't have. Building a `Pupil` panics if her levels and dates in an event don't rise together.

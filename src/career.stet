@@ -23,7 +23,7 @@ pub data Pupil {
     are_rising(starts, moves)
 
 // Within an event, each move is above her starting level, and the later of two is the higher.
-pub fn are_rising(starts: [Competition], moves: [DatedMove]) -> Bool {
+fn are_rising(starts: [Competition], moves: [DatedMove]) -> Bool {
   moves.all(move => {
     starts.all(start => start.event != move.to.event or start.level < move.to.level)
       and moves.count(other => {

@@ -147,3 +147,180 @@ test "each reason for not counting a result is explained" with scenarios {
     ]
   })
 }
+
+const shared_rules = """
+  "age_on": "january_1",
+  "age_groups": [\{ "name": "any age" }],
+  "judging": \{ "ties": "highest_place", "merged_ages": "whole_field", "merged_levels": "own_group" },
+  "grades": [
+    \{ "name": "beginner", "placings": [\{ "places": 3, "competed": 5 }], "move_up": "next_year" },
+    \{ "name": "novice", "placings": [\{ "places": 1, "competed": 5 }], "move_up": "at_once" },
+    \{ "name": "prizewinner", "min_age": 7, "placings": [\{ "places": 1, "competed": 5 }] }
+  ]
+  """
+
+const jig_rules: Text = """
+  \{
+    {shared_rules},
+    "dances": [\{ "name": "light jig", "shoe": "soft" }, \{ "name": "single jig", "shoe": "soft" }],
+    "links": [\{ "from": "light jig", "to": "single jig" }]
+  }
+  """
+
+const championship_rules: Text = """
+  \{
+    {shared_rules},
+    "dances": [\{ "name": "reel", "shoe": "soft" }, \{ "name": "hornpipe", "shoe": "hard" }],
+    "championship": \{
+      "soft_shoe": 1,
+      "hard_shoe": 1,
+      "closes_grades": true,
+      "levels": [
+        \{
+          "name": "preliminary",
+          "min_age": 8,
+          "placings": [\{ "places": 1, "competed": 5 }],
+          "wins": 2,
+          "move_up": "next_year"
+        },
+        \{ "name": "open", "min_age": 8 }
+      ]
+    }
+  }
+  """
+
+fn expect_run(command: Str, rules: Str, pupils: Str, results: Str, expected: CommandResult) {
+  scenarios.run(main, autostart: false, () => {
+    write_file("rules", rules)
+    write_file("pupils", pupils)
+    write_file("results", results)
+    expect run_command(command) == expected
+  })
+}
+
+test "a dated move leaves an earlier linked win behind" with scenarios {
+  pupils = """
+    name,born,light jig,single jig
+    Aoife,2016-05-14,novice,novice from 2027-01-01
+    """
+  results = """
+    pupil,date,feis,dance,level,place,competed
+    Aoife,2026-10-10,Harvest Feis,light jig,novice,1,8
+    """
+  printed = """
+    Entries for 2027-03-17
+
+    Aoife, age 10: any age
+      light jig   prizewinner  must move up to prizewinner now (wins)
+      single jig  novice       must move up to novice now (teacher)
+                               needs 1 win in novice for prizewinner
+
+    """
+  expect_run(list_entries, jig_rules, pupils, results, CommandResult { stdout: printed })
+}
+
+test "a dated move is listed from the day that it takes effect" with scenarios {
+  pupils = """
+    name,born,light jig,single jig
+    Aoife,2016-05-14,novice from 2026-12-01,
+    Cara,2020-06-01,novice; prizewinner from 2026-11-01,novice from 2026-12-02
+    """
+  results = """
+    pupil,date,feis,dance,level,place,competed
+    Aoife,2026-10-10,Harvest Feis,light jig,beginner,2,11
+    Aoife,2026-11-14,Autumn Feis,single jig,novice,1,6
+    """
+  printed = """
+    Entries for 2026-12-01
+
+    Aoife, age 9: any age
+      light jig   novice       must move up to novice now (teacher)
+                               needs 1 win in novice for prizewinner
+      single jig  prizewinner  must move up to prizewinner now (wins)
+
+    Cara, age 5: any age
+      light jig   novice    must move up to prizewinner from 2028-01-01 (teacher)
+                            needs 1 win in novice for prizewinner
+                            needs to be age 7 for prizewinner
+      single jig  beginner  must move up to novice from 2026-12-02 (teacher)
+                            needs 1 win in beginner for novice
+
+    """
+  expect_run(
+    "entries rules pupils results --on 2026-12-01",
+    jig_rules,
+    pupils,
+    results,
+    CommandResult { stdout: printed },
+  )
+}
+
+test "results are judged by her level on their own day" with scenarios {
+  pupils = """
+    name,born,light jig,single jig
+    Aoife,2016-05-14,novice from 2027-02-06,
+    Cara,2016-06-01,novice from 2027-02-06,
+    """
+  results = """
+    pupil,date,feis,dance,level,place,competed
+    Aoife,2027-02-05,Eve Feis,light jig,beginner,2,11
+    Aoife,2027-02-06,Spring Feis,light jig,beginner,1,11
+    Cara,2027-02-05,Eve Feis,light jig,novice,1,7
+    Cara,2027-02-06,Spring Feis,light jig,novice,1,7
+    """
+  printed = """
+    Aoife
+      2027-02-05 Eve Feis, beginner light jig     2 of 11  a win
+      2027-02-06 Spring Feis, beginner light jig  1 of 11  not counted, already moved up from the level
+
+    Cara
+      2027-02-05 Eve Feis, novice light jig     1 of 7  not counted, not yet qualified for the level
+      2027-02-06 Spring Feis, novice light jig  1 of 7  a win
+
+    """
+  expect_run("placings rules pupils results", jig_rules, pupils, results, CommandResult {
+    stdout: printed,
+  })
+}
+
+test "a dated move into the championship closes the grades from its day" with scenarios {
+  pupils = """
+    name,born,championship
+    Sean,2011-01-20,preliminary from 2027-01-01
+    Niamh,2013-09-02,preliminary from 2027-06-01
+    """
+  results = """
+    pupil,date,feis,dance,level,place,competed
+    Sean,2026-10-10,Harvest Feis,reel,beginner,1,9
+    Sean,2027-02-06,Spring Feis,hornpipe,beginner,1,9
+    """
+  printed = """
+    Entries for 2027-03-17
+
+    Sean, age 15: any age
+      reel          -            closed to a championship dancer
+      hornpipe      -            closed to a championship dancer
+      championship  preliminary  needs 2 wins in preliminary for open
+      Check 2027-02-06 Spring Feis, beginner hornpipe: not counted, closed to a championship dancer
+
+    Niamh, age 13: any age
+      reel          beginner  needs 1 win in beginner for novice
+      hornpipe      beginner  needs 1 win in beginner for novice
+      championship  -         needs to win prizewinner in 1 soft shoe dance (reel)
+                              needs to win prizewinner in 1 hard shoe dance (hornpipe)
+
+    """
+  expect_run(list_entries, championship_rules, pupils, results, CommandResult { stdout: printed })
+}
+
+test "two moves on one date are refused" with scenarios {
+  pupils = """
+    name,born,light jig,single jig
+    Aoife,2016-05-14,novice,
+    Cara,2016-06-01,novice from 2027-02-06; prizewinner from 2027-02-06,
+    """
+  expect_run(list_entries, jig_rules, pupils, no_results, CommandResult {
+    exit_code: 1,
+    stderr: "stepdance: pupils: line 3: the levels and the dates in light jig both have to rise\n",
+  })
+}
