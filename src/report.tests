@@ -1,5 +1,6 @@
 import ./helpers { career_of, date, example_rules, rules_with }
 import ./ladder
+import ./sheets
 
 // One pupil's entries, with a single space between columns.
 fn entry_lines(career: Career, on: Str) -> List<Text> {
@@ -48,4 +49,20 @@ test "a win that a raised starting level takes from a linked dance is flagged" {
   expect entry_lines(career, "2027-03-17").filter(line => line.starts_with("Check")) == [
     "Check 2026-02-07 Feis, beginner light jig: not counted, below the starting level, so it isn't carried to single jig",
   ]
+}
+
+test "one win that's listed under two names for its feis counts twice, and is flagged" {
+  rules = example_rules()
+  pupils = sheets.read_pupils(rules, "name,born,championship\nSeán,2011-01-20,preliminary")
+  [career] = sheets.read_results(rules, pupils, """
+    pupil,date,feis,dance,level,place,competed
+    Seán,2027-02-06,St Brigid's Feis,championship,preliminary,1,9
+    Seán,2027-02-06,Brigid's Feis,championship,preliminary,1,9
+    """)
+    else panic("there's one pupil")
+
+  expect career.allowed_levels(rules.championship_event(), date("2027-02-07")) == [0, 1]
+  expect entry_lines(career, "2027-02-06").filter(line => line.starts_with("Check")) == []
+  expect entry_lines(career, "2027-02-07").filter(line => line.starts_with("Check"))
+    == ["Check 2027-02-06, preliminary championship: 2 wins on one day"]
 }
