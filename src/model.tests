@@ -570,3 +570,42 @@ test "a raised starting level changes no other event's entries without a warning
     }
   }
 }
+
+// Some of her results are listed again under another feis, once or twice, and all are shuffled.
+test "she never has several wins in one competition on one day without a warning" (seed: u64) {
+  var life = random_life(seed), rng = random.new(seed)
+  for danced in copy life.performances {
+    for again in 0..pick(edit rng, [0, 0, 1, 2]) {
+      life.performances.push(Performance { ..danced, feis: "{danced.feis}, name {again}" })
+    }
+  }
+
+  rng.shuffle(edit life.performances)
+  var model = Model.new(life.rules, life.pupil), warnings = List<Text>()
+  for today in feis_dates() {
+    model.begin_day(today)
+    career = life.career(kept => kept.date <= today)
+    if not career.age_groups(today).is_empty() {
+      printed = report.entries([career], today)
+      expect printed.count("on one day") == warnings.size
+      expect printed.ends_with(warnings.join(""))
+    }
+
+    danced = life.performances.filter(kept => kept.date == today)
+    for event, card in model.cards {
+      for at in model.allowed(event) {
+        level = card.levels[at]
+        wins = danced.count(
+          result => result.competition == Competition { event, level: at }
+            and model.is_win(level, result.outcome)
+        )
+        name = "{level.name} {life.rules.event_name(event)}"
+        if wins > 1 {
+          warnings.push("  Check {today}, {name}: {wins} wins on one day\n")
+        }
+      }
+    }
+
+    model.end_day(danced)
+  }
+}
