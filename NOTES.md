@@ -12,8 +12,8 @@
 4. She's offered a championship only when she has the wins in both soft and hard shoe, or I've said
    that she's already there.
 5. Winning never leaves her with nothing to enter.
-6. No result is counted twice, unless I list it again under other words for the feis, and the order
-   in which I list results makes no difference.
+6. No result is counted twice, unless I list it again under other words for the feis, and then I'm
+   told if it's a win. The order in which I list results makes no difference.
 7. A dated move changes no entry or verdict before it takes effect.
 8. Once it has, she's never offered a lower level in that event.
 

@@ -19,9 +19,14 @@ a library in src/, with a small command.
       hornpipe      prizewinner  needs 1 win in prizewinner to count for the championship
       championship  -            needs to win prizewinner in 1 hard shoe dance (treble jig, hornpipe)
 
-A line that begins with "Check" is a result at a level that the pupil couldn't have entered, which
-usually means that a level is mistyped or an earlier win is missing. If it says that a win isn't
-carried to a linked dance, and the win was real, check her starting level in that dance too.
+Lines that begin with "Check" point to likely slips in the results, in this order:
+- A result at a level that the pupil couldn't have entered, which usually means that a level is
+  mistyped or an earlier win is missing. If it says that a win isn't carried to a linked dance, and
+  the win was real, check her starting level in that dance too.
+- `2 wins on one day` in one dance and level. Both count, since she can dance two feiseanna in a day,
+  so remove one if it's the same result under another name for the feis. Carried wins aren't
+  included: a win of her own and one that a link carries on the same day both count with no warning.
+
 `placings` says [why each result did or didn't count](example/placings.txt).
 
 It exits with 1 for a mistake in a file, 2 for a wrong command or a file that can't be read, and 3
@@ -104,7 +109,7 @@ fn reel_levels(rules_json: [u8], on: Date) -> List<Text> {
 }
 ```
 
-`Career` also has `age_groups`, `refusal` and `history`. `moves.compulsory` and `needs.remaining` give
+`Career` also has `age_groups`, `refusal`, `history` and `same_day_wins`. `moves.compulsory` and `needs.remaining` give
 the rest of the report. A `Pupil` may have `starts`, and `moves` such as
 `DatedMove { to: rules.competition("reel", "novice"), from: date }`.
 
@@ -120,7 +125,7 @@ they don't rule out a crash.
 - Each win counts exactly once in its own dance, and at most once in each dance that it's linked to.
 - A list of results is refused exactly when it repeats a date, feis, dance and level, or has one from
   before her birth. Telling that two spellings name one feis is only tested, and a result that's
-  listed again under other words for the feis isn't noticed.
+  listed again under other words for the feis counts twice. Its "Check" line is only tested.
 - Her entries for a date don't depend on the order of her results, or on any from that date on.
 
 **What she's offered**

@@ -359,6 +359,28 @@ pub fn Career.missed_links(self, judged: Judged) -> List<Size> {
   missed
 }
 
+pub data SameDayWins { date: Date, competition: Competition, count: Size }
+
+// Where she won one competition several times on a day before `date`. They all count, since she can
+// dance two feiseanna in a day, but it may be one result under two names. They're in order of date,
+// event and level, and leave out carried wins.
+pub fn Career.same_day_wins(self, date: Date) -> List<SameDayWins> {
+  wins = @history
+    .filter_map(judged => {
+      danced = judged.performance
+      if judged.verdict is :win and danced.date < date {
+        (danced.date, danced.competition)
+      } else {
+        none
+      }
+    })
+    .sorted_by(((won_on, competition)) => (won_on, competition.event, competition.level))
+  wins
+    .chunks_by(win => win)
+    .filter(same => same.size > 1)
+    .map(same => SameDayWins { date: same[0].0, competition: same[0].1, count: same.size })
+}
+
 pub fn Career.day(self, date: Date) -> Day {
   Day { date, age: @rules.age_on.age(@pupil.born, date) }
 }

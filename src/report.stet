@@ -32,6 +32,11 @@ fn pupil_entries(career: Career, date: Date) -> Text {
     }
   }
 
+  for same in career.same_day_wins(date) {
+    name = competition_name(career.rules, same.competition)
+    text.add(line("  Check {same.date}, {name}: {wins(same.count)} on one day"))
+  }
+
   text
 }
 
@@ -127,8 +132,11 @@ fn missed_text(career: Career, judged: Judged) -> Text {
 
 fn title(rules: Rulebook, judged: Judged) -> Text {
   danced = judged.performance
-  event = rules.event_name(danced.competition.event)
-  "{danced.date} {danced.feis}, {rules.level(danced.competition).name} {event}"
+  "{danced.date} {danced.feis}, {competition_name(rules, danced.competition)}"
+}
+
+fn competition_name(rules: Rulebook, competition: Competition) -> Text {
+  "{rules.level(competition).name} {rules.event_name(competition.event)}"
 }
 
 fn reason(refusal: Refusal) -> Str {
