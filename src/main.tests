@@ -324,3 +324,30 @@ test "two moves on one date are refused" with scenarios {
     stderr: "stepdance: pupils: line 3: the levels and the dates in light jig both have to rise\n",
   })
 }
+
+test "two wins on one day, and a result from a later year, are flagged in that order"
+    with scenarios {
+  pupils = """
+    name,born,championship
+    Sean,2011-01-20,preliminary
+    """
+  results = """
+    pupil,date,feis,dance,level,place,competed
+    Sean,2027-02-06,St Brigid's Feis,championship,preliminary,1,9
+    Sean,2027-02-06,Brigid's Feis,championship,preliminary,1,9
+    Sean,2027-03-17,Spring Feis,championship,open,4,12
+    Sean,2062-10-10,Harvest Feis,championship,preliminary,1,14
+    """
+  printed = """
+    Entries for 2027-03-17
+
+    Sean, age 15: any age
+      reel          -                    closed to a championship dancer
+      hornpipe      -                    closed to a championship dancer
+      championship  preliminary or open  must move up to open from 2028-01-01 (wins)
+      Check 2027-02-06, preliminary championship: 2 wins on one day
+      Check 1 result dated after 2027-03-17: not counted
+
+    """
+  expect_run(list_entries, championship_rules, pupils, results, CommandResult { stdout: printed })
+}

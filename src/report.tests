@@ -66,3 +66,15 @@ test "one win that's listed under two names for its feis counts twice, and is fl
   expect entry_lines(career, "2027-02-07").filter(line => line.starts_with("Check"))
     == ["Check 2027-02-06, preliminary championship: 2 wins on one day"]
 }
+
+test "a win whose year is mistyped into the future is flagged" {
+  career = career_of(
+    example_rules(),
+    "2016-05-14",
+    [("reel", "novice")],
+    [("2062-10-10", "reel", "novice", 1, 9)],
+  )
+
+  expect entry_lines(career, "2027-03-17").last()
+    == "Check 1 result dated after 2027-03-17: not counted"
+}
