@@ -609,3 +609,24 @@ test "she never has several wins in one competition on one day without a warning
     model.end_day(danced)
   }
 }
+
+// A result counts here whatever its verdict, since a wrong date can give it a wrong one.
+test "results after the date add one last line that counts them, and change nothing else" (
+  seed: u64,
+) {
+  life = random_life(seed)
+  career = life.career(_ => true)
+  for today in feis_dates() {
+    later = life.performances.count(danced => danced.date > today)
+    warning = if later == 0 or career.age_groups(today).is_empty() {
+      ""
+    } else if later == 1 {
+      "  Check 1 result dated after {today}: not counted\n"
+    } else {
+      "  Check {later} results dated after {today}: not counted\n"
+    }
+
+    earlier = life.career(kept => kept.date < today)
+    expect report.entries([career], today) == report.entries([earlier], today) + warning
+  }
+}
