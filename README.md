@@ -26,6 +26,8 @@ Lines that begin with "Check" point to likely slips in the results, in this orde
 - `2 wins on one day` in one dance and level. Both count, since she can dance two feiseanna in a day,
   so remove one if it's the same result under another name for the feis. Carried wins aren't
   included: a win of her own and one that a link carries on the same day both count with no warning.
+- `1 result dated after` the `--on` date, which may be a mistyped year. Results on the day itself
+  aren't counted either, but get no line.
 
 `placings` says [why each result did or didn't count](example/placings.txt).
 

@@ -55,12 +55,18 @@ test "a low place, a lost tie and a pupil with no results are explained" with sc
   })
 }
 
-test "results from the competition date on are left out" with scenarios {
+test "results from the competition date on are left out, and those after it are flagged"
+    with scenarios {
   with_example(() => {
     on_the_day = "entries rules pupils results --on 2026-10-10"
     with_later_results = run_command(on_the_day)
     write_file("results", no_results)
-    expect run_command(on_the_day) == with_later_results
+    warning = "  Check 2 results dated after 2026-10-10: not counted\n"
+    expect with_later_results.stdout.count(warning) == 3
+    expect run_command(on_the_day) == CommandResult {
+      ..with_later_results,
+      stdout: with_later_results.stdout.replace(warning, ""),
+    }
   })
 }
 

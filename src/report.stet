@@ -37,6 +37,11 @@ fn pupil_entries(career: Career, date: Date) -> Text {
     text.add(line("  Check {same.date}, {name}: {wins(same.count)} on one day"))
   }
 
+  later = career.history.count(judged => judged.performance.date > date)
+  if later > 0 {
+    text.add(line("  Check {later.with_noun("result")} dated after {date}: not counted"))
+  }
+
   text
 }
 
