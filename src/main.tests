@@ -357,3 +357,42 @@ test "two wins on one day, and a result from a later year, are flagged in that o
     """
   expect_run(list_entries, championship_rules, pupils, results, CommandResult { stdout: printed })
 }
+
+test "a tie that's left out of her own group is refused where it could make a win" with scenarios {
+  rules = jig_rules.replace("highest_place", "lowest_place")
+  pupils = "name,born,light jig,single jig\nAoife,2016-05-14,novice,\n"
+  results = """
+    pupil,date,feis,dance,level,place,competed,tied,merged,group_place,group_competed,group_tied
+    Aoife,2026-10-10,Harvest Feis,light jig,novice,1,12,2,levels,1,6,
+    """
+  expect_run("placings rules pupils results", rules, pupils, results, CommandResult {
+    exit_code: 1,
+    stderr: "stepdance: results: line 2: group_tied is blank, though she tied: write 1 if the tie was with another group\n",
+  })
+}
+
+test "a blank group_tied is accepted where the whole field is judged, and a 1 anywhere"
+    with scenarios {
+  pupils = """
+    name,born,light jig,single jig
+    Aoife,2016-05-14,novice,
+    """
+  results = """
+    pupil,date,feis,dance,level,place,competed,tied,merged,group_place,group_competed,group_tied
+    Aoife,2026-10-10,Harvest Feis,light jig,novice,1,12,2,ages,1,6,
+    Aoife,2026-11-14,Autumn Feis,light jig,novice,1,12,2,levels,1,6,1
+    """
+  printed = """
+    Aoife
+      2026-10-10 Harvest Feis, novice light jig  1 of 12 (2 tied), own group 1 of 6  no win, the tie counts as a lower place
+      2026-11-14 Autumn Feis, novice light jig   1 of 12 (2 tied), own group 1 of 6  a win
+
+    """
+  expect_run(
+    "placings rules pupils results",
+    jig_rules.replace("highest_place", "lowest_place"),
+    pupils,
+    results,
+    CommandResult { stdout: printed },
+  )
+}
