@@ -280,3 +280,36 @@ test "a repeated result is refused even if its apostrophe is curly" {
     """)
     == "line 3: an earlier line has the same pupil, date, feis, dance and level"
 }
+
+// The verdict on one beginner reel, whose cells are those of `outcome_columns`.
+fn verdict_on(rules: Rulebook, cells: Str) -> career.Verdict {
+  sheet =
+    "pupil,date,feis,dance,level,{outcome_columns}\nAoife,2027-02-06,Cork,reel,beginner,{cells}"
+  read_results(rules, read_pupils(rules, pupils_sheet), sheet)[0].history[0].verdict
+}
+
+test "leaving out group_tied never changes a verdict, and is refused only where it might" {
+  ties = each(placing.TieRule.all)
+  (merged_ages, merged_levels) = (each(placing.MergeRule.all), each(placing.MergeRule.all))
+  var rules = rules_with(`"places": 3, "competed": 5`, `"places": 1, "competed": 2`)
+  rules.judging = placing.Judging { ties, merged_ages, merged_levels }
+  (kind, merge_rule) = each(("ages", merged_ages), ("levels", merged_levels))
+
+  for (overall, own_group) in real_standings([], 4) {
+    place = own_group.place else panic("she's placed in each of these")
+    filled_in = "{standing_cells(overall)},{kind},{standing_cells(own_group)}"
+    blank = "{standing_cells(overall)},{kind},{place},,{own_group.competed}"
+    real_verdict = verdict_on(rules, filled_in)
+    is_needed = ties == :lowest_place and merge_rule == :own_group and overall.tied > 1
+    verdict = verdict_on(rules, blank) catch SheetError(e) {
+      expect e.line == 2 and e.message.contains("group_tied") == is_needed
+
+      // A blank is otherwise a 1, which the whole field's standing may rule out.
+      expect is_needed or not Standing { ..own_group, tied: 1 }.is_within(overall)
+      continue
+    }
+
+    expect verdict == real_verdict
+    expect not is_needed
+  }
+}
