@@ -63,6 +63,9 @@ that's her starting level. The levels and the dates both have to rise.
 | `merged` | Optional. `ages` or `levels`, if several groups danced as one |
 | `group_place`, `group_competed`, `group_tied` | For a merged competition, the same within her own group |
 
+If ties go by `lowest_place`, and that kind of merge by `own_group`, a merged result with `tied` above
+1 is refused without `group_tied`. Write 1 if she tied with another group. Otherwise a blank means 1.
+
 **Rules** is a JSON file. Start from [example/rules.json](example/rules.json), which is no real
 organization's, and check it against your rulebook.
 

@@ -39,6 +39,13 @@ pub data Threshold { places: Count, competed: Count }
 // Why a placing isn't a win.
 pub type Shortfall = unplaced | placed_too_low | lost_on_tie | too_few(needed: Count)
 
+pub fn Judging.merge_rule(self, kind: MergeKind) -> MergeRule {
+  match kind {
+    :ages => @merged_ages
+    :levels => @merged_levels
+  }
+}
+
 // The standing that the organization goes by.
 pub fn Judging.standing(self, outcome: Outcome) -> Standing {
   claim result == match outcome.merge {
@@ -48,12 +55,7 @@ pub fn Judging.standing(self, outcome: Outcome) -> Standing {
   }
 
   merge = outcome.merge else return outcome.overall
-  rule = match merge.kind {
-    :ages => @merged_ages
-    :levels => @merged_levels
-  }
-
-  match rule {
+  match @merge_rule(merge.kind) {
     :whole_field => outcome.overall
     :own_group => merge.own_group
   }

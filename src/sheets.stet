@@ -3,7 +3,7 @@ import csv
 import time { Date }
 import unicode
 import ./career { BadPerformance, Career, DatedMove, Performance, Pupil }
-import ./placing { Count, Merge, MergeKind, Outcome, Standing }
+import ./placing { Count, Judging, Merge, MergeKind, Outcome, Standing }
 import ./rulebook { Competition, Rulebook }
 
 pub data SheetError { line: Int, message: Text }
@@ -181,11 +181,11 @@ fn Row.performance(self, rules: Rulebook) -> Performance {
     date: @date("date"),
     feis: @required("feis"),
     competition: @competition(rules, @required("dance"), @required("level")),
-    outcome: @outcome(),
+    outcome: @outcome(rules.judging),
   }
 }
 
-fn Row.outcome(self) -> Outcome {
+fn Row.outcome(self, judging: Judging) -> Outcome {
   overall = @standing("")
   merged = @cell("merged") else {
     if @cells.any((column, _) => column.starts_with("group_")) {
@@ -197,6 +197,11 @@ fn Row.outcome(self) -> Outcome {
 
   kind = MergeKind.from_name(merged.lower_ascii())
     else fail @error("merged has to be ages, levels or blank")
+  does_group_tie_matter = judging.ties == :lowest_place and judging.merge_rule(kind) == :own_group
+  if does_group_tie_matter and overall.tied > 1 and @cell("group_tied") is none {
+    fail @error("group_tied is blank, though she tied: write 1 if the tie was with another group")
+  }
+
   own_group = @standing("group_")
   if own_group.competed > overall.competed { fail @error("group_competed is more than competed") }
   if overall.place is not none and own_group.place is none {
