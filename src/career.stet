@@ -63,6 +63,13 @@ pub type Career {
     track.start == 0 or @pupil.starts.has(Competition { event, level: track.start })
   }
 
+  // Each of her teacher's moves counts from the day that it takes effect, and there are no others.
+  claim every event, track in @tracks {
+    every level: Int, date: Date {
+      track.is_moved_to(level, date) == @pupil.is_moved_to(@rules, event, level, date)
+    }
+  }
+
   // Behind each win is a placing that was high enough, in a field that was large enough.
   claim every event, track in @tracks {
     every win in track.wins {
@@ -77,6 +84,19 @@ pub type Career {
         <= @history.count(judged => earns_before(@rules, judged.performance, event, level, date))
     }
   }
+
+spec fn has_taken_effect(rules: Rulebook, born: Date, move: DatedMove, date: Date) -> Bool {
+  move.from <= date
+    and rules.levels(move.to.event).get(move.to.level) is some(level)
+    and rules.age_on.age(born, date) >= level.min_age
+}
+
+// A move to this level, or to a higher one, has taken effect.
+spec fn Pupil.is_moved_to(self, rules: Rulebook, event: Size, level: Int, date: Date) -> Bool {
+  any move in @moves {
+    move.to.event == event and move.to.level >= level and has_taken_effect(rules, @born, move, date)
+  }
+}
 
 spec fn earns_before(
   rules: Rulebook,
@@ -201,8 +221,22 @@ fn Pupil.start_in(self, event: Size) -> Size? {
 
 // Her moves in one event, each dated when it takes effect.
 fn Pupil.moves_in(self, rules: Rulebook, event: Size) -> List<Mark> {
+  claim every mark in result { mark.level < rules.levels(event).size }
+  claim every level: Int, date: Date {
+    result.any(mark => mark.level >= level and mark.date <= date)
+      == @is_moved_to(rules, event, level, date)
+  }
+
   var marks = List<Mark>()
-  for move in @moves {
+  for at, move in @moves {
+    invariant every level: Int, date: Date {
+      marks.any(mark => mark.level >= level and mark.date <= date) == any earlier in @moves[..at] {
+        earlier.to.event == event
+          and earlier.to.level >= level
+          and has_taken_effect(rules, @born, earlier, date)
+      }
+    }
+
     if move.to.event != event { continue }
 
     old_enough = rules.age_on.first_date_aged(@born, rules.level(move.to).min_age) else continue
@@ -407,8 +441,7 @@ fn Career.starts_in_championship(self) -> Bool {
 }
 
 fn Career.is_moved_to_championship(self, date: Date) -> Bool {
-  @tracks.get(@rules.championship_event()) is some(track)
-    and track.moves.any(move => move.date <= date)
+  @tracks.get(@rules.championship_event()) is some(track) and track.is_moved_to(0, date)
 }
 
 pub fn Career.has_prerequisites(self, date: Date) -> Bool {
@@ -447,7 +480,7 @@ pub fn Career.refusal(self, competition: Competition, date: Date) -> Refusal? {
 
   // Her teacher's own move is the reason to give, whatever else also closes the level.
   track = @tracks[competition.event]
-  if track.is_moved_past(competition.level, date) { return :level(:moved_up) }
+  if track.is_moved_to(competition.level + 1, date) { return :level(:moved_up) }
 
   day = @day(date)
   if not @rules.age_groups.any(group => group.admits(day.age)) { return :no_age_group }

@@ -68,14 +68,14 @@ pub fn Track.has_wins(self, level: Size, date: Date) -> Bool {
   @wins_before(level, date) >= @ladder[level].wins
 }
 
-// Whether her teacher has moved her to a level above this one.
-pub fn Track.is_moved_past(self, level: Size, date: Date) -> Bool {
-  @moves.any(move => move.level > level and move.date <= date)
+// Whether her teacher has moved her to this level, or to a higher one.
+pub fn Track.is_moved_to(self, level: Int, date: Date) -> Bool {
+  @moves.any(move => move.level >= level and move.date <= date)
 }
 
 // Whether a pupil at this level may go on to the next.
 fn Track.may_leave(self, level: Size, day: Day) -> Bool {
-  if @is_moved_past(level, day.date) { return true }
+  if @is_moved_to(level + 1, day.date) { return true }
 
   level < @ladder.size - 1
     and day.age >= @ladder[level + 1].min_age
@@ -111,7 +111,7 @@ pub fn Track.highest(self, day: Day) -> Size {
 fn Track.has_left(self, level: Size, date: Date) -> Bool {
   require level < @ladder.size - 1
 
-  @is_move_due(level, date) or @is_moved_past(level, date) or @has_danced(level + 1, date)
+  @is_move_due(level, date) or @is_moved_to(level + 1, date) or @has_danced(level + 1, date)
 }
 
 // The age and level rules, as a rulebook would word them.
@@ -143,18 +143,33 @@ pub fn Track.refusal(self, level: Size, day: Day) -> Refusal? {
 // Whatever she has won, she can enter some level, unless the ladder as a whole is wrong for her
 // age.
 pub proof fn some_level_is_open(track: Track, day: Day) {
-  require day.age >= track.ladder[track.start].min_age
+  require day.age >= track.ladder[track.start].min_age or track.is_moved_to(track.start, day.date)
+  require every level, rule in track.ladder {
+    if track.is_moved_to(level, day.date) and not track.is_moved_to(level + 1, day.date) {
+      day.age >= rule.min_age
+    }
+  }
+
   require not track.ladder[track.ladder.size - 1].is_outgrown(day.age)
   claim track.refusal(track.highest(day), day) is none
 }
 
-// The two have the same wins and appearances before each day up to this one.
+// The two have the same wins and appearances before each day up to this one, and the same moves.
 pub spec fn Track.is_same_until(self, other: Track, until: Date) -> Bool {
-  @ladder == other.ladder and @start == other.start and every level: Size, date: Date {
-    if date <= until {
-      @wins_before(level, date) == other.wins_before(level, date)
-        and @has_danced(level, date) == other.has_danced(level, date)
+  @ladder == other.ladder
+    and @start == other.start
+    and @is_moved_alike(other, until)
+    and every level: Size, date: Date {
+      if date <= until {
+        @wins_before(level, date) == other.wins_before(level, date)
+          and @has_danced(level, date) == other.has_danced(level, date)
+      }
     }
+}
+
+pub spec fn Track.is_moved_alike(self, other: Track, until: Date) -> Bool {
+  every level: Int, date: Date {
+    if date <= until { @is_moved_to(level, date) == other.is_moved_to(level, date) }
   }
 }
 

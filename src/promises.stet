@@ -22,13 +22,14 @@ pub proof fn entry_fits_her_age(career: Career, offered: Competition, date: Date
 }
 
 // Nobody moves up out of a small field, or on too few wins. If she may enter a level above the one
-// where she started, and hasn't outgrown the one below it, then she has as many separate placings
-// in that one as it asks for.
+// where she started or her teacher has moved her, and hasn't outgrown the one below it, then she
+// has as many separate placings in that one as it asks for.
 pub proof fn level_is_earned(career: Career, event: Size, below: Size, date: Date) {
   spec rules = career.rules
 
   require career.is_allowed(Competition { event, level: below + 1 }, date)
   require every start in career.pupil.starts { start.event != event or start.level <= below }
+  require not career.pupil.is_moved_to(rules, event, below + 1, date)
   require career.day(date).age <= (rules.levels(event)[below].max_age else Int.max_value())
 
   claim career.history.count(
@@ -167,6 +168,7 @@ pub proof fn championship_is_earned(career: Career, level: Size, date: Date, sho
 
   require career.is_allowed(Competition { event: rules.championship_event(), level }, date)
   require every start in career.pupil.starts { start.event != rules.championship_event() }
+  require not career.pupil.is_moved_to(rules, rules.championship_event(), 0, date)
 
   claim rules.championship is some(championship)
     and range_list(0, rules.dances.size)
@@ -290,6 +292,7 @@ pub proof fn only_linked_results_matter(
 // What `Career.new` requires.
 spec fn are_in_rulebook(rules: Rulebook, pupil: Pupil, results: [Performance]) -> Bool {
   pupil.starts.all(start => rules.has(start))
+    and pupil.moves.all(move => rules.has(move.to))
     and results.all(danced => rules.has(danced.competition))
 }
 
@@ -320,7 +323,8 @@ pub proof fn some_grade_is_offered(
 
   require not may_close_grades(rules, results, date)
   require rules.championship?.closes_grades != true
-    or career.pupil.starts.all(start => start.event != rules.dances.size)
+    or (career.pupil.starts.all(start => start.event != rules.dances.size)
+      and not career.pupil.is_moved_to(rules, rules.dances.size, 0, date))
 
   claim any level in 0..rules.grades.size {
     career.is_allowed(Competition { event: dance, level }, date)

@@ -38,7 +38,9 @@ proof fn same_entries_in(
   until: Date,
   date: Date,
 ) {
-  require a.rules == b.rules, a.pupil == b.pupil, a.follows_from(of_a), b.follows_from(of_b)
+  require a.rules == b.rules, a.follows_from(of_a), b.follows_from(of_b)
+  require a.pupil.is_same_but_for_moves(b.pupil)
+  require every event, track in a.tracks { track.is_moved_alike(b.tracks[event], until) }
   require is_self_contained(a.rules, events), is_championship_alike(a, b, events, until)
   require is_permutation(results_in(of_a, events, until), results_in(of_b, events, until))
   require date <= until
@@ -87,7 +89,7 @@ proof fn same_entries_in(
 }
 
 proof fn same_dance_entry(a: Career, b: Career, competition: Competition, date: Date) {
-  require a.rules == b.rules, a.pupil == b.pupil, competition.event < a.rules.dances.size
+  require a.rules == b.rules, a.pupil.born == b.pupil.born, competition.event < a.rules.dances.size
   require a.tracks[competition.event].is_same_until(b.tracks[competition.event], date)
   require a.are_grades_closed(date) == b.are_grades_closed(date)
   claim a.is_allowed(competition, date) == b.is_allowed(competition, date)
@@ -145,10 +147,12 @@ spec fn all_events(count: Size) -> [Size] {
   if count == 0 { [] } else { all_events(count - 1) + [Size(count - 1)] }
 }
 
-// Unless she starts in the championship, only a championship result closes the grades.
+// Unless her teacher puts her in the championship, only a championship result closes the grades.
 proof fn closed_by_a_result(career: Career, results: [Performance], date: Date) {
   require career.follows_from(results)
-  claim if career.are_grades_closed(date) and not career.starts_in_championship() {
+  claim if career.are_grades_closed(date)
+      and not career.starts_in_championship()
+      and not career.is_moved_to_championship(date) {
     may_close_grades(career.rules, results, date)
   }
 

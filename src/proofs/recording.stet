@@ -12,6 +12,7 @@ spec fn Career.is_after(self, before: Career, performance: Performance) -> Bool 
       was = before.tracks[event]
       is_entry = event == danced.event and before.is_allowed(danced, performance.date)
       track.start == was.start
+        and track.moves == was.moves
         and track.wins
           == was.wins + (if before.is_win_in(performance, event) { [mark] } else { [] })
         and track.appearances == was.appearances + (if is_entry { [mark] } else { [] })
@@ -20,9 +21,13 @@ spec fn Career.is_after(self, before: Career, performance: Performance) -> Bool 
 
 spec fn Career.is_same_until(self, other: Career, until: Date) -> Bool {
   @rules == other.rules
-    and @pupil == other.pupil
+    and @pupil.is_same_but_for_moves(other.pupil)
     and @tracks.size == other.tracks.size
     and every event, track in @tracks { track.is_same_until(other.tracks[event], until) }
+}
+
+spec fn Pupil.is_same_but_for_moves(self, other: Pupil) -> Bool {
+  @born == other.born and @starts == other.starts
 }
 
 proof fn same_entries_until(a: Career, b: Career, until: Date) {
