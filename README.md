@@ -136,21 +136,29 @@ they don't rule out a crash.
 **What she's offered**
 - Her competition age is right. She's offered just the age groups that it fits, and a level only if
   it fits that level and some group.
-- She's offered a level above her starting one only if she has outgrown the level below, or has as
-  many separate wins there as it asks for. Each is from before that date, in that dance or a linked
-  one, with the required number competing.
+- She's offered a level above the one that you've started her at or moved her to only if she has
+  outgrown the level below, or has as many separate wins there as it asks for. Each is from before
+  that date, in that dance or a linked one, with the required number competing.
 - If she may enter a level, has its wins and is old enough for the next, she's offered the next.
 - She's never offered a level below her starting one, or below one that she was allowed to enter and
   has danced. Once she's old enough for the next, she isn't offered one that `move_up` or `win_limit`
   has put her out of.
-- Unless you start her in the championship, she's offered it only after she has won the top grade in
-  as many different dances of each shoe as the rules ask for, with all of its wins in each, and none
-  by a link.
+- Unless you start her in the championship or have moved her there, she's offered it only after she
+  has won the top grade in as many different dances of each shoe as the rules ask for, with all of its
+  wins in each, and none by a link.
 - Wins never close every level of a dance. Only her age, or a championship that closes the grades,
   can leave her none. Once she's offered the championship, only her age can take it away. If she
   outgrows one that has closed her grades, she has nothing to enter.
 - She's never told to win a level where no placing counts, or that she's too old to dance. That she's
   told of every win that she needs is only tested.
+
+**Your dated moves**
+- Until a move takes effect, it changes none of her entries, nor whether a result is a win, no win or
+  not counted, nor where a win is carried. That the reasons given and her needs also stay the same is
+  only tested.
+- Once it has, she's never offered a lower level in that event. She's offered its level or a higher
+  one, unless she's the wrong age for the event or her grades are closed.
+- Once a move into a championship that closes the grades has taken effect, she's offered no grade.
 
 **One dance and another**
 - Add, change or remove results anywhere in her history, and her entries in a dance stay the same,
@@ -167,9 +175,12 @@ they don't rule out a crash.
 - The dates of moves and the wins needed for the next level, against the entries that follow.
 - That the order of the results changes no move or need.
 - That raising her starting level in one dance changes no other event without a "Check" line.
+- That a dated move takes away none of her entries at its level or above.
+- The "Check" lines for several wins on one day, and for results dated after the competition.
 
 Reading a result's places, ties and fields is tested on generated values, and refusing a merged
-result that can't have happened is tested on every field of up to five. The rest of reading the
+result that can't have happened, or that lacks `group_tied`, is tested on every field of up to five.
+That levels and dates have to rise is tested on every order of up to three. The rest of reading the
 files, the other needs, the reason given for a refusal or a move, the wording of the reports and the
 exit codes are tested by examples. A school of 500 pupils with 180,000 results takes about half a
 second.

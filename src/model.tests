@@ -4,7 +4,7 @@
 import random { Rng }
 import time { Date }
 import ./ages { AgeGroup, AgeRule }
-import ./career { Career, DatedMove, Performance, Pupil }
+import ./career { Career, DatedMove, Judged, Performance, Pupil }
 import ./helpers { date }
 import ./ladder { Day, Level, MoveRule, Track }
 import ./moves
@@ -629,4 +629,39 @@ test "results after the date add one last line that counts them, and change noth
     earlier = life.career(kept => kept.date < today)
     expect report.entries([career], today) == report.entries([earlier], today) + warning
   }
+}
+
+test "a dated move changes no need, verdict or warning until it takes effect, and never moves her down" (
+  seed: u64,
+) {
+  life = random_life(seed)
+  moved = life.career(_ => true)
+  for move in life.pupil.moves {
+    pupil = Pupil { ..life.pupil, moves: life.pupil.moves.filter(other => other != move) }
+    unmoved = Career.new(life.rules, pupil, life.performances)
+    min_age = life.rules.level(move.to).min_age
+    for today in feis_dates() {
+      if today >= move.from and moved.day(today).age >= min_age {
+        // This is the first feis since the move, so she has the same wins with it and without.
+        allowed = moved.allowed_levels(move.to.event, today)
+        for level in unmoved.allowed_levels(move.to.event, today) {
+          expect allowed.has(level) == (level >= move.to.level)
+        }
+
+        break
+      }
+
+      expect moved.findings(today) == unmoved.findings(today)
+      for event in 0..life.rules.event_count() {
+        expect needs.remaining(moved, event, today) == needs.remaining(unmoved, event, today)
+      }
+    }
+  }
+}
+
+// All that's said of one day's results.
+fn Career.findings(self, today: Date) -> List<(Judged, Bool, List<Size>)> {
+  @history
+    .filter(judged => judged.performance.date == today)
+    .map(judged => (judged, @mistake(judged) is none, @missed_links(judged)))
 }

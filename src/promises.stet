@@ -161,6 +161,106 @@ pub proof fn no_going_back(
   }
 }
 
+// Give her a dated move, and on any day before it takes effect she has the same entries. Each
+// result from that day is still a win, no win or not counted, and is carried to the same dances.
+pub proof fn a_move_changes_nothing_earlier(
+  rules: Rulebook,
+  unmoved: Pupil,
+  moved: Pupil,
+  move: DatedMove,
+  results: [Performance],
+  date: Date,
+) {
+  require are_in_rulebook(rules, unmoved, results), are_in_rulebook(rules, moved, results)
+  require moved.born == unmoved.born, moved.starts == unmoved.starts
+  require every other: DatedMove {
+    moved.moves.has(other) == (other == move or unmoved.moves.has(other))
+  }
+
+  require not has_taken_effect(rules, moved.born, move, date)
+
+  claim if Career.new(rules, unmoved, results) returns a
+      and Career.new(rules, moved, results) returns b {
+    (every competition: Competition {
+      a.is_allowed(competition, date) == b.is_allowed(competition, date)
+    })
+      and (every judged in a.history {
+        every other in b.history {
+          if judged.performance == other.performance and judged.performance.date == date {
+            (judged.verdict is :win) == (other.verdict is :win)
+              and (judged.verdict is :not_allowed(_)) == (other.verdict is :not_allowed(_))
+          }
+        }
+      })
+      and (every danced in results {
+        every event: Size {
+          if danced.date == date { a.is_win_in(danced, event) == b.is_win_in(danced, event) }
+        }
+      })
+  }
+
+  if Career.new(rules, unmoved, results) returns a and Career.new(rules, moved, results) returns b {
+    prove every event: Size, level: Int, day: Date {
+      if day <= date {
+        unmoved.is_moved_to(rules, event, level, day) == moved.is_moved_to(rules, event, level, day)
+      }
+    } by {
+      prove not has_taken_effect(rules, moved.born, move, day)
+    }
+
+    same_entries_in(a, b, results, results, all_events(rules.event_count()), date, date)
+    prove every competition: Competition {
+      a.is_allowed(competition, date) == b.is_allowed(competition, date)
+    }
+  }
+}
+
+// Once a dated move has taken effect, she's never offered a lower level in that event. If it's in a
+// championship that closes the grades, she's offered no grade.
+pub proof fn a_move_closes_lower_levels(
+  career: Career,
+  move: DatedMove,
+  offered: Competition,
+  date: Date,
+) {
+  spec rules = career.rules
+
+  require career.pupil.moves.has(move), has_taken_effect(rules, career.pupil.born, move, date)
+  require career.is_allowed(offered, date)
+
+  claim if offered.event == move.to.event { offered.level >= move.to.level }
+  claim if move.to.event == rules.dances.size and rules.championship?.closes_grades == true {
+    offered.event == move.to.event
+  }
+
+  prove career.pupil.is_moved_to(rules, move.to.event, move.to.level, date)
+  prove career.pupil.is_moved_to(rules, move.to.event, 0, date)
+}
+
+// From that day she needs no wins or prerequisites. She's offered its level or a higher one, unless
+// she's the wrong age for the event or the championship has closed the grades.
+pub proof fn a_move_opens_its_level(career: Career, move: DatedMove, date: Date) {
+  spec rules = career.rules
+  spec event = move.to.event
+
+  require career.pupil.moves.has(move), rules.has(move.to)
+  require has_taken_effect(rules, career.pupil.born, move, date)
+  require is_of_age(rules, event, rules.age_on.age(career.pupil.born, date))
+  require event == rules.dances.size or not career.are_grades_closed(date)
+
+  claim any level in move.to.level..rules.levels(event).size {
+    career.is_allowed(Competition { event, level }, date)
+  }
+
+  track = career.tracks[event]
+  prove track.start <= move.to.level
+  prove career.pupil.is_moved_to(rules, event, move.to.level, date)
+  prove track.is_moved_to(move.to.level, date)
+  ladder.some_level_is_open(track, career.day(date))
+  prove track.highest(career.day(date)) >= move.to.level
+  prove career.is_allowed(Competition { event, level: track.highest(career.day(date)) }, date)
+}
+
 // Nobody reaches the championship on too few dances of a shoe. Unless her teacher placed her there,
 // she has won the top grade in as many different dances of each kind as the rules ask for.
 pub proof fn championship_is_earned(career: Career, level: Size, date: Date, shoe: Shoe) {
