@@ -209,9 +209,6 @@ pub proof fn a_move_changes_nothing_earlier(
     }
 
     same_entries_in(a, b, results, results, all_events(rules.event_count()), date, date)
-    prove every competition: Competition {
-      a.is_allowed(competition, date) == b.is_allowed(competition, date)
-    }
   }
 }
 
@@ -257,7 +254,6 @@ pub proof fn a_move_opens_its_level(career: Career, move: DatedMove, date: Date)
   prove career.pupil.is_moved_to(rules, event, move.to.level, date)
   prove track.is_moved_to(move.to.level, date)
   ladder.some_level_is_open(track, career.day(date))
-  prove track.highest(career.day(date)) >= move.to.level
   prove career.is_allowed(Competition { event, level: track.highest(career.day(date)) }, date)
 }
 
