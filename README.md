@@ -114,8 +114,8 @@ fn reel_levels(rules_json: [u8], on: Date) -> List<Text> {
 }
 ```
 
-`Career` also has `age_groups`, `refusal`, `history` and `same_day_wins`. `moves.compulsory` and `needs.remaining` give
-the rest of the report. A `Pupil` may have `starts`, and `moves` such as
+`Career` also has `age_groups`, `refusal`, `history` and `same_day_wins`. `moves.compulsory` and
+`needs.remaining` give the rest of the report. A `Pupil` may have `starts`, and `moves` such as
 `DatedMove { to: rules.competition("reel", "novice"), from: date }`.
 
 ## What's proved and what's tested
@@ -175,7 +175,7 @@ they don't rule out a crash.
 - The dates of moves and the wins needed for the next level, against the entries that follow.
 - That the order of the results changes no move or need.
 - That raising her starting level in one dance changes no other event without a "Check" line.
-- That a dated move takes away none of her entries at its level or above.
+- That when a dated move takes effect, she keeps her entries at its level and above.
 - The "Check" lines for several wins on one day, and for results dated after the competition.
 
 Reading a result's places, ties and fields is tested on generated values, and refusing a merged

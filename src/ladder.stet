@@ -42,7 +42,7 @@ pub data Day { date: Date, age: Int }
 // Something that happened at a level, which is named by its position in the ladder.
 pub data Mark { level: Size, date: Date }
 
-// A question about a day only looks at the marks before it, so one Track answers for any day.
+// A question about a day looks at no later marks, so one Track answers for any day.
 pub data Track {
   ladder: Ladder,
   start: Size,
