@@ -1,9 +1,10 @@
 # Notes
 
 ## Open questions
-- **Should a move be listed if its event will be closed to her by then?** "An event that she can't
-  enter that day" is taken to mean on the `--on` date, as for other moves. So a move in the grades is
-  still listed while an earlier one into a championship that closes them has yet to take effect.
+- **Should the form show Check lines for a pupil who fits no age group?** They're to be "exactly as
+  `entries` prints them", and `entries` prints none for her. So the form prints and counts none.
+- **Does a championship "close her grades" if she has outgrown them all?** It's taken to, whenever the
+  rules have `closes_grades` and hers aren't closed yet. So she's entered only if a row names it.
 
 ## Rules that must always hold
 1. A placing moves my pupil up only when the required number actually competed.
@@ -16,6 +17,11 @@
    told if it's a win. The order in which I list results makes no difference.
 7. A dated move changes no entry or verdict before it takes effect.
 8. Once it has, she's never offered a lower level in that event.
+9. On a form, she has at most one entry in a dance. It's at a level that she's offered that day, in a
+   competition that takes her dance, level and age.
+10. Dancing an entry unplaced closes nothing to her, unless I named its level, its number or the
+    championship, and its line says what closes.
+11. What I name is entered exactly, or its line says why not.
 
 ## Other rules
 - Entries for a date use only the results from before it, so a win takes effect the day after.
@@ -45,6 +51,8 @@
 - A merge of both ages and levels has to be called one or the other.
 - Someone born on February 29 turns a year older on March 1 in other years.
 - The report lists a compulsory move until she dances the new level, and the next one to come.
+- A move in the grades is still listed while an earlier one, into a championship that closes them, has
+  yet to take effect.
 - No win is listed as needed at a level where no placing counts, or that she's too old to dance.
 - Results from one day are printed in the order that they're listed.
 - Names in the sheets match whatever their case. So does the word "from". Two pupils can't share a
@@ -57,3 +65,11 @@
 - A merged result is refused if more dancers are ahead of her, level with her or behind her in her own
   group than in the whole field. So a tie within her group goes in both `tied` and `group_tied`.
 - Rules are refused if their age limits go down or leave a gap from one level to the next.
+- A blank `min_age` in a syllabus ranks as 0 does, so of two such competitions the first is chosen.
+- A level that's listed twice for one competition counts once.
+- A wish for a dance that the rules have and the syllabus doesn't is no mistake. Its line says that
+  there's no competition.
+- With an empty syllabus, a pupil whose only row names nothing has her heading and no dances.
+- The form's last line has no commas within its numbers.
+- With `--csv`, names and numbers are written unchanged, even if they have control characters or a
+  spreadsheet would take them for formulas.
