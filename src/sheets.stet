@@ -1,10 +1,12 @@
-// Reads the teacher's two spreadsheets, which are saved as CSV.
+// Reads the teacher's spreadsheets, which are saved as CSV.
 import csv
 import time { Date }
 import unicode
+import ./ages { Age }
 import ./career { BadPerformance, Career, DatedMove, Performance, Pupil }
 import ./placing { Count, Judging, Merge, MergeKind, Outcome, Standing }
 import ./rulebook { Competition, Rulebook }
+import ./syllabus { Listing }
 
 pub data SheetError { line: Int, message: Text }
 
@@ -70,6 +72,28 @@ pub fn read_results(rules: Rulebook, pupils: [Pupil], sheet: Str) -> List<Career
   careers
 }
 
+// Returns a listing for each row, in their order.
+pub fn read_syllabus(rules: Rulebook, sheet: Str) -> List<Listing> {
+  var listings = List<Listing>(), numbers = Set<Text>()
+  for row in read_rows(sheet, ["number", "dance", "level"], ["min_age", "max_age"]) {
+    number = row.required("number")
+    if not numbers.add(unicode.name_key(number)) {
+      fail row.error("two competitions are numbered {number}")
+    }
+
+    dance = row.required("dance")
+    event = row.event(rules, dance)
+    levels = row.levels(rules, dance)
+    min_age = row.age("min_age") else 0
+    max_age = row.age("max_age")
+    if min_age > (max_age else min_age) { fail row.error("min_age is above max_age") }
+
+    listings.push(Listing { number, event, levels, min_age, max_age })
+  }
+
+  listings
+}
+
 // `cells` leaves out the ones that are blank.
 type Row { line: Size, cells: Map<Text, Text> }
 
@@ -128,8 +152,26 @@ fn Row.count(self, column: Str) -> Count? {
   fail @error("{column} has to be a whole number, at least 1")
 }
 
+fn Row.age(self, column: Str) -> Age? {
+  text = try @cell(column)
+  if text.to_int() is some(number) and Age.of(number) is some(age) { return age }
+  fail @error("{column} has to be a whole number, at least 0")
+}
+
+fn Row.event(self, rules: Rulebook, name: Str) -> Size {
+  rules.event(name) catch unknown { fail @error("{unknown}") }
+}
+
 fn Row.competition(self, rules: Rulebook, event: Str, level: Str) -> Competition {
   rules.competition(event, level) catch unknown { fail @error("{unknown}") }
+}
+
+// Reads a level cell such as "novice; beginner".
+fn Row.levels(self, rules: Rulebook, event: Str) -> List<Size> {
+  cell = @required("level")
+  if level_named(rules, event, cell) is some(whole) { return [whole.level] }
+
+  cell.split(';').map(part => @competition(rules, event, unicode.trim(part)).level)
 }
 
 // One part of a cell such as "novice; prizewinner from 2027-06-01".

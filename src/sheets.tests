@@ -313,3 +313,41 @@ test "leaving out group_tied never changes a verdict, and is refused only where 
     expect not is_needed
   }
 }
+
+test "a syllabus is read as a spreadsheet saves it" {
+  sheet = "\u{feff}Number,Dance,Level,Max_Age,min_age,Notes\r\n 212A ,REEL,Novice ; beginner,11,0,\r\n,,,,,\r\n900,championship,open,,12,late\r\n"
+  expect read_syllabus(example_rules(), sheet) == [
+    Listing { number: "212A", event: 0, levels: [1, 0], max_age: 11 },
+    Listing { number: "900", event: 6, levels: [1], min_age: 12 },
+  ]
+}
+
+test "a syllabus's level may have a semicolon in its name" {
+  rules = rules_with("novice", "novice; first year")
+  expect read_syllabus(rules, "number,dance,level\n1,reel,novice; first year")[0].levels == [1]
+}
+
+fn syllabus_problem(rows: Str) -> Text {
+  _ = read_syllabus(example_rules(), "number,dance,level,min_age,max_age\n{rows}") catch e {
+    return "{e}"
+  }
+
+  "no problem"
+}
+
+test syllabus_problem {
+  ""                                       => "no problem"
+  "1,reel,novice,9,9"                      => "no problem"
+  "1,reel,novice;novice,,0"                => "no problem"
+  "1,reel,novice,,\n01,reel,novice,,"      => "no problem"
+  "1A,reel,novice,,\n1a,hornpipe,novice,," => "line 3: two competitions are numbered 1a"
+  ",reel,novice,,"                         => "line 2: number is blank"
+  "1,,novice,,"                            => "line 2: dance is blank"
+  "1,reel,,,"                              => "line 2: level is blank"
+  "1,waltz,novice,,"                       => `line 2: the rules have no dance called "waltz"`
+  "1,reel,novice; open,,"                  => `line 2: the rules have no level called "open" in reel`
+  "1,reel,novice;,,"                       => `line 2: the rules have no level called "" in reel`
+  "1,reel,novice,10,9"                     => "line 2: min_age is above max_age"
+  "1,reel,novice,-1,"                      => "line 2: min_age has to be a whole number, at least 0"
+  "1,reel,novice,,U12"                     => "line 2: max_age has to be a whole number, at least 0"
+}
