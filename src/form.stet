@@ -1,0 +1,117 @@
+// Chooses the competitions that go on one pupil's entry form.
+import time { Date }
+import ./career { Career, Refusal }
+import ./rulebook { Competition, Rulebook }
+import ./syllabus { Listing }
+
+// What her teacher names for one event. A `dance` may be the championship.
+pub type Wish = number(Listing) | dance(Size) | level(Competition)
+
+pub fn Wish.event(self) -> Size {
+  match self {
+    :number(listing) => listing.event
+    :dance(event) => event
+    :level(competition) => competition.event
+  }
+}
+
+fn Wish.is_in(self, rules: Rulebook) -> Bool {
+  match self {
+    :number(listing) =>
+      listing.levels.all(level => rules.has(Competition { event: listing.event, level }))
+    :dance(event) => event < rules.event_count()
+    :level(competition) => rules.has(competition)
+  }
+}
+
+// With `wants_rest`, she's also to dance each of the syllabus's events that `named` leaves out.
+pub data Wishes { named: List<Wish> = [], wants_rest: Bool = false }
+  where every wish in named { named.count(other => other.event() == wish.event()) == 1 },
+    "an event is named twice"
+
+// `closes` has the lower levels that she's offered that day, lowest first.
+pub data Entry { listing: Listing, level: Size, closes: List<Size>, closes_grades: Bool }
+
+pub type Obstacle =
+  | not_offered(Refusal)
+  | would_close_grades
+  | wrong_age(Listing)
+  | no_competition(level: Size)
+
+pub type Decision = entered(Entry) | not_entered(Obstacle)
+
+pub data Choice { event: Size, decision: Decision }
+
+// What becomes of her wishes at a feis on this date, in the rules' order of events.
+pub fn choices(career: Career, listings: [Listing], wishes: Wishes, date: Date) -> List<Choice> {
+  require wishes.named.all(wish => wish.is_in(career.rules))
+
+  // Where she's offered nothing at all, every event is listed, so that her teacher sees why.
+  lists_all = wishes.named.is_empty() and not is_any_offered(career, listings, date)
+  var chosen = List<Choice>()
+  for event in 0..career.rules.event_count() {
+    if wishes.named.first_where(wish => wish.event() == event) is some(wish) {
+      chosen.push(Choice { event, decision: decide(career, listings, wish, date, is_named: true) })
+    } else if wishes.wants_rest
+        and is_held(listings, event)
+        and (lists_all or is_offered(career, event, date)) {
+      decision = decide(career, listings, :dance(event), date, is_named: false)
+      chosen.push(Choice { event, decision })
+    }
+  }
+
+  chosen
+}
+
+fn is_held(listings: [Listing], event: Size) -> Bool {
+  listings.any(listing => listing.event == event)
+}
+
+fn is_offered(career: Career, event: Size, date: Date) -> Bool {
+  not career.allowed_levels(event, date).is_empty()
+}
+
+fn is_any_offered(career: Career, listings: [Listing], date: Date) -> Bool {
+  for event in 0..career.rules.event_count() {
+    if is_held(listings, event) and is_offered(career, event, date) { return true }
+  }
+
+  false
+}
+
+fn decide(career: Career, listings: [Listing], wish: Wish, date: Date, is_named: Bool) -> Decision {
+  event = wish.event()
+  offered = career.allowed_levels(event, date)
+  level = wished_level(career, wish, offered, date)
+  competition = Competition { event, level }
+  if career.refusal(competition, date) is some(refusal) {
+    return :not_entered(:not_offered(refusal))
+  }
+
+  closes_grades = event == career.rules.championship_event()
+    and career.rules.championship_closes_grades()
+    and not career.are_grades_closed(date)
+  if closes_grades and not is_named { return :not_entered(:would_close_grades) }
+
+  age = career.day(date).age
+  listing = match wish {
+    :number(named) if named.takes(competition, age) => named
+    :number(named) => return :not_entered(:wrong_age(named))
+    :dance(_) | :level(_) =>
+      syllabus.best_fit(listings, competition, age) else return :not_entered(:no_competition(level))
+  }
+
+  :entered(Entry { listing, level, closes: offered.filter(lower => lower < level), closes_grades })
+}
+
+// The lowest offered level that the wish allows. If there's none, it's the level whose refusal is
+// the one to give. What the feis holds plays no part, since dancing a higher level is for good.
+fn wished_level(career: Career, wish: Wish, offered: [Size], date: Date) -> Size {
+  match wish {
+    :number(listing) => offered.filter(level => listing.levels.has(level)).min()
+      else listing.levels.min()
+      else panic("a listing has a level")
+    :dance(event) => offered.min() else career.tracks[event].highest(career.day(date))
+    :level(competition) => competition.level
+  }
+}

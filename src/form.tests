@@ -1,0 +1,114 @@
+import ./helpers { career_of, date, example_rules, rules_with }
+import ./sheets
+
+const reel = 0
+const hornpipe = 5
+const championship = 6
+
+const syllabus_sheet = """
+  number,dance,level,min_age,max_age
+  900,championship,preliminary,,11
+  111,reel,beginner,,9
+  211,reel,prizewinner; novice,,11
+  260,hornpipe,novice,,
+  """
+
+fn listings() -> List<Listing> { sheets.read_syllabus(example_rules(), syllabus_sheet) }
+
+fn listed(number: Str) -> Listing {
+  listings().first_where(listing => listing.number == number) else panic("it's in the syllabus")
+}
+
+fn form_of(career: Career, named: [Wish], wants_rest: Bool = false) -> List<(Size, Decision)> {
+  choices(career, listings(), Wishes { named, wants_rest }, date("2027-03-17"))
+    .map(choice => (choice.event, choice.decision))
+}
+
+fn entered(number: Str, level: Size, closes: [Size] = [], closes_grades: Bool = false) -> Decision {
+  :entered(Entry { listing: listed(number), level, closes, closes_grades })
+}
+
+// She's ten, and is offered beginner or novice in these dances.
+fn recent_winner() -> Career {
+  career_of(example_rules(), "2016-05-14", rows: [
+    ("2027-02-06", "reel", "beginner", 1, 9),
+    ("2027-02-06", "hornpipe", "beginner", 1, 9),
+  ])
+}
+
+// She's offered the championship, and has yet to dance it.
+fn qualifier(rules: Rulebook, born: Str) -> Career {
+  career_of(
+    rules,
+    born,
+    [("reel", "prizewinner"), ("hornpipe", "prizewinner")],
+    [("2027-02-06", "reel", "prizewinner", 1, 9), ("2027-02-06", "hornpipe", "prizewinner", 1, 9)],
+  )
+}
+
+test "she isn't moved up because the feis only holds a higher level" {
+  expect form_of(recent_winner(), [:dance(hornpipe)], wants_rest: true)
+    == [(reel, :not_entered(:no_competition(0))), (hornpipe, :not_entered(:no_competition(0)))]
+}
+
+test "a higher level is entered if it or its number is named, with what it closes" {
+  named: List<Wish> = [:level(Competition { event: hornpipe, level: 1 }), :number(listed("211"))]
+  expect form_of(recent_winner(), named)
+    == [(reel, entered("211", 1, closes: [0])), (hornpipe, entered("260", 1, closes: [0]))]
+}
+
+test "a number isn't swapped for another that would take her" {
+  expect form_of(recent_winner(), [:number(listed("111"))])
+    == [(reel, :not_entered(:wrong_age(listed("111"))))]
+}
+
+test "a number with no level that she's offered is refused as its lowest level is" {
+  // She's also too young for prizewinner, which is listed first.
+  expect form_of(career_of(example_rules(), "2021-05-14"), [:number(listed("211"))])
+    == [(reel, :not_entered(:not_offered(:level(:not_qualified))))]
+}
+
+test "a championship that would close the grades has to be named" {
+  career = qualifier(example_rules(), "2016-05-14")
+  expect form_of(career, [], wants_rest: true).last()
+    == (championship, :not_entered(:would_close_grades))
+
+  wish: Wish = each(
+    Wish.dance(championship),
+    Wish.number(listed("900")),
+    Wish.level(Competition { event: championship, level: 0 }),
+  )
+  expect form_of(career, [wish, :dance(reel)])
+    == [(reel, entered("211", 2)), (championship, entered("900", 0, closes_grades: true))]
+}
+
+test "closing the grades is the reason given, even if no championship takes her age" {
+  expect form_of(qualifier(example_rules(), "2012-05-14"), [], wants_rest: true).last()
+    == (championship, :not_entered(:would_close_grades))
+}
+
+test "a championship that closes nothing needn't be named" {
+  career = each(
+    qualifier(rules_with(`"closes_grades": true`, `"closes_grades": false`), "2016-05-14"),
+    career_of(example_rules(), "2016-05-14", moves: [
+      ("championship", "preliminary", "2027-03-17"),
+    ]),
+  )
+
+  expect form_of(career, [], wants_rest: true).last() == (championship, entered("900", 0))
+}
+
+test "events where she's offered nothing are skipped, unless that leaves no line" {
+  toddler = career_of(example_rules(), "2023-06-01")
+  refused: Decision = :not_entered(:not_offered(:no_age_group))
+  expect form_of(toddler, [], wants_rest: true)
+    == [(reel, refused), (hornpipe, refused), (championship, refused)]
+  expect form_of(toddler, [:dance(hornpipe)], wants_rest: true) == [(hornpipe, refused)]
+  expect form_of(toddler, []) == []
+}
+
+test "an event that the feis doesn't hold doesn't count as leaving her a line" {
+  champion = career_of(example_rules(), "2016-05-14", [("championship", "open")])
+  expect choices(champion, [listed("111")], Wishes { wants_rest: true }, date("2027-03-17"))
+    == [Choice { event: reel, decision: :not_entered(:not_offered(:is_championship_dancer)) }]
+}
