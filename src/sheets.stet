@@ -4,6 +4,7 @@ import time { Date }
 import unicode
 import ./ages { Age }
 import ./career { BadPerformance, Career, DatedMove, Performance, Pupil }
+import ./form { Wish, Wishes }
 import ./placing { Count, Judging, Merge, MergeKind, Outcome, Standing }
 import ./rulebook { Competition, Rulebook }
 import ./syllabus { Listing }
@@ -40,18 +41,14 @@ pub fn read_pupils(rules: Rulebook, sheet: Str) -> List<Pupil> {
 
 // Returns a career for each pupil, in their order.
 pub fn read_results(rules: Rulebook, pupils: [Pupil], sheet: Str) -> List<Career> {
-  var positions = Map<Text, Size>()
-  for position, pupil in pupils { positions[unicode.name_key(pupil.name)] = position }
-
+  positions = positions_by_name(pupils)
   var rows_by_pupil = List.filled(pupils.size, List<(Size, Performance)>())
   for row in read_rows(
     sheet,
     ["pupil", "date", "feis", "dance", "level", "place", "competed"],
     ["tied", "merged", "group_place", "group_competed", "group_tied"],
   ) {
-    name = row.required("pupil")
-    position =
-      positions.get(unicode.name_key(name)) else fail row.error("there is no pupil called {name}")
+    position = row.pupil(positions)
     rows_by_pupil[position].push((row.line, row.performance(rules)))
   }
 
@@ -92,6 +89,44 @@ pub fn read_syllabus(rules: Rulebook, sheet: Str) -> List<Listing> {
   }
 
   listings
+}
+
+// Returns the wishes of each pupil, in their order. They're empty for a pupil who has no row.
+pub fn read_wishes(
+  rules: Rulebook,
+  pupils: [Pupil],
+  listings: [Listing],
+  sheet: Str,
+) -> List<Wishes> {
+  positions = positions_by_name(pupils)
+  by_number = Map.of(listings, listing => (unicode.name_key(listing.number), listing))
+  var wishes_by_pupil = List.filled(pupils.size, Wishes {})
+  for row in read_rows(sheet, ["pupil"], ["number", "dance", "level"]) {
+    position = row.pupil(positions)
+    name = pupils[position].name
+    edit wishes = wishes_by_pupil[position]
+    if row.wish(rules, by_number) is some(wish) {
+      if wishes.named.any(earlier => earlier.event() == wish.event()) {
+        fail row.error("{name} already has a row for {rules.event_name(wish.event())}")
+      }
+
+      wishes.named.push(wish)
+    } else {
+      if wishes.wants_rest {
+        fail row.error("{name} already has a row that names nothing")
+      }
+
+      wishes.wants_rest = true
+    }
+  }
+
+  wishes_by_pupil
+}
+
+fn positions_by_name(pupils: [Pupil]) -> Map<Text, Size> {
+  var positions = Map<Text, Size>()
+  for position, pupil in pupils { positions[unicode.name_key(pupil.name)] = position }
+  positions
 }
 
 // `cells` leaves out the ones that are blank.
@@ -158,12 +193,32 @@ fn Row.age(self, column: Str) -> Age? {
   fail @error("{column} has to be a whole number, at least 0")
 }
 
+fn Row.pupil(self, positions: Map<Text, Size>) -> Size {
+  name = @required("pupil")
+  positions.get(unicode.name_key(name)) else fail @error("there is no pupil called {name}")
+}
+
 fn Row.event(self, rules: Rulebook, name: Str) -> Size {
   rules.event(name) catch unknown { fail @error("{unknown}") }
 }
 
 fn Row.competition(self, rules: Rulebook, event: Str, level: Str) -> Competition {
   rules.competition(event, level) catch unknown { fail @error("{unknown}") }
+}
+
+// Returns none if the row names nothing.
+fn Row.wish(self, rules: Rulebook, by_number: Map<Text, Listing>) -> Wish? {
+  match (@cell("number"), @cell("dance"), @cell("level")) {
+    (none, none, none) => none
+    (some(number), none, none) => {
+      listing = by_number.get(unicode.name_key(number))
+        else fail @error("the syllabus has no number {number}")
+      :number(listing)
+    }
+    (none, some(dance), none) => :dance(@event(rules, dance))
+    (none, some(dance), some(level)) => :level(@competition(rules, dance, level))
+    else => fail @error("a row has to name a number, a dance, a dance and level, or nothing")
+  }
 }
 
 // Reads a level cell such as "novice; beginner".
