@@ -1,4 +1,4 @@
-// Chooses the competitions that go on one pupil's entry form.
+// Chooses the competitions that go on a teacher's entry form.
 import time { Date }
 import ./career { Career, Refusal }
 import ./rulebook { Competition, Rulebook }
@@ -41,6 +41,28 @@ pub type Obstacle =
 pub type Decision = entered(Entry) | not_entered(Obstacle)
 
 pub data Choice { event: Size, decision: Decision }
+
+// One pupil's part of a form.
+pub data Section { career: read Career, choices: List<Choice> }
+
+// There's a section for each pupil who has wishes. `wishes` is in the same order as `careers`.
+pub fn sections(
+  careers: [Career],
+  listings: [Listing],
+  wishes: [Wishes],
+  date: Date,
+) -> List<Section> {
+  require wishes.size == careers.size
+
+  var filled = List<Section>()
+  for position, career in careers {
+    if wishes[position] == Wishes {} { continue }
+
+    filled.push(Section { career, choices: choices(career, listings, wishes[position], date) })
+  }
+
+  filled
+}
 
 // What becomes of her wishes at a feis on this date, in the rules' order of events.
 pub fn choices(career: Career, listings: [Listing], wishes: Wishes, date: Date) -> List<Choice> {

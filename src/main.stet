@@ -1,10 +1,11 @@
-// The command. It reads the three files, and prints what the library makes of them.
+// The command. It reads the files, and prints what the library makes of them.
 import cli
 import io
 import json
 import system
 import time { Date }
-import ./career { Career }
+import ./career { Career, Pupil }
+import ./form
 import ./report
 import ./rulebook { Rulebook }
 import ./sheets
@@ -15,6 +16,15 @@ type Command =
   | entries(rules: cli.File, pupils: cli.File, results: cli.File, Feis)
   // say why each result did or didn't count
   | placings(rules: cli.File, pupils: cli.File, results: cli.File)
+  // choose each pupil's competitions from a feis's syllabus
+  | form(
+    rules: cli.File,
+    pupils: cli.File,
+    results: cli.File,
+    syllabus: cli.File,
+    wishes: cli.File,
+    Feis,
+  )
 
 data Feis {
   on: Date,  // the date of the competition, such as 2027-03-17
@@ -25,24 +35,40 @@ Feis is cli.Cli { on as "--on DATE" }
 
 data BadFile { name: Text, message: Text }
 
-fn load(rules_file: cli.File, pupils_file: cli.File, results_file: cli.File) -> List<Career> {
+data School { rules: Rulebook, pupils: List<Pupil>, careers: List<Career> }
+
+fn load(rules_file: cli.File, pupils_file: cli.File, results_file: cli.File) -> School {
   rules = Rulebook.parse(io.read(rules_file.path())) catch json.Error(e) {
     fail BadFile { name: rules_file.text(), message: "{e}" }
   }
 
-  pupils = sheets.read_pupils(rules, io.read_text(pupils_file.path())) catch sheets.SheetError(e) {
-    fail BadFile { name: pupils_file.text(), message: "{e}" }
-  }
+  pupils = read_sheet(pupils_file, sheet => sheets.read_pupils(rules, sheet))
+  careers = read_sheet(results_file, sheet => sheets.read_results(rules, pupils, sheet))
+  School { rules, pupils, careers }
+}
 
-  sheets.read_results(rules, pupils, io.read_text(results_file.path())) catch sheets.SheetError(e) {
-    fail BadFile { name: results_file.text(), message: "{e}" }
+fn read_sheet<T: Owned>(file: cli.File, parse: fn(Str) -> T fails sheets.SheetError) -> T {
+  parse(io.read_text(file.path())) catch sheets.SheetError(e) {
+    fail BadFile { name: file.text(), message: "{e}" }
   }
+}
+
+fn fill_form(school: School, syllabus_file: cli.File, wishes_file: cli.File, feis: Feis) -> Text {
+  listings = read_sheet(syllabus_file, sheet => sheets.read_syllabus(school.rules, sheet))
+  wishes = read_sheet(
+    wishes_file,
+    sheet => sheets.read_wishes(school.rules, school.pupils, listings, sheet),
+  )
+  report.entry_form(form.sections(school.careers, listings, wishes, feis.on), feis.on)
 }
 
 fn run(command: Command) -> Text {
   match command {
-    :entries(rules, pupils, results, feis) => report.entries(load(rules, pupils, results), feis.on)
-    :placings(rules, pupils, results) => report.placings(load(rules, pupils, results))
+    :entries(rules, pupils, results, feis) =>
+      report.entries(load(rules, pupils, results).careers, feis.on)
+    :placings(rules, pupils, results) => report.placings(load(rules, pupils, results).careers)
+    :form(rules, pupils, results, syllabus, wishes, feis) =>
+      fill_form(load(rules, pupils, results), syllabus, wishes, feis)
   }
 }
 

@@ -396,3 +396,162 @@ test "a blank group_tied is accepted where the whole field is judged, and a 1 an
     CommandResult { stdout: printed },
   )
 }
+
+const fill_in_form = "form rules pupils results syllabus wishes --on 2027-03-17"
+
+const form_rules = """
+  \{
+    "age_on": "january_1",
+    "age_groups": [
+      \{ "name": "junior", "min_age": 4, "max_age": 11 },
+      \{ "name": "senior", "min_age": 12 }
+    ],
+    "judging": \{ "ties": "highest_place", "merged_ages": "whole_field", "merged_levels": "own_group" },
+    "dances": [
+      \{ "name": "reel", "shoe": "soft" },
+      \{ "name": "light jig", "shoe": "soft", "counts_for_championship": false },
+      \{ "name": "single jig", "shoe": "soft", "counts_for_championship": false },
+      \{ "name": "hornpipe", "shoe": "hard" }
+    ],
+    "grades": [
+      \{
+        "name": "beginner",
+        "max_age": 11,
+        "placings": [\{ "places": 3, "competed": 5 }],
+        "move_up": "next_year"
+      },
+      \{ "name": "novice", "placings": [\{ "places": 1, "competed": 5 }], "move_up": "at_once" },
+      \{ "name": "prizewinner", "min_age": 7, "placings": [\{ "places": 1, "competed": 5 }] }
+    ],
+    "links": [\{ "from": "light jig", "to": "single jig" }],
+    "championship": \{
+      "soft_shoe": 1,
+      "hard_shoe": 1,
+      "closes_grades": true,
+      "levels": [
+        \{
+          "name": "preliminary",
+          "min_age": 8,
+          "placings": [\{ "places": 1, "competed": 5 }],
+          "wins": 2,
+          "move_up": "next_year"
+        },
+        \{ "name": "open", "min_age": 8 }
+      ]
+    }
+  }
+  """
+
+data FormFiles {
+  rules: Text = form_rules,
+  pupils: Text,
+  results: Text = no_results,
+  syllabus: Text,
+  wishes: Text,
+}
+
+fn expect_form(command: Str, files: FormFiles, expected: CommandResult) {
+  scenarios.run(main, autostart: false, () => {
+    write_file("rules", files.rules)
+    write_file("pupils", files.pupils)
+    write_file("results", files.results)
+    write_file("syllabus", files.syllabus)
+    write_file("wishes", files.wishes)
+    expect run_command(command) == expected
+  })
+}
+
+test "a row that names nothing enters her lowest level in each dance, in the pupils file's order"
+    with scenarios {
+  files = FormFiles {
+    pupils: """
+      name,born,reel
+      Aoife,2016-05-14,
+      Ciara,2018-02-01,
+      Maeve,2014-06-30,
+      Orla,2017-01-01,novice from 2027-03-17
+      """,
+    results: """
+      pupil,date,feis,dance,level,place,competed
+      Aoife,2026-10-10,Harvest Feis,reel,beginner,2,11
+      Aoife,2027-02-06,Spring Feis,light jig,beginner,3,8
+      Aoife,2026-10-10,Harvest Feis,hornpipe,beginner,1,4
+      """,
+    syllabus: """
+      number,dance,level,min_age,max_age
+      111,reel,beginner,,9
+      112,reel,beginner,10,11
+      211,reel,novice,,9
+      212,reel,novice,10,11
+      213,reel,novice,12,
+      120,light jig,beginner,,
+      220,light jig,novice,,
+      240,hornpipe,novice; beginner,,
+      900,championship,preliminary,,
+      """,
+    wishes: """
+      pupil
+      Orla
+      maeve
+      Aoife
+      """,
+  }
+
+  printed = """
+    Form for 2027-03-17
+
+    Aoife, age 10
+      reel       212  novice
+      light jig  120  beginner
+      hornpipe   240  beginner
+
+    Maeve, age 12
+      reel       213  novice
+      light jig  220  novice
+      hornpipe   240  novice
+
+    Orla, age 10
+      reel       212  novice
+      light jig  120  beginner
+      hornpipe   240  beginner
+
+    9 entered, 0 not entered, 0 to check
+
+    """
+  expect_form(fill_in_form, files, CommandResult { stdout: printed })
+}
+
+test "a number and its dance are two rows for one dance" with scenarios {
+  files = FormFiles {
+    pupils: "name,born\nAoife,2016-05-14\n",
+    syllabus: "number,dance,level\n110,reel,beginner\n",
+    wishes: """
+      pupil,number,dance
+      Aoife,110,
+      Aoife,,reel
+      """,
+  }
+
+  expect_form(fill_in_form, files, CommandResult {
+    exit_code: 1,
+    stderr: "stepdance: wishes: line 3: Aoife already has a row for reel\n",
+  })
+}
+
+test "a syllabus can't repeat a number in another case" with scenarios {
+  files = FormFiles {
+    pupils: "name,born\nAoife,2016-05-14\n",
+    syllabus: """
+      number,dance,level
+      110A,reel,beginner
+      120,light jig,beginner
+      110a,hornpipe,beginner
+      """,
+    wishes: "pupil\nAoife\n",
+  }
+
+  expect_form(fill_in_form, files, CommandResult {
+    exit_code: 1,
+    stderr: "stepdance: syllabus: line 4: two competitions are numbered 110a\n",
+  })
+}

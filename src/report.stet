@@ -3,6 +3,7 @@ import printf
 import time { Date }
 import unicode
 import ./career { Career, Judged, Refusal }
+import ./form { Choice, Entry, Obstacle, Section }
 import ./moves { Move }
 import ./needs { Need }
 import ./placing { Outcome, Standing }
@@ -24,25 +25,32 @@ fn pupil_entries(career: Career, date: Date) -> Text {
   var rows = List<List<Text>>()
   for event in 0..career.rules.event_count() { rows.append(event_rows(career, event, date)) }
 
-  var text = line("{career.pupil.name}, age {career.day(date).age}: {groups.join(" or ")}")
-  text.add(indented_table(rows))
+  heading = line("{career.pupil.name}, age {career.day(date).age}: {groups.join(" or ")}")
+  heading + indented_table(rows) + check_lines(career, date).join("")
+}
+
+// The likely slips in her results. A pupil who fits no age group gets none.
+fn check_lines(career: Career, date: Date) -> List<Text> {
+  if career.age_groups(date).is_empty() { return [] }
+
+  var checks = List<Text>()
   for judged in career.history {
     if judged.performance.date < date and career.mistake(judged) is not none {
-      text.add(line("  Check {title(career.rules, judged)}: {verdict_text(career, judged)}"))
+      checks.push(line("  Check {title(career.rules, judged)}: {verdict_text(career, judged)}"))
     }
   }
 
   for same in career.same_day_wins(date) {
     name = competition_name(career.rules, same.competition)
-    text.add(line("  Check {same.date}, {name}: {wins(same.count)} on one day"))
+    checks.push(line("  Check {same.date}, {name}: {wins(same.count)} on one day"))
   }
 
   later = career.history.count(judged => judged.performance.date > date)
   if later > 0 {
-    text.add(line("  Check {later.with_noun("result")} dated after {date}: not counted"))
+    checks.push(line("  Check {later.with_noun("result")} dated after {date}: not counted"))
   }
 
-  text
+  checks
 }
 
 // The first row has the event and its levels. Each remark after the first gets a row of its own.
@@ -89,6 +97,65 @@ fn need_text(rules: Rulebook, event: Size, need: Need) -> Text {
 }
 
 fn wins(count: Int) -> Text { count.with_noun("win", "wins") }
+
+// The competitions that each pupil is entered in, and why she isn't in the others.
+pub fn entry_form(sections: [Section], date: Date) -> Text {
+  var report = "Form for {date}\n"
+  for section in sections {
+    career = section.career
+    age = career.day(date).age
+    report.add("\n" + line("{career.pupil.name}, age {age}"))
+    report.add(indented_table(section.choices.map(choice => choice_row(career.rules, choice, age))))
+    report.add(check_lines(career, date).join(""))
+  }
+
+  "{report}\n{form_counts(sections, date)}\n"
+}
+
+fn form_counts(sections: [Section], date: Date) -> Text {
+  var entered = 0, not_entered = 0, to_check = 0
+  for section in sections {
+    entered += section.choices.count(choice => choice.decision is :entered(_))
+    not_entered += section.choices.count(choice => choice.decision is :not_entered(_))
+    to_check += check_lines(section.career, date).size
+  }
+
+  "{entered} entered, {not_entered} not entered, {to_check} to check"
+}
+
+fn choice_row(rules: Rulebook, choice: Choice, age: Int) -> List<Text> {
+  event = choice.event
+  match choice.decision {
+    :entered(entry) => [
+      rules.event_name(event),
+      entry.listing.number,
+      entry_text(rules, event, entry),
+    ]
+    :not_entered(obstacle) => [
+      rules.event_name(event),
+      "-",
+      "not entered, {obstacle_text(rules, event, obstacle, age)}",
+    ]
+  }
+}
+
+fn entry_text(rules: Rulebook, event: Size, entry: Entry) -> Text {
+  levels = rules.levels(event)
+  var closed = entry.closes.map(level => levels[level].name)
+  if entry.closes_grades { closed.push("the grades") }
+
+  name = levels[entry.level].name
+  if closed.is_empty() { name } else { "{name}, which closes {closed.join(" and ")}" }
+}
+
+fn obstacle_text(rules: Rulebook, event: Size, obstacle: Obstacle, age: Int) -> Text {
+  match obstacle {
+    :not_offered(refusal) => reason(refusal)
+    :would_close_grades => "it would close the grades"
+    :wrong_age(listing) => "wrong age for {listing.number}"
+    :no_competition(level) => "no {rules.levels(event)[level].name} competition for age {age}"
+  }
+}
 
 // Every result, oldest first, and why it did or didn't count.
 pub fn placings(careers: [Career]) -> Text {
