@@ -23,15 +23,21 @@ type Command =
     results: cli.File,
     syllabus: cli.File,
     wishes: cli.File,
-    Feis,
+    FormOptions,
   )
 
 data Feis {
   on: Date,  // the date of the competition, such as 2027-03-17
 }
 
+data FormOptions {
+  on: Date,   // the date of the feis, such as 2027-03-17
+  csv: Bool,  // print only the entries, as CSV
+}
+
 Command is cli.Cli
 Feis is cli.Cli { on as "--on DATE" }
+FormOptions is cli.Cli { on as "--on DATE" }
 
 data BadFile { name: Text, message: Text }
 
@@ -53,22 +59,38 @@ fn read_sheet<T: Owned>(file: cli.File, parse: fn(Str) -> T fails sheets.SheetEr
   }
 }
 
-fn fill_form(school: School, syllabus_file: cli.File, wishes_file: cli.File, feis: Feis) -> Text {
+// `summary` goes to standard error, once the text has been written.
+data Output { text: Text, summary: Text? = none }
+
+fn fill_form(
+  school: School,
+  syllabus_file: cli.File,
+  wishes_file: cli.File,
+  options: FormOptions,
+) -> Output {
   listings = read_sheet(syllabus_file, sheet => sheets.read_syllabus(school.rules, sheet))
   wishes = read_sheet(
     wishes_file,
     sheet => sheets.read_wishes(school.rules, school.pupils, listings, sheet),
   )
-  report.entry_form(form.sections(school.careers, listings, wishes, feis.on), feis.on)
+  sections = form.sections(school.careers, listings, wishes, options.on)
+  if options.csv {
+    Output { text: report.entry_csv(sections), summary: report.form_counts(sections, options.on) }
+  } else {
+    Output { text: report.entry_form(sections, options.on) }
+  }
 }
 
-fn run(command: Command) -> Text {
+fn run(command: Command) -> Output {
   match command {
-    :entries(rules, pupils, results, feis) =>
-      report.entries(load(rules, pupils, results).careers, feis.on)
-    :placings(rules, pupils, results) => report.placings(load(rules, pupils, results).careers)
-    :form(rules, pupils, results, syllabus, wishes, feis) =>
-      fill_form(load(rules, pupils, results), syllabus, wishes, feis)
+    :entries(rules, pupils, results, feis) => Output {
+      text: report.entries(load(rules, pupils, results).careers, feis.on),
+    }
+    :placings(rules, pupils, results) => Output {
+      text: report.placings(load(rules, pupils, results).careers),
+    }
+    :form(rules, pupils, results, syllabus, wishes, options) =>
+      fill_form(load(rules, pupils, results), syllabus, wishes, options)
   }
 }
 
@@ -85,6 +107,10 @@ fn main() -> u8 {
     }
   }
 
-  io.with_stdout(add => add(output)) catch e { return complain(3, "the output is incomplete: {e}") }
+  io.with_stdout(add => add(output.text)) catch e {
+    return complain(3, "the output is incomplete: {e}")
+  }
+
+  if output.summary is some(summary) { io.print_error(summary) }
   0
 }

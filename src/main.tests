@@ -856,3 +856,59 @@ test "a form's names and numbers can't send commands to the terminal" with scena
     """
   expect_form(fill_in_form, files, CommandResult { stdout: printed })
 }
+
+test "with --csv only the entries are printed, spelled as their own files spell them"
+    with scenarios {
+  files = FormFiles {
+    pupils: """
+      name,born,reel
+      "Byrne, Aoife",2016-05-14,novice
+      Maeve Walsh,2014-06-30,
+      """,
+    syllabus: """
+      number,dance,level,max_age
+      140,Hornpipe,Beginner,11
+      212A,REEL,novice,
+      """,
+    wishes: """
+      pupil,number
+      maeve walsh,212a
+      Maeve Walsh,
+      "byrne, aoife",
+      """,
+  }
+
+  printed = """
+    pupil,born,number,dance,level
+    "Byrne, Aoife",2016-05-14,212A,reel,novice
+    "Byrne, Aoife",2016-05-14,140,hornpipe,beginner
+    Maeve Walsh,2014-06-30,212A,reel,novice
+
+    """
+  expect_form("{fill_in_form} --csv", files, CommandResult {
+    stdout: printed,
+    stderr: "3 entered, 1 not entered, 0 to check\n",
+  })
+}
+
+test "with --csv a cell is quoted only where it has to be, and Check lines are only counted"
+    with scenarios {
+  (cell, written) = each(
+    (`"#1; O'Neill"`, "#1; O'Neill"),
+    ("=1 +\t2", "=1 +\t2"),
+    (`"Aoife ""Eva"""`, `"Aoife ""Eva"""`),
+    ("\"two\nlines\"", "\"two\nlines\""),
+  )
+
+  files = FormFiles {
+    pupils: "name,born\n{cell},2016-05-14\n",
+    results: "{no_results}{cell},2062-02-06,Spring Feis,reel,beginner,1,8\n",
+    syllabus: "number,dance,level\r\n{cell},reel,novice;beginner\r\n",
+    wishes: "pupil\n{cell}\n",
+  }
+
+  expect_form("{fill_in_form} --csv", files, CommandResult {
+    stdout: "pupil,born,number,dance,level\n{written},2016-05-14,{written},reel,beginner\n",
+    stderr: "1 entered, 0 not entered, 1 to check\n",
+  })
+}

@@ -1,4 +1,5 @@
 // Words the library's answers for a teacher.
+import csv
 import printf
 import time { Date }
 import unicode
@@ -112,7 +113,29 @@ pub fn entry_form(sections: [Section], date: Date) -> Text {
   "{report}\n{form_counts(sections, date)}\n"
 }
 
-fn form_counts(sections: [Section], date: Date) -> Text {
+// Just the entries. Cells are written unchanged, since the feis has to match them with its own.
+pub fn entry_csv(sections: [Section]) -> Text {
+  var writer = csv.Writer.for_programs(',', line_ending: :lf)
+  writer.write_row(["pupil", "born", "number", "dance", "level"])
+  for section in sections {
+    pupil = section.career.pupil
+    rules = section.career.rules
+    for choice in section.choices {
+      :entered(entry) = choice.decision else continue
+      writer.write_row([
+        pupil.name,
+        "{pupil.born}",
+        entry.listing.number,
+        rules.event_name(choice.event),
+        rules.levels(choice.event)[entry.level].name,
+      ])
+    }
+  }
+
+  writer.take_text()
+}
+
+pub fn form_counts(sections: [Section], date: Date) -> Text {
   var entered = 0, not_entered = 0, to_check = 0
   for section in sections {
     entered += section.choices.count(choice => choice.decision is :entered(_))
