@@ -5,6 +5,7 @@ import random { Rng }
 import time { Date }
 import ./ages { AgeGroup, AgeRule }
 import ./career { Career, DatedMove, Judged, Performance, Pupil }
+import ./form { Choice, Decision, Entry, Wish, Wishes }
 import ./helpers { date }
 import ./ladder { Day, Level, MoveRule, Track }
 import ./moves
@@ -12,6 +13,7 @@ import ./needs { Need }
 import ./placing { Judging, Merge, MergeKind, MergeRule, Outcome, Standing, Threshold, TieRule }
 import ./report
 import ./rulebook { Championship, Competition, Dance, Link, Rulebook, Shoe }
+import ./syllabus { Listing }
 
 type Card {
   levels: List<Level>,
@@ -664,4 +666,184 @@ fn Career.findings(self, today: Date) -> List<(Judged, Bool, List<Size>)> {
   @history
     .filter(judged => judged.performance.date == today)
     .map(judged => (judged, @mistake(judged) is none, @missed_links(judged)))
+}
+
+// Few events, levels and ages are drawn from, so that listings often overlap or tie.
+fn random_syllabus(edit rng: Rng, rules: Rulebook) -> List<Listing> {
+  var listings = List<Listing>()
+  for number in 0..rng.below(30) {
+    event = rng.below(rules.event_count())
+    var levels = List<Size>()
+    for _ in 0..=rng.below(3) { levels.push(rng.below(rules.levels(event).size)) }
+
+    min_age = pick(edit rng, [0, 0, 7, 9])
+    max_age: Int? = pick(edit rng, [9, 11, none])
+    listings.push(Listing { number: "{number}", event, levels, min_age, max_age })
+  }
+
+  listings
+}
+
+fn random_wishes(edit rng: Rng, rules: Rulebook, listings: [Listing]) -> Wishes {
+  var named = List<Wish>()
+  for event in 0..rules.event_count() {
+    held = listings.filter(listing => listing.event == event)
+    match rng.below(7) {
+      0 if held.size > 0 => named.push(:number(pick(edit rng, held)))
+      1 => named.push(:dance(event))
+      2 => named.push(:level(Competition { event, level: rng.below(rules.levels(event).size) }))
+      else => {}
+    }
+  }
+
+  rng.shuffle(edit named)
+  Wishes { named, wants_rest: rng.below(4) > 0 }
+}
+
+// The career only supplies the reason that a level isn't offered, which `placings` words.
+fn Model.form(
+  self,
+  career: Career,
+  listings: [Listing],
+  wishes: Wishes,
+  today: Date,
+) -> List<Choice> {
+  var asked = wishes.named.map(wish => match wish {
+    :number(listing) => (listing.event, wish, true)
+    :dance(event) => (event, wish, true)
+    :level(competition) => (competition.event, wish, true)
+  })
+
+  if wishes.wants_rest {
+    rest = Set.of(listings.map(listing => listing.event))
+      .filter(event => asked.all(row => row.0 != event))
+    offered = rest.filter(event => @allowed(event).size > 0)
+    for event in if asked.size + offered.size == 0 { rest } else { offered } {
+      asked.push((event, :dance(event), false))
+    }
+  }
+
+  asked.sorted_by(row => row.0).map(((event, wish, is_named)) => Choice {
+    event,
+    decision: @decision(career, listings, event, wish, is_named, today),
+  })
+}
+
+fn Model.decision(
+  self,
+  career: Career,
+  listings: [Listing],
+  event: Size,
+  wish: Wish,
+  is_named: Bool,
+  today: Date,
+) -> Decision {
+  offered = @allowed(event)
+  candidates: List<Size> = match wish {
+    :number(listing) => listing.levels.sorted()
+    :dance(_) => if offered.is_empty() { [Size(@cards[event].highest)] } else { offered }
+    :level(competition) => [competition.level]
+  }
+
+  level = candidates.first_where(candidate => offered.has(candidate)) else {
+    refusal = career.refusal(Competition { event, level: candidates[0] }, today)
+    return :not_entered(:not_offered(refusal else panic("the model doesn't offer it")))
+  }
+
+  closes_grades =
+    event == @rules.dances.size and @rules.championship?.closes_grades == true and not @is_champion
+  if closes_grades and not is_named { return :not_entered(:would_close_grades) }
+
+  var fitting = listings.filter(
+    listing => listing.event == event
+      and listing.levels.has(level)
+      and listing.min_age <= @age <= (listing.max_age else 99)
+  )
+  if wish is :number(named) {
+    if not fitting.has(named) { return :not_entered(:wrong_age(named)) }
+    fitting = [named]
+  }
+
+  lowest_max = fitting.map(listing => listing.max_age else 99).min()
+    else return :not_entered(:no_competition(level))
+  fitting.retain(listing => (listing.max_age else 99) == lowest_max)
+  highest_min = fitting.map(listing => listing.min_age).max()
+  fitting.retain(listing => listing.min_age == highest_min)
+
+  closes = offered.filter(lower => lower < level)
+  :entered(Entry { listing: fitting[0], level, closes, closes_grades })
+}
+
+test "her form is the model's, and has the Check lines of her entries" (seed: u64) {
+  life = random_life(seed)
+  careers = [life.career(_ => true)]
+  var rng = random.new(seed)
+  for today in feis_dates() {
+    listings = random_syllabus(edit rng, life.rules)
+    wishes = random_wishes(edit rng, life.rules, listings)
+    expect form.choices(careers[0], listings, wishes, today)
+      == life.model_on(today).form(careers[0], listings, wishes, today)
+
+    if wishes == Wishes {} { continue }
+    printed = report.entry_form(form.sections(careers, listings, [wishes], today), today)
+    checks = checks_in(report.entries(careers, today))
+    expect checks_in(printed) == checks
+    expect printed.ends_with(", {checks.size} to check\n")
+  }
+}
+
+fn checks_in(printed: Str) -> List<Text> {
+  printed.lines().filter(line => line.starts_with("  Check")).map(line => "{line}")
+}
+
+// This doesn't ask how the form was filled in. She dances all of it, and then has no more results.
+test "dancing her form unplaced closes just what it says, and only where that was named" (
+  seed: u64,
+) {
+  life = random_life(seed)
+  var rng = random.new(seed)
+  for today in feis_dates() {
+    earlier = life.performances.filter(danced => danced.date < today)
+    stayed_home = Career.new(life.rules, life.pupil, earlier)
+    listings = random_syllabus(edit rng, life.rules)
+    wishes = random_wishes(edit rng, life.rules, listings)
+
+    var danced = List<Performance>(), said_to_close = List<Competition>()
+    for choice in form.choices(stayed_home, listings, wishes, today) {
+      :entered(entry) = choice.decision else continue
+      event = choice.event
+      danced.push(Performance {
+        date: today,
+        feis: "feis",
+        competition: Competition { event, level: entry.level },
+        outcome: Outcome { overall: Standing { competed: 9 } },
+      })
+
+      wish = wishes.named.first_where(named => named.event() == event)
+      for level in entry.closes {
+        expect wish is some(:number(_) | :level(_))
+        said_to_close.push(Competition { event, level })
+      }
+
+      if entry.closes_grades {
+        expect wish is not none
+        for dance in 0..life.rules.dances.size {
+          for level in 0..life.rules.grades.size {
+            said_to_close.push(Competition { event: dance, level })
+          }
+        }
+      }
+    }
+
+    went = Career.new(life.rules, life.pupil, earlier + danced)
+    expect went.history[earlier.size..].all(judged => judged.verdict == :no_win(:unplaced))
+    for days in [1, 200, 400, 1500] {
+      later = today.plus_days(days) else panic("it's within the calendar")
+      for event in 0..life.rules.event_count() {
+        expect went.allowed_levels(event, later)
+          == stayed_home.allowed_levels(event, later)
+            .filter(level => not said_to_close.has(Competition { event, level }))
+      }
+    }
+  }
 }

@@ -110,6 +110,7 @@ pub fn read_wishes(
         fail row.error("{name} already has a row for {rules.event_name(wish.event())}")
       }
 
+      // allow(slow-guard): she has at most one wish for each event.
       wishes.named.push(wish)
     } else {
       if wishes.wants_rest {
