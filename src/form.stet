@@ -68,10 +68,60 @@ pub fn sections(
 pub fn choices(career: Career, listings: [Listing], wishes: Wishes, date: Date) -> List<Choice> {
   require wishes.named.all(wish => wish.is_in(career.rules))
 
+  // No event has two choices, so she has at most one entry in it.
+  claim every at, choice in result {
+    every earlier in result[..at] { earlier.event < choice.event }
+  }
+
+  // She's offered each entry's level, and its competition takes her.
+  claim every choice in result { is_permitted(career, listings, wishes, choice, date) }
+
+  // An entry says just what it closes, and closes nothing unless her teacher asked for that.
+  claim every choice in result { closes_as_asked(career, wishes, choice, date) }
+
+  // What's named is entered exactly, or has a reason that's true.
+  claim every wish in wishes.named {
+    any choice in result {
+      choice.event == wish.event() and answers(career, listings, wish, choice.decision, date)
+    }
+  }
+
+  // Nothing is chosen that wasn't asked for, and the rest leaves out no event that she's offered.
+  claim every choice in result {
+    wishes.wants_rest or any wish in wishes.named { wish.event() == choice.event }
+  }
+
+  claim every listing in listings {
+    every level: Size {
+      if wishes.wants_rest
+          and career.is_allowed(Competition { event: listing.event, level }, date) {
+        any choice in result { choice.event == listing.event }
+      }
+    }
+  }
+
   // Where she's offered nothing at all, every event is listed, so that her teacher sees why.
   lists_all = wishes.named.is_empty() and not is_any_offered(career, listings, date)
   var chosen = List<Choice>()
   for event in 0..career.rules.event_count() {
+    invariant every wish in wishes.named {
+      if wish.event() < event {
+        any choice in chosen {
+          choice.event == wish.event() and answers(career, listings, wish, choice.decision, date)
+        }
+      }
+    }
+
+    invariant every listing in listings {
+      every level: Size {
+        if listing.event < event
+            and wishes.wants_rest
+            and career.is_allowed(Competition { event: listing.event, level }, date) {
+          any choice in chosen { choice.event == listing.event }
+        }
+      }
+    }
+
     if wishes.named.first_where(wish => wish.event() == event) is some(wish) {
       chosen.push(Choice { event, decision: decide(career, listings, wish, date, is_named: true) })
     } else if wishes.wants_rest
@@ -83,6 +133,80 @@ pub fn choices(career: Career, listings: [Listing], wishes: Wishes, date: Date) 
   }
 
   chosen
+}
+
+spec fn is_permitted(
+  career: Career,
+  listings: [Listing],
+  wishes: Wishes,
+  choice: Choice,
+  date: Date,
+) -> Bool {
+  :entered(entry) = choice.decision else return true
+  age = career.rules.age_on.age(career.pupil.born, date)
+  career.is_allowed(Competition { event: choice.event, level: entry.level }, date)
+    and entry.listing.is_for(choice.event, entry.level, age)
+    and (listings.has(entry.listing) or wishes.named.has(:number(entry.listing)))
+}
+
+spec fn closes_as_asked(career: Career, wishes: Wishes, choice: Choice, date: Date) -> Bool {
+  :entered(entry) = choice.decision else return true
+  event = choice.event
+  says_what_closes(career, event, entry, date)
+    and (entry.closes.is_empty()
+      or wishes.named.has(:number(entry.listing))
+      or wishes.named.has(:level(Competition { event, level: entry.level })))
+    and (not entry.closes_grades or any wish in wishes.named { wish.event() == event })
+}
+
+spec fn says_what_closes(career: Career, event: Size, entry: Entry, date: Date) -> Bool {
+  (every level: Size {
+    entry.closes.has(level)
+      == (level < entry.level and career.is_allowed(Competition { event, level }, date))
+  })
+    and entry.closes_grades
+      == (event == career.rules.dances.size
+        and career.rules.championship?.closes_grades == true
+        and not career.are_grades_closed(date))
+}
+
+spec fn answers(
+  career: Career,
+  listings: [Listing],
+  wish: Wish,
+  decision: Decision,
+  date: Date,
+) -> Bool {
+  event = wish.event()
+  age = career.rules.age_on.age(career.pupil.born, date)
+  match decision {
+    :entered(entry) => is_her_level(career, wish, entry.level, date)
+      and if wish is :number(named) { entry.listing == named }
+    :not_entered(:not_offered(_)) => every level: Size {
+      not is_offered_for(career, wish, level, date)
+    }
+    :not_entered(:would_close_grades) => false
+    :not_entered(:wrong_age(listing)) =>
+      wish == :number(listing) and not (listing.min_age <= age <= (listing.max_age else age))
+    :not_entered(:no_competition(level)) => wish is not :number(_)
+      and is_her_level(career, wish, level, date)
+      and every listing in listings { not listing.is_for(event, level, age) }
+  }
+}
+
+spec fn is_her_level(career: Career, wish: Wish, level: Size, date: Date) -> Bool {
+  is_offered_for(career, wish, level, date) and every lower: Size {
+    if lower < level { not is_offered_for(career, wish, lower, date) }
+  }
+}
+
+// She's offered this level, and it would meet the wish.
+spec fn is_offered_for(career: Career, wish: Wish, level: Size, date: Date) -> Bool {
+  career.is_allowed(Competition { event: wish.event(), level }, date) and match wish {
+    :number(listing) => listing.levels.has(level)
+    :dance(_) => true
+    :level(competition) => level == competition.level
+  }
 }
 
 fn is_held(listings: [Listing], event: Size) -> Bool {
@@ -102,6 +226,20 @@ fn is_any_offered(career: Career, listings: [Listing], date: Date) -> Bool {
 }
 
 fn decide(career: Career, listings: [Listing], wish: Wish, date: Date, is_named: Bool) -> Decision {
+  claim if is_named { answers(career, listings, wish, result, date) }
+  claim if result is :entered(entry) {
+    is_her_level(career, wish, entry.level, date)
+      and entry.listing.is_for(wish.event(), entry.level, career.day(date).age)
+      and (if wish is :number(named) {
+        entry.listing == named
+      } else {
+        listings.has(entry.listing)
+      })
+      and says_what_closes(career, wish.event(), entry, date)
+      and (is_named or not entry.closes_grades)
+      and (wish is not :dance(_) or entry.closes.is_empty())
+  }
+
   event = wish.event()
   offered = career.allowed_levels(event, date)
   level = wished_level(career, wish, offered, date)
