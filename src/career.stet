@@ -1,5 +1,5 @@
 // One pupil's results, judged by one rulebook, and the entries that follow from them.
-part promises, proofs/comparing, proofs/counts, proofs/growing, proofs/recording
+part promises, proofs/comparing, proofs/counts, proofs/dancing, proofs/growing, proofs/recording
 
 import time { Date }
 import unicode

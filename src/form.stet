@@ -159,15 +159,12 @@ spec fn closes_as_asked(career: Career, wishes: Wishes, choice: Choice, date: Da
     and (not entry.closes_grades or any wish in wishes.named { wish.event() == event })
 }
 
+// `dancing_unplaced_closes_little` shows that `is_closed_by` is just what dancing it would close.
 spec fn says_what_closes(career: Career, event: Size, entry: Entry, date: Date) -> Bool {
-  (every level: Size {
-    entry.closes.has(level)
-      == (level < entry.level and career.is_allowed(Competition { event, level }, date))
-  })
-    and entry.closes_grades
-      == (event == career.rules.dances.size
-        and career.rules.championship?.closes_grades == true
-        and not career.are_grades_closed(date))
+  every other: Competition {
+    career.is_closed_by(Competition { event, level: entry.level }, date, other)
+      == if other.event == event { entry.closes.has(other.level) } else { entry.closes_grades }
+  }
 }
 
 spec fn answers(

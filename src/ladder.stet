@@ -193,3 +193,56 @@ pub proof fn lower_levels_close(track: Track, danced: Size, then: Day, level: Si
   require then.date <= day.date, then.age <= day.age
   claim if track.is_open(level, day) { danced <= level }
 }
+
+// The two have the same wins and moves, and this one may also have the appearance `danced`.
+pub spec fn Track.is_after_no_win(self, before: Track, danced: Mark?) -> Bool {
+  @ladder == before.ladder
+    and @start == before.start
+    and (every level: Int, date: Date {
+      @is_moved_to(level, date) == before.is_moved_to(level, date)
+    })
+    and every level: Size, date: Date {
+      @wins_before(level, date) == before.wins_before(level, date)
+        and @has_danced(level, date)
+          == (before.has_danced(level, date)
+            or (danced is some(mark) and mark.level == level and mark.date < date))
+    }
+}
+
+pub proof fn appearance_closes_lower_levels(
+  before: Track,
+  after: Track,
+  danced: Mark?,
+  level: Size,
+  day: Day,
+) {
+  require after.is_after_no_win(before, danced), before.is_open(level, day)
+  claim after.is_open(level, day)
+    != (danced is some(mark) and mark.date < day.date and level < mark.level <= before.highest(day))
+
+  prove every lower: Size { before.may_leave(lower, day) == after.may_leave(lower, day) }
+  prove before.highest(day) == after.highest(day)
+}
+
+// A level below an open one never opens later, so if it's open later it was open then too.
+pub proof fn lower_level_was_open(track: Track, higher: Size, then: Day, level: Size, day: Day) {
+  require track.is_open(higher, then), track.is_open(level, day), level < higher
+  require then.date <= day.date, then.age <= day.age
+  claim track.is_open(level, then), higher <= track.highest(day)
+
+  prove every lower: Size {
+    if track.may_leave(lower, then) { track.may_leave(lower, day) }
+  }
+
+  prove track.highest(then) <= track.highest(day)
+  prove every left in level..track.highest(then) { not track.has_left(left, then.date) } by {
+    prove not track.has_left(left, day.date)
+    wins_last(track, left, then.date, day.date)
+    wins_last(
+      track,
+      left,
+      Date { year: then.date.year, month: 1, day: 1 },
+      Date { year: day.date.year, month: 1, day: 1 },
+    )
+  }
+}

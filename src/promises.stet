@@ -161,6 +161,48 @@ pub proof fn no_going_back(
   }
 }
 
+// She dances a level that she's offered, and isn't placed. On every later day she's offered all
+// that she would have been if she'd stayed at home, except for just what `is_closed_by` says.
+pub proof fn dancing_unplaced_closes_little(
+  rules: Rulebook,
+  pupil: Pupil,
+  results: [Performance],
+  danced: Performance,
+  other: Competition,
+  later: Date,
+) {
+  require are_in_rulebook(rules, pupil, results), rules.has(danced.competition)
+  require results.size < Size.max_items(), every earlier in results { earlier.date <= danced.date }
+  require rules.judging.standing(danced.outcome).place is none, danced.date < later
+
+  claim if Career.new(rules, pupil, results) returns home
+      and Career.new(rules, pupil, results + [danced]) returns went
+      and home.is_allowed(danced.competition, danced.date)
+      and home.is_allowed(other, later) {
+    went.is_allowed(other, later) != home.is_closed_by(danced.competition, danced.date, other)
+  }
+
+  if Career.new(rules, pupil, results) returns home
+      and Career.new(rules, pupil, results + [danced]) returns went
+      and home.is_allowed(danced.competition, danced.date)
+      and home.is_allowed(other, later) {
+    only_an_appearance_is_added(home, went, results, danced)
+    little_is_closed(home, went, danced.competition, danced.date, other, later)
+  }
+}
+
+// It's a lower level that she was offered that day, or it's a grade and this championship is what
+// closes them.
+pub spec fn Career.is_closed_by(self, danced: Competition, on: Date, other: Competition) -> Bool {
+  if other.event == danced.event {
+    other.level < danced.level and @is_allowed(other, on)
+  } else {
+    danced.event == @rules.dances.size
+      and @rules.championship?.closes_grades == true
+      and not @are_grades_closed(on)
+  }
+}
+
 // Give her a dated move, and on any day before it takes effect she has the same entries. Each
 // result from that day is still a win, no win or not counted, and is carried to the same dances.
 pub proof fn a_move_changes_nothing_earlier(
