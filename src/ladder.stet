@@ -221,7 +221,6 @@ pub proof fn appearance_closes_lower_levels(
     != (danced is some(mark) and mark.date < day.date and level < mark.level <= before.highest(day))
 
   prove every lower: Size { before.may_leave(lower, day) == after.may_leave(lower, day) }
-  prove before.highest(day) == after.highest(day)
 }
 
 // A level below an open one never opens later, so if it's open later it was open then too.
@@ -237,7 +236,6 @@ pub proof fn lower_level_was_open(track: Track, higher: Size, then: Day, level: 
   prove track.highest(then) <= track.highest(day)
   prove every left in level..track.highest(then) { not track.has_left(left, then.date) } by {
     prove not track.has_left(left, day.date)
-    wins_last(track, left, then.date, day.date)
     wins_last(
       track,
       left,

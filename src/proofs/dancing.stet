@@ -42,15 +42,8 @@ proof fn only_an_appearance_is_added(
     }
   } by {
     same_counts(before, after, all, event, level, date)
-    prove not before.is_win_before(danced, event, level, date)
-    prove after.tracks[event].wins_before(level, date)
-      == all.count(each => after.is_win_before(each, event, level, date))
-    prove before.tracks[event].wins_before(level, date)
-      == results.count(each => before.is_win_before(each, event, level, date))
     prove after.tracks[event].has_danced(level, date)
       == all.any(each => after.is_entry_before(each, event, level, date))
-    prove before.tracks[event].has_danced(level, date)
-      == results.any(each => before.is_entry_before(each, event, level, date))
   }
 }
 
@@ -72,7 +65,6 @@ proof fn little_is_closed(
     none
   }
 
-  prove before.day(on).age <= before.day(later).age
   ladder.appearance_closes_lower_levels(
     before.tracks[other.event],
     after.tracks[other.event],
@@ -97,7 +89,6 @@ proof fn little_is_closed(
     if danced.event == championship {
       prove after.tracks[championship].has_danced(danced.level, later)
     } else {
-      still_danced(before.tracks[championship], after.tracks[championship], later)
       still_danced(after.tracks[championship], before.tracks[championship], later)
     }
   }
