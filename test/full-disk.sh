@@ -13,3 +13,11 @@ code=0
   > /dev/full 2> errors.txt || code=$?
 test "$code" = 3
 grep -q '^stepdance: the output is incomplete' errors.txt
+
+# Nor may a form's line of counts say that its entries were written.
+code=0
+"$PROGRAM" form "$example/rules.json" "$example/pupils.csv" "$example/results.csv" \
+  "$example/syllabus.csv" "$example/wishes.csv" --on 2027-03-17 --csv \
+  > /dev/full 2> errors.txt || code=$?
+test "$code" = 3
+test "$(grep -c 'entered' errors.txt)" = 0

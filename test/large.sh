@@ -1,5 +1,5 @@
 #!/bin/sh
-# Runs both commands on a school far larger than any real one: 500 pupils with 360 results each.
+# Runs each command on a school far larger than any real one: 500 pupils with 360 results each.
 set -eu
 rules=$(dirname "$0")/../example/rules.json
 
@@ -22,3 +22,27 @@ test "$(grep -c ' novice  must move up to novice now (wins)$' entries.txt)" = 30
 
 "$PROGRAM" placings "$rules" pupils.csv results.csv > placings.txt
 test "$(grep -c ' a win$' placings.txt)" = 180000
+
+# Each dance and level has a competition for each age up to 99, and everyone names her reel's.
+awk 'BEGIN {
+  split("reel,light jig,single jig,slip jig,treble jig,hornpipe", dances, ",")
+  split("beginner,novice,prizewinner", levels, ",")
+  print "number,dance,level,min_age,max_age"
+  for (dance = 1; dance <= 6; dance++) for (level = 1; level <= 3; level++)
+    for (age = 0; age < 100; age++)
+      printf "%d%d%02d,%s,%s,%d,%d\n", dance, level, age, dances[dance], levels[level], age, age
+}' > syllabus.csv
+
+awk 'BEGIN {
+  print "pupil,number"
+  for (pupil = 0; pupil < 500; pupil++) print "Pupil " pupil ",1210\nPupil " pupil ","
+}' > wishes.csv
+
+"$PROGRAM" form "$rules" pupils.csv results.csv syllabus.csv wishes.csv --on 2027-03-17 > form.txt
+test "$(grep -c ' [1-6]210  novice$' form.txt)" = 3000
+test "$(tail -n 1 form.txt)" = "3000 entered, 0 not entered, 0 to check"
+
+"$PROGRAM" form "$rules" pupils.csv results.csv syllabus.csv wishes.csv --on 2027-03-17 --csv \
+  > form.csv 2> counts.txt
+test "$(grep -c ',2016-05-01,[1-6]210,.*,novice$' form.csv)" = 3000
+test "$(cat counts.txt)" = "3000 entered, 0 not entered, 0 to check"
