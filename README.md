@@ -1,12 +1,14 @@
 # Step Dance Entry Levels
 
 Works out which level an Irish dancer may enter in each dance. Give it birth dates, results and your
-organization's rules, and it lists allowed entries, compulsory moves and the wins still needed. It's
-a library in src/, with a small command.
+organization's rules, and it lists allowed entries, compulsory moves and the wins still needed. It
+also fills in an entry form from a feis's syllabus. It's a library in src/, with a small command.
 
     stet build -o tmp/stepdance
     tmp/stepdance entries example/rules.json example/pupils.csv example/results.csv --on 2027-03-17
     tmp/stepdance placings example/rules.json example/pupils.csv example/results.csv
+    tmp/stepdance form example/rules.json example/pupils.csv example/results.csv \
+      example/syllabus.csv example/wishes.csv --on 2027-03-17
 
 `entries` prints this for each pupil ([all of it](example/entries.txt)):
 
@@ -33,6 +35,46 @@ Lines that begin with "Check" point to likely slips in the results, in this orde
 
 It exits with 1 for a mistake in a file, 2 for a wrong command or a file that can't be read, and 3
 if its output was lost. A reader that stops early, such as `head`, ends it with the usual 141.
+
+## The entry form
+`form` prints this for each pupil who has wishes ([all of it](example/form.txt)), and then her "Check"
+lines. The last line counts the entries, the dances not entered and the "Check" lines.
+
+    Aoife Byrne, age 10
+      reel       212  novice
+      light jig  222  novice, which closes beginner
+      slip jig   -    not entered, not yet qualified for the level
+
+With `--csv` it prints only the entries, as `pupil,born,number,dance,level`, and the counts go to
+standard error. It doesn't say what an entry closes, so read the plain form first.
+
+It takes two more CSV files. Either may have a `notes` column, and "dance" includes the championship.
+
+**The syllabus** has `number`, `dance` and `level`, and optionally `min_age` and `max_age`. A number is
+text, such as `212A`, and can't be repeated. A merged competition has several levels between
+semicolons. The ages are competition ages, both included, and blank means no limit.
+
+**The wishes** have `pupil`, and optionally `number`, `dance` and `level`. A pupil has at most one row
+for each dance, and one that names nothing.
+
+| A row names | She's entered |
+|-|-|
+| A number | In that competition, at the lowest of its levels that she's offered |
+| A dance and level | At that level |
+| A dance | At the lowest level that she's offered, even if the feis only holds a higher one |
+| Nothing | Likewise, in each of the syllabus's dances that her other rows don't name. Those where she's offered no level are skipped, unless that would leave her no line |
+
+Without a number, her competition is one that takes her dance, level and age. It has the lowest
+`max_age` (blank is highest), then the highest `min_age`, and then comes first.
+
+`which closes` lists the lower levels that she's offered that day, which she gives up by dancing it.
+For a championship it may say `the grades`, though her grade entries that day still stand. After
+`not entered` comes the first of these that applies:
+1. Why she isn't offered the level. For a number that's its lowest level, and for a dance it's the
+   highest that she has reached.
+2. `it would close the grades`, unless a row names the championship or its number.
+3. `wrong age for 212`, for a number.
+4. `no novice competition for age 10`.
 
 ## The files
 **Pupils** is a CSV file in UTF-8, with the columns `name` and `born` (as 2016-05-14). A column that's
@@ -118,11 +160,16 @@ fn reel_levels(rules_json: [u8], on: Date) -> List<Text> {
 `needs.remaining` give the rest of the report. A `Pupil` may have `starts`, and `moves` such as
 `DatedMove { to: rules.competition("reel", "novice"), from: date }`.
 
+`form.choices(career, listings, wishes, date)` gives her form, as a `Choice` for each line: an `Entry`
+with its listing, its level and what it closes, or the `Obstacle` that kept her out. Build the
+`Listing`s and `Wishes` yourself, as in `Wishes { named: [:dance(reel)], wants_rest: true }`, or with
+`sheets.read_syllabus` and `sheets.read_wishes`. `form.sections` does a whole school.
+
 ## What's proved and what's tested
 The proofs are about the library, for any rules and results. They start from the values that
-`Career.new` is given, and end at its entries, age groups, verdicts and needs. Most are stated in
-[src/promises.stet](src/promises.stet), or on `Career.new`. They cover the calls that return, so
-they don't rule out a crash.
+`Career.new` is given, and end at its entries, age groups, verdicts, needs and choices for a form.
+Most are stated in [src/promises.stet](src/promises.stet), or on `Career.new` and `form.choices`.
+They cover the calls that return, so they don't rule out a crash.
 
 **Which results count**
 - A placing is a win exactly when its place and field meet one of the level's `placings`, under the
@@ -167,6 +214,19 @@ they don't rule out a crash.
 - That proof stops at her first championship result, if the rules have `closes_grades`. From then on
   any dance can matter, by deciding whether she was allowed to dance that championship.
 
+**Her form**
+- She has at most one entry in a dance. It's at a level that she's offered that day, in a competition
+  that takes her dance, level and age.
+- If she dances one entry unplaced, and has no later results, then on every later day it has closed
+  to her just what the entry says. That's nothing, unless you named its level, its number or the
+  championship. Dancing a whole form at once is only tested.
+- What you name is entered exactly, at the lowest offered level that fits it. Otherwise it has a
+  reason that's true: she's offered no such level, she's the wrong age for the number, or no
+  competition takes her. Why she isn't offered a level is only tested.
+- A row that names nothing gives her a line for each of the syllabus's dances where she's offered a
+  level. That she's then entered wherever she can be is only tested. Without such a row, she has no
+  line for a dance that you didn't name.
+
 **Only tested.** On random rules and careers:
 - Exactly which levels are open, against a separate model. Beyond the proofs, that covers that a link
   does carry a win, that outgrowing a level opens the next, that the championship opens once she has
@@ -177,6 +237,9 @@ they don't rule out a crash.
 - That raising her starting level in one dance changes no other event without a "Check" line.
 - That when a dated move takes effect, she keeps her entries at its level and above.
 - The "Check" lines for several wins on one day, and for results dated after the competition.
+- Her whole form, on random syllabuses and wishes, against a model. That covers which of several
+  competitions is chosen, which dances are skipped and which reason comes first.
+- That her form has the same "Check" lines as her entries.
 
 Reading a result's places, ties and fields is tested on generated values, and refusing a merged
 result that can't have happened, or that lacks `group_tied`, is tested on every field of up to five.
@@ -188,3 +251,5 @@ second.
 **Checked at run time.** Rules that make no sense are refused as they're read. `Career.new`,
 `refusal` and `allowed_levels` panic if they're given the number of an event or a level that the
 rules don't have. Building a `Pupil` panics if her levels and dates in an event don't rise together.
+`form.choices` panics if a wish names an event or a level that the rules don't have. Building
+`Wishes` panics if they name an event twice, and a `Listing` if it has no level or its ages cross.
