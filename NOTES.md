@@ -1,10 +1,12 @@
 # Notes
 
 ## Open questions
-- **Should the form show Check lines for a pupil who fits no age group?** They're to be "exactly as
-  `entries` prints them", and `entries` prints none for her. So the form prints and counts none.
-- **Does a championship "close her grades" if she has outgrown them all?** It's taken to, whenever the
-  rules have `closes_grades` and hers aren't closed yet. So she's entered only if a row names it.
+- **Which should give way, when a championship that closes her grades is on an earlier day than one
+  of them?** She couldn't dance both (rules 3 and 9). The championship was named, so it's entered. The
+  later grade isn't, even if it was named too, and its line says "closed to a championship dancer".
+- **Which level should she dance, if she has to move up during the feis?** With beginner on Saturday
+  and novice on Sunday, each may be the lowest that she's offered on its day. Neither day is preferred,
+  so the age limits and then the syllabus's order decide, unless a row names the level or the number.
 
 ## Rules that must always hold
 1. A placing moves my pupil up only when the required number actually competed.
@@ -17,11 +19,14 @@
    told if it's a win. The order in which I list results makes no difference.
 7. A dated move changes no entry or verdict before it takes effect.
 8. Once it has, she's never offered a lower level in that event.
-9. On a form, she has at most one entry in a dance. It's at a level that she's offered that day, in a
-   competition that takes her dance, level and age.
+9. On a form, she has at most one entry in a dance. It's at a level that she's offered on its
+   competition's own day, and that competition takes her dance, her level and her age on that day. No
+   grade is entered for a day after a championship on her form that closes the grades.
 10. Dancing an entry unplaced closes nothing to her, unless I named its level, its number or the
     championship, and its line says what closes.
 11. What I name is entered exactly, or its line says why not.
+12. The day shown for an entry is the one that the syllabus gives its competition, in both outputs.
+13. A syllabus that gives no dates has exactly the form that it had before it could give any.
 
 ## Other rules
 - Entries for a date use only the results from before it, so a win takes effect the day after.
@@ -70,6 +75,10 @@
 - A wish for a dance that the rules have and the syllabus doesn't is no mistake. Its line says that
   there's no competition.
 - With an empty syllabus, a pupil whose only row names nothing has her heading and no dances.
+- A pupil who fits no age group on the `--on` date has no Check lines on the form, and none counted.
+- A championship closes her grades even if she has outgrown them all, so it still has to be named.
+- A form doesn't foresee a win at the feis itself, though a link could carry it to a later day's dance
+  and move her up there. Once the win is in the results, it counts for the later days.
 - The form's last line has no commas within its numbers.
 - With `--csv`, names and numbers are written unchanged, even if they have control characters or a
   spreadsheet would take them for formulas.
