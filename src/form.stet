@@ -1,5 +1,6 @@
 // Chooses the competitions that go on a teacher's entry form.
 import time { Date }
+import ./ages
 import ./career { Career, Refusal }
 import ./rulebook { Competition, Rulebook }
 import ./syllabus { Listing }
@@ -12,6 +13,16 @@ pub fn Wish.event(self) -> Size {
     :number(listing) => listing.event
     :dance(event) => event
     :level(competition) => competition.event
+  }
+}
+
+// Whether the wish could mean this listing, whatever her age and levels.
+fn Wish.covers(self, listing: Listing) -> Bool {
+  match self {
+    :number(named) => listing == named
+    :dance(event) => listing.event == event
+    :level(competition) =>
+      listing.event == competition.event and listing.levels.has(competition.level)
   }
 }
 
@@ -29,14 +40,14 @@ pub data Wishes { named: List<Wish> = [], wants_rest: Bool = false }
   where every wish in named { named.count(other => other.event() == wish.event()) == 1 },
     "an event is named twice"
 
-// `closes` has the lower levels that she's offered that day, lowest first.
+// `closes` has the lower levels that she's offered on the listing's day, lowest first.
 pub data Entry { listing: Listing, level: Size, closes: List<Size>, closes_grades: Bool }
 
 pub type Obstacle =
   | not_offered(Refusal)
   | would_close_grades
   | wrong_age(Listing)
-  | no_competition(level: Size)
+  | no_competition(level: Size, age: Int)
 
 pub type Decision = entered(Entry) | not_entered(Obstacle)
 
@@ -50,7 +61,7 @@ pub fn sections(
   careers: [Career],
   listings: [Listing],
   wishes: [Wishes],
-  date: Date,
+  first_day: Date,
 ) -> List<Section> {
   require wishes.size == careers.size
 
@@ -58,14 +69,20 @@ pub fn sections(
   for position, career in careers {
     if wishes[position] == Wishes {} { continue }
 
-    filled.push(Section { career, choices: choices(career, listings, wishes[position], date) })
+    filled.push(Section { career, choices: choices(career, listings, wishes[position], first_day) })
   }
 
   filled
 }
 
-// What becomes of her wishes at a feis on this date, in the rules' order of events.
-pub fn choices(career: Career, listings: [Listing], wishes: Wishes, date: Date) -> List<Choice> {
+// What becomes of her wishes at a feis, in the rules' order of events. Her age and her levels can
+// change while it's on, so each competition is judged on its own day.
+pub fn choices(
+  career: Career,
+  listings: [Listing],
+  wishes: Wishes,
+  first_day: Date,
+) -> List<Choice> {
   require wishes.named.all(wish => wish.is_in(career.rules))
 
   // No event has two choices, so she has at most one entry in it.
@@ -74,15 +91,15 @@ pub fn choices(career: Career, listings: [Listing], wishes: Wishes, date: Date) 
   }
 
   // She's offered each entry's level, and its competition takes her.
-  claim every choice in result { is_permitted(career, listings, wishes, choice, date) }
+  claim every choice in result { is_permitted(career, listings, wishes, choice, first_day) }
 
   // An entry says just what it closes, and closes nothing unless her teacher asked for that.
-  claim every choice in result { closes_as_asked(career, wishes, choice, date) }
+  claim every choice in result { closes_as_asked(career, wishes, choice, first_day) }
 
   // What's named is entered exactly, or has a reason that's true.
   claim every wish in wishes.named {
     any choice in result {
-      choice.event == wish.event() and answers(career, listings, wish, choice.decision, date)
+      choice.event == wish.event() and answers(career, listings, wish, choice.decision, first_day)
     }
   }
 
@@ -94,20 +111,21 @@ pub fn choices(career: Career, listings: [Listing], wishes: Wishes, date: Date) 
   claim every listing in listings {
     every level: Size {
       if wishes.wants_rest
-          and career.is_allowed(Competition { event: listing.event, level }, date) {
+          and career.is_allowed(Competition { event: listing.event, level }, first_day) {
         any choice in result { choice.event == listing.event }
       }
     }
   }
 
   // Where she's offered nothing at all, every event is listed, so that her teacher sees why.
-  lists_all = wishes.named.is_empty() and not is_any_offered(career, listings, date)
+  lists_all = wishes.named.is_empty() and not is_any_offered(career, listings, first_day)
   var chosen = List<Choice>()
   for event in 0..career.rules.event_count() {
     invariant every wish in wishes.named {
       if wish.event() < event {
         any choice in chosen {
-          choice.event == wish.event() and answers(career, listings, wish, choice.decision, date)
+          choice.event == wish.event()
+            and answers(career, listings, wish, choice.decision, first_day)
         }
       }
     }
@@ -116,19 +134,20 @@ pub fn choices(career: Career, listings: [Listing], wishes: Wishes, date: Date) 
       every level: Size {
         if listing.event < event
             and wishes.wants_rest
-            and career.is_allowed(Competition { event: listing.event, level }, date) {
+            and career.is_allowed(Competition { event: listing.event, level }, first_day) {
           any choice in chosen { choice.event == listing.event }
         }
       }
     }
 
     if wishes.named.first_where(wish => wish.event() == event) is some(wish) {
-      chosen.push(Choice { event, decision: decide(career, listings, wish, date, is_named: true) })
+      request = Request { wish, is_named: true, first_day }
+      chosen.push(Choice { event, decision: decide(career, listings, request) })
     } else if wishes.wants_rest
         and is_held(listings, event)
-        and (lists_all or is_offered(career, event, date)) {
-      decision = decide(career, listings, :dance(event), date, is_named: false)
-      chosen.push(Choice { event, decision })
+        and (lists_all or is_offered(career, listings, event, first_day)) {
+      request = Request { wish: :dance(event), is_named: false, first_day }
+      chosen.push(Choice { event, decision: decide(career, listings, request) })
     }
   }
 
@@ -185,7 +204,7 @@ spec fn answers(
     :not_entered(:would_close_grades) => false
     :not_entered(:wrong_age(listing)) =>
       wish == :number(listing) and not (listing.min_age <= age <= (listing.max_age else age))
-    :not_entered(:no_competition(level)) => wish is not :number(_)
+    :not_entered(:no_competition(level, _)) => wish is not :number(_)
       and is_her_level(career, wish, level, date)
       and every listing in listings { not listing.is_for(event, level, age) }
   }
@@ -210,55 +229,113 @@ fn is_held(listings: [Listing], event: Size) -> Bool {
   listings.any(listing => listing.event == event)
 }
 
-fn is_offered(career: Career, event: Size, date: Date) -> Bool {
-  not career.allowed_levels(event, date).is_empty()
+// Whether she's offered some level of the event, on a day that the feis holds it.
+fn is_offered(career: Career, listings: [Listing], event: Size, first_day: Date) -> Bool {
+  days_held(listings, :dance(event), first_day)
+    .any(date => not career.allowed_levels(event, date).is_empty())
 }
 
-fn is_any_offered(career: Career, listings: [Listing], date: Date) -> Bool {
+fn is_any_offered(career: Career, listings: [Listing], first_day: Date) -> Bool {
   for event in 0..career.rules.event_count() {
-    if is_held(listings, event) and is_offered(career, event, date) { return true }
+    if is_offered(career, listings, event, first_day) { return true }
   }
 
   false
 }
 
-fn decide(career: Career, listings: [Listing], wish: Wish, date: Date, is_named: Bool) -> Decision {
-  claim if is_named { answers(career, listings, wish, result, date) }
-  claim if result is :entered(entry) {
-    is_her_level(career, wish, entry.level, date)
-      and entry.listing.is_for(wish.event(), entry.level, career.day(date).age)
-      and (if wish is :number(named) {
-        entry.listing == named
-      } else {
-        listings.has(entry.listing)
-      })
-      and says_what_closes(career, wish.event(), entry, date)
-      and (is_named or not entry.closes_grades)
-      and (wish is not :dance(_) or entry.closes.is_empty())
+// The days of the listings that the wish covers. A run of listings on one day gives it just once.
+fn days_held(listings: [Listing], wish: Wish, first_day: Date) -> List<Date> {
+  var days = List<Date>()
+  for listing in listings {
+    if not wish.covers(listing) { continue }
+
+    date = listing.held_on(first_day)
+    if days.last() != date { days.push(date) }
   }
 
-  event = wish.event()
+  days
+}
+
+// One line of her form to decide. It isn't named if it comes from `wants_rest`.
+data Request { wish: Wish, is_named: Bool, first_day: Date }
+
+fn decide(career: Career, listings: [Listing], request: Request) -> Decision {
+  best: Listing? = if request.wish is :number(named) {
+    named
+  } else {
+    syllabus.closest_in_age(
+      listings.filter(listing => entry_in(career, listing, request) is not none)
+    )
+  }
+
+  if best is some(listing) and entry_in(career, listing, request) is some(entry) {
+    return :entered(entry)
+  }
+
+  :not_entered(obstacle(career, listings, request))
+}
+
+// Returns none unless the listing meets the request, by her age and levels on its own day.
+fn entry_in(career: Career, listing: Listing, request: Request) -> Entry? {
+  if not request.wish.covers(listing) { return none }
+
+  date = listing.held_on(request.first_day)
+  if not ages.is_within(career.day(date).age, listing.min_age, listing.max_age) { return none }
+
+  event = listing.event
   offered = career.allowed_levels(event, date)
-  level = wished_level(career, wish, offered, date)
-  competition = Competition { event, level }
-  if career.refusal(competition, date) is some(refusal) {
-    return :not_entered(:not_offered(refusal))
+  level = wished_level(career, request.wish, offered, date)
+  if not listing.levels.has(level) or level_obstacle(career, request, level, date) is not none {
+    return none
   }
 
-  closes_grades = event == career.rules.championship_event()
-    and career.rules.championship_closes_grades()
-    and not career.are_grades_closed(date)
-  if closes_grades and not is_named { return :not_entered(:would_close_grades) }
+  Entry {
+    listing,
+    level,
+    closes: offered.filter(lower => lower < level),
+    closes_grades: would_close_grades(career, event, date),
+  }
+}
+
+// Why no listing meets the request. That's judged on the earliest day with one that the wish
+// covers.
+fn obstacle(career: Career, listings: [Listing], request: Request) -> Obstacle {
+  wish = request.wish
+  first_day = request.first_day
+  date = if wish is :number(named) {
+    named.held_on(first_day)
+  } else {
+    days_held(listings, wish, first_day).min() else first_day
+  }
+
+  level = wished_level(career, wish, career.allowed_levels(wish.event(), date), date)
+  if level_obstacle(career, request, level, date) is some(found) { return found }
+  if wish is :number(named) { return :wrong_age(named) }
 
   age = career.day(date).age
-  listing = match wish {
-    :number(named) if named.takes(competition, age) => named
-    :number(named) => return :not_entered(:wrong_age(named))
-    :dance(_) | :level(_) =>
-      syllabus.best_fit(listings, competition, age) else return :not_entered(:no_competition(level))
+  missed = syllabus.best_fit(listings, Competition { event: wish.event(), level }, age)
+    else return :no_competition(level, age)
+
+  // It would have taken her on that day, so something has changed by its own.
+  level_obstacle(career, request, level, missed.held_on(first_day)) else :wrong_age(missed)
+}
+
+// What keeps her out of every competition at this level on one day.
+fn level_obstacle(career: Career, request: Request, level: Size, date: Date) -> Obstacle? {
+  event = request.wish.event()
+  if career.refusal(Competition { event, level }, date) is some(refusal) {
+    return :not_offered(refusal)
   }
 
-  :entered(Entry { listing, level, closes: offered.filter(lower => lower < level), closes_grades })
+  if not request.is_named and would_close_grades(career, event, date) { return :would_close_grades }
+
+  none
+}
+
+fn would_close_grades(career: Career, event: Size, date: Date) -> Bool {
+  event == career.rules.championship_event()
+    and career.rules.championship_closes_grades()
+    and not career.are_grades_closed(date)
 }
 
 // The lowest offered level that the wish allows. If there's none, it's the level whose refusal is

@@ -47,8 +47,10 @@ fn qualifier(rules: Rulebook, born: Str) -> Career {
 }
 
 test "she isn't moved up because the feis only holds a higher level" {
-  expect form_of(recent_winner(), [:dance(hornpipe)], wants_rest: true)
-    == [(reel, :not_entered(:no_competition(0))), (hornpipe, :not_entered(:no_competition(0)))]
+  expect form_of(recent_winner(), [:dance(hornpipe)], wants_rest: true) == [
+    (reel, :not_entered(:no_competition(0, 10))),
+    (hornpipe, :not_entered(:no_competition(0, 10))),
+  ]
 }
 
 test "a higher level is entered if it or its number is named, with what it closes" {
@@ -111,4 +113,75 @@ test "an event that the feis doesn't hold doesn't count as leaving her a line" {
   champion = career_of(example_rules(), "2016-05-14", [("championship", "open")])
   expect choices(champion, [listed("111")], Wishes { wants_rest: true }, date("2027-03-17"))
     == [Choice { event: reel, decision: :not_entered(:not_offered(:is_championship_dancer)) }]
+}
+
+// A feis that begins on Saturday 2027-03-13.
+fn weekend(rows: Str) -> List<Listing> {
+  rows.lines().map(row => {
+    (cells, day) = row.cut_last(',')
+    listing =
+      sheets.read_syllabus(example_rules(), "number,dance,level,min_age,max_age\n{cells}")[0]
+    Listing { ..listing, date: if day == "Sun" { date("2027-03-14") } else { none } }
+  })
+}
+
+fn decision_at(feis: [Listing], career: Career, wish: Wish) -> Decision {
+  choices(career, feis, Wishes { named: [wish] }, date("2027-03-13"))[0].decision
+}
+
+fn entered_in(listing: Listing, level: Size, closes: [Size] = []) -> Decision {
+  :entered(Entry { listing, level, closes, closes_grades: false })
+}
+
+fn novice_from_sunday() -> Career {
+  career_of(example_rules(), "2016-05-14", moves: [("reel", "novice", "2027-03-14")])
+}
+
+test "a birthday during the feis counts for the competitions from that day" {
+  ten_on_sunday = career_of(rules_with("january_1", "competition_day"), "2017-03-14")
+  feis = weekend("1,reel,beginner,,9,Sun\n2,reel,beginner,10,10,Sat\n3,reel,beginner,10,11,Sun")
+  expect decision_at(feis, ten_on_sunday, :dance(reel)) == entered_in(feis[2], 0)
+  expect decision_at(feis, ten_on_sunday, :number(feis[0])) == :not_entered(:wrong_age(feis[0]))
+  expect decision_at(feis[..1], ten_on_sunday, :dance(reel)) == :not_entered(:no_competition(0, 10))
+
+  // There's a competition for each of her ages, but on the wrong day.
+  expect decision_at(feis[..2], ten_on_sunday, :dance(reel)) == :not_entered(:wrong_age(feis[0]))
+}
+
+test "a move during the feis closes the lower level from that day, and opens its own no sooner" {
+  career = novice_from_sunday()
+  feis = weekend("1,reel,beginner,,,Sun\n2,reel,novice,,,Sat\n3,reel,beginner;novice,,,Sun")
+  moved_up: Decision = :not_entered(:not_offered(:level(:moved_up)))
+  expect decision_at(feis, career, :number(feis[0])) == moved_up
+  expect decision_at(feis, career, :level(Competition { event: reel, level: 0 })) == moved_up
+  expect decision_at(feis[..2], career, :dance(reel)) == moved_up
+  expect decision_at(feis, career, :number(feis[1]))
+    == :not_entered(:not_offered(:level(:not_qualified)))
+
+  wish: Wish =
+    each(Wish.dance(reel), Wish.number(feis[2]), Wish.level(Competition { event: reel, level: 1 }))
+  expect decision_at(feis, career, wish) == entered_in(feis[2], 1)
+}
+
+test "neither day is preferred, even if her level differs between them" {
+  feis = weekend("1,reel,beginner,,,Sat\n2,reel,novice,,,Sun")
+  expect decision_at(feis, novice_from_sunday(), :dance(reel)) == entered_in(feis[0], 0)
+  expect decision_at(feis.reversed(), novice_from_sunday(), :dance(reel)) == entered_in(feis[1], 1)
+}
+
+test "a result from the first day counts on the second, and so for what an entry closes" {
+  career =
+    career_of(example_rules(), "2016-05-14", rows: [("2027-03-13", "reel", "beginner", 1, 9)])
+  feis = weekend("2,reel,novice,,,Sun")
+  expect decision_at(feis, career, :number(feis[0])) == entered_in(feis[0], 1, closes: [0])
+}
+
+test "the rest is the events that she's offered on a day when they're held" {
+  career =
+    career_of(example_rules(), "2016-05-14", moves: [("championship", "preliminary", "2027-03-14")])
+  feis =
+    weekend("1,reel,beginner,,,Sat\n2,hornpipe,beginner,,,Sun\n9,championship,preliminary,,,Sun")
+  expect choices(career, feis, Wishes { wants_rest: true }, date("2027-03-13"))
+      .map(choice => choice.decision)
+    == [entered_in(feis[0], 0), entered_in(feis[2], 0)]
 }

@@ -765,7 +765,7 @@ fn Model.decision(
   }
 
   lowest_max = fitting.map(listing => listing.max_age else 99).min()
-    else return :not_entered(:no_competition(level))
+    else return :not_entered(:no_competition(level, @age))
   fitting.retain(listing => (listing.max_age else 99) == lowest_max)
   highest_min = fitting.map(listing => listing.min_age).max()
   fitting.retain(listing => listing.min_age == highest_min)

@@ -106,7 +106,7 @@ pub fn entry_form(sections: [Section], date: Date) -> Text {
     career = section.career
     age = career.day(date).age
     report.add("\n" + line("{career.pupil.name}, age {age}"))
-    report.add(indented_table(section.choices.map(choice => choice_row(career.rules, choice, age))))
+    report.add(indented_table(section.choices.map(choice => choice_row(career.rules, choice))))
     report.add(check_lines(career, date).join(""))
   }
 
@@ -146,7 +146,7 @@ pub fn form_counts(sections: [Section], date: Date) -> Text {
   "{entered} entered, {not_entered} not entered, {to_check} to check"
 }
 
-fn choice_row(rules: Rulebook, choice: Choice, age: Int) -> List<Text> {
+fn choice_row(rules: Rulebook, choice: Choice) -> List<Text> {
   event = choice.event
   match choice.decision {
     :entered(entry) => [
@@ -157,7 +157,7 @@ fn choice_row(rules: Rulebook, choice: Choice, age: Int) -> List<Text> {
     :not_entered(obstacle) => [
       rules.event_name(event),
       "-",
-      "not entered, {obstacle_text(rules, event, obstacle, age)}",
+      "not entered, {obstacle_text(rules, event, obstacle)}",
     ]
   }
 }
@@ -171,12 +171,12 @@ fn entry_text(rules: Rulebook, event: Size, entry: Entry) -> Text {
   if closed.is_empty() { name } else { "{name}, which closes {closed.join(" and ")}" }
 }
 
-fn obstacle_text(rules: Rulebook, event: Size, obstacle: Obstacle, age: Int) -> Text {
+fn obstacle_text(rules: Rulebook, event: Size, obstacle: Obstacle) -> Text {
   match obstacle {
     :not_offered(refusal) => reason(refusal)
     :would_close_grades => "it would close the grades"
     :wrong_age(listing) => "wrong age for {listing.number}"
-    :no_competition(level) => "no {rules.levels(event)[level].name} competition for age {age}"
+    :no_competition(level, age) => "no {rules.levels(event)[level].name} competition for age {age}"
   }
 }
 

@@ -1,4 +1,5 @@
 // The competitions that one feis holds.
+import time { Date }
 import ./ages { Age }
 import ./rulebook { Competition }
 
@@ -9,9 +10,12 @@ pub data Listing {
   levels: List<Size>,
   min_age: Age = 0,
   max_age: Age? = none,
+  date: Date? = none,  // With none, it's on the feis's first day.
 }
   where levels.size > 0, "needs at least one level",
     min_age <= (max_age else min_age), "min_age is above max_age"
+
+pub fn Listing.held_on(self, first_day: Date) -> Date { @date else first_day }
 
 // This reads the limits straight from the listing, so that it doesn't depend on `takes`.
 pub spec fn Listing.is_for(self, event: Size, level: Size, age: Int) -> Bool {
@@ -26,8 +30,7 @@ pub fn Listing.takes(self, competition: Competition, age: Int) -> Bool {
     and ages.is_within(age, @min_age, @max_age)
 }
 
-// Of the listings that take her, the one with the lowest `max_age`, and then the highest `min_age`.
-// If that leaves several, it's the first.
+// The closest in age of the listings that take this level and age, whatever their days.
 pub fn best_fit(listings: [Listing], competition: Competition, age: Int) -> Listing? {
   claim match result {
     some(best) => listings.has(best) and best.is_for(competition.event, competition.level, age)
@@ -36,7 +39,11 @@ pub fn best_fit(listings: [Listing], competition: Competition, age: Int) -> List
     }
   }
 
-  listings
-    .filter(listing => listing.takes(competition, age))
-    .min_by(listing => (listing.max_age is none, listing.max_age else 0, -listing.min_age))
+  closest_in_age(listings.filter(listing => listing.takes(competition, age)))
+}
+
+// The one with the lowest `max_age`, and then the highest `min_age`. If that leaves several, it's
+// the first.
+pub fn closest_in_age(listings: [Listing]) -> Listing? {
+  listings.min_by(listing => (listing.max_age is none, listing.max_age else 0, -listing.min_age))
 }
