@@ -119,6 +119,7 @@ pub fn choices(
 
   // Where she's offered nothing at all, every event is listed, so that her teacher sees why.
   lists_all = wishes.named.is_empty() and not is_any_offered(career, listings, first_day)
+  last_grade_day = day_grades_close(career, listings, wishes, first_day)
   var chosen = List<Choice>()
   for event in 0..career.rules.event_count() {
     invariant every wish in wishes.named {
@@ -141,12 +142,12 @@ pub fn choices(
     }
 
     if wishes.named.first_where(wish => wish.event() == event) is some(wish) {
-      request = Request { wish, is_named: true, first_day }
+      request = Request { wish, is_named: true, first_day, last_grade_day }
       chosen.push(Choice { event, decision: decide(career, listings, request) })
     } else if wishes.wants_rest
         and is_held(listings, event)
         and (lists_all or is_offered(career, listings, event, first_day)) {
-      request = Request { wish: :dance(event), is_named: false, first_day }
+      request = Request { wish: :dance(event), is_named: false, first_day, last_grade_day }
       chosen.push(Choice { event, decision: decide(career, listings, request) })
     }
   }
@@ -256,23 +257,34 @@ fn days_held(listings: [Listing], wish: Wish, first_day: Date) -> List<Date> {
   days
 }
 
-// One line of her form to decide. It isn't named if it comes from `wants_rest`.
-data Request { wish: Wish, is_named: Bool, first_day: Date }
+// One line of her form to decide.
+data Request {
+  wish: Wish,
+  is_named: Bool,  // Otherwise it comes from `wants_rest`.
+  first_day: Date,
+  last_grade_day: Date? = none,
+}
+
+// The day of the championship on her form, if it closes her grades. Her career doesn't have that
+// result yet, so it still offers her grades on later days, when she couldn't dance them.
+fn day_grades_close(career: Career, listings: [Listing], wishes: Wishes, first_day: Date) -> Date? {
+  wish = try wishes.named.first_where(named => named.event() == career.rules.championship_event())
+  entry = try best_entry(career, listings, Request { wish, is_named: true, first_day })
+  if entry.closes_grades { entry.listing.held_on(first_day) } else { none }
+}
 
 fn decide(career: Career, listings: [Listing], request: Request) -> Decision {
-  best: Listing? = if request.wish is :number(named) {
-    named
-  } else {
-    syllabus.closest_in_age(
-      listings.filter(listing => entry_in(career, listing, request) is not none)
-    )
+  match best_entry(career, listings, request) {
+    some(entry) => :entered(entry)
+    none => :not_entered(obstacle(career, listings, request))
   }
+}
 
-  if best is some(listing) and entry_in(career, listing, request) is some(entry) {
-    return :entered(entry)
-  }
+fn best_entry(career: Career, listings: [Listing], request: Request) -> Entry? {
+  if request.wish is :number(named) { return entry_in(career, named, request) }
 
-  :not_entered(obstacle(career, listings, request))
+  fitting = listings.filter(listing => entry_in(career, listing, request) is not none)
+  entry_in(career, try syllabus.closest_in_age(fitting), request)
 }
 
 // Returns none unless the listing meets the request, by her age and levels on its own day.
@@ -325,6 +337,10 @@ fn level_obstacle(career: Career, request: Request, level: Size, date: Date) -> 
   event = request.wish.event()
   if career.refusal(Competition { event, level }, date) is some(refusal) {
     return :not_offered(refusal)
+  }
+
+  if event != career.rules.championship_event() and date > (request.last_grade_day else date) {
+    return :not_offered(:is_championship_dancer)
   }
 
   if not request.is_named and would_close_grades(career, event, date) { return :would_close_grades }

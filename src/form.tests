@@ -185,3 +185,38 @@ test "the rest is the events that she's offered on a day when they're held" {
       .map(choice => choice.decision)
     == [entered_in(feis[0], 0), entered_in(feis[2], 0)]
 }
+
+// What becomes of her reel, when the championship is named too.
+fn reel_beside_championship(feis: [Listing], wish: Wish?) -> Decision {
+  var named: List<Wish> = [:dance(championship)]
+  if wish is some(for_reel) { named.push(for_reel) }
+
+  career = qualifier(example_rules(), "2016-05-14")
+  choices(career, feis, Wishes { named, wants_rest: true }, date("2027-03-13"))[0].decision
+}
+
+test "no grade is entered for a day after the championship that closes them" {
+  feis = weekend("3,reel,prizewinner,,,Sun\n9,championship,preliminary,,,Sat")
+  wishes: List<Wish?> = [
+    none,
+    :dance(reel),
+    :number(feis[0]),
+    :level(Competition { event: reel, level: 2 }),
+  ]
+  for wish in wishes {
+    expect reel_beside_championship(feis, wish)
+      == :not_entered(:not_offered(:is_championship_dancer))
+  }
+}
+
+test "a grade on the championship's day is entered, in place of a closer fit on the next" {
+  feis = weekend(
+    "3,reel,prizewinner,,10,Sun\n4,reel,prizewinner,,,Sat\n9,championship,preliminary,,,Sat"
+  )
+  expect reel_beside_championship(feis, none) == entered_in(feis[1], 2)
+}
+
+test "a championship that isn't entered costs her no grade" {
+  feis = weekend("3,reel,prizewinner,,,Sun\n9,championship,preliminary,12,,Sat")
+  expect reel_beside_championship(feis, none) == entered_in(feis[0], 2)
+}
