@@ -13,7 +13,9 @@ const syllabus_sheet = """
   260,hornpipe,novice,,
   """
 
-fn listings() -> List<Listing> { sheets.read_syllabus(example_rules(), syllabus_sheet) }
+fn listings() -> List<Listing> {
+  sheets.read_syllabus(example_rules(), date("2027-03-17"), syllabus_sheet)
+}
 
 fn listed(number: Str) -> Listing {
   listings().first_where(listing => listing.number == number) else panic("it's in the syllabus")
@@ -117,12 +119,9 @@ test "an event that the feis doesn't hold doesn't count as leaving her a line" {
 
 // A feis that begins on Saturday 2027-03-13.
 fn weekend(rows: Str) -> List<Listing> {
-  rows.lines().map(row => {
-    (cells, day) = row.cut_last(',')
-    listing =
-      sheets.read_syllabus(example_rules(), "number,dance,level,min_age,max_age\n{cells}")[0]
-    Listing { ..listing, date: if day == "Sun" { date("2027-03-14") } else { none } }
-  })
+  dated = rows.replace("Sat", "2027-03-13").replace("Sun", "2027-03-14")
+  sheet = "number,dance,level,min_age,max_age,date\n{dated}"
+  sheets.read_syllabus(example_rules(), date("2027-03-13"), sheet)
 }
 
 fn decision_at(feis: [Listing], career: Career, wish: Wish) -> Decision {

@@ -31,7 +31,7 @@ data Feis {
 }
 
 data FormOptions {
-  on: Date,   // the date of the feis, such as 2027-03-17
+  on: Date,   // the first day of the feis, such as 2027-03-17
   csv: Bool,  // print only the entries, as CSV
 }
 
@@ -68,7 +68,8 @@ fn fill_form(
   wishes_file: cli.File,
   options: FormOptions,
 ) -> Output {
-  listings = read_sheet(syllabus_file, sheet => sheets.read_syllabus(school.rules, sheet))
+  listings =
+    read_sheet(syllabus_file, sheet => sheets.read_syllabus(school.rules, options.on, sheet))
   wishes = read_sheet(
     wishes_file,
     sheet => sheets.read_wishes(school.rules, school.pupils, listings, sheet),

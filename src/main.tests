@@ -912,3 +912,183 @@ test "with --csv a cell is quoted only where it has to be, and Check lines are o
     stderr: "1 entered, 0 not entered, 1 to check\n",
   })
 }
+
+const weekend_form = "form rules pupils results syllabus wishes --on 2027-03-13"
+
+fn weekend_files() -> FormFiles {
+  FormFiles {
+    pupils: "name,born\nAoife,2016-05-14\nCiara,2018-02-01\n",
+    results: """
+      pupil,date,feis,dance,level,place,competed
+      Aoife,2026-10-10,Harvest Feis,reel,beginner,2,11
+      Aoife,2027-02-06,Spring Feis,light jig,beginner,3,8
+      """,
+    syllabus: """
+      number,dance,level,min_age,max_age,date
+      111,reel,beginner,,9,2027-03-13
+      212,reel,novice,10,11,
+      120,light jig,beginner,,,
+      220,light jig,novice,,,2027-03-14
+      240,hornpipe,novice; beginner,,,2027-03-14
+      """,
+    wishes: """
+      pupil,number,dance,level
+      Aoife,,,
+      Aoife,,light jig,novice
+      Ciara,,,
+      """,
+  }
+}
+
+test "an entry after the first day has its date after the level" with scenarios {
+  files = weekend_files()
+  printed = """
+    Form for 2027-03-13
+
+    Aoife, age 10
+      reel       212  novice
+      light jig  220  novice on 2027-03-14, which closes beginner
+      hornpipe   240  beginner on 2027-03-14
+
+    Ciara, age 8
+      reel       111  beginner
+      light jig  120  beginner
+      hornpipe   240  beginner on 2027-03-14
+
+    6 entered, 0 not entered, 0 to check
+
+    """
+  expect_form(weekend_form, files, CommandResult { stdout: printed })
+}
+
+test "neither day is preferred, and the Check lines go by the first" with scenarios {
+  files = FormFiles {
+    ..weekend_files(),
+    results: """
+      pupil,date,feis,dance,level,place,competed
+      Aoife,2026-10-10,Harvest Feis,reel,beginner,2,11
+      Aoife,2027-02-06,Spring Feis,light jig,beginner,3,8
+      Ciara,2027-10-10,Harvest Feis,reel,beginner,,9
+      """,
+    syllabus: """
+      number,dance,level,min_age,max_age,date
+      110,reel,beginner,,,2027-03-13
+      111,reel,beginner,,9,2027-03-15
+      120,light jig,beginner,,,2027-03-14
+      121,light jig,beginner,,,
+      130,single jig,beginner,,,
+      131,single jig,beginner,,,2027-03-14
+      241,hornpipe,novice,,,
+      """,
+    wishes: "pupil\nCiara\n",
+  }
+
+  printed = """
+    Form for 2027-03-13
+
+    Ciara, age 8
+      reel        111  beginner on 2027-03-15
+      light jig   120  beginner on 2027-03-14
+      single jig  130  beginner
+      hornpipe    -    not entered, no beginner competition for age 8
+      Check 1 result dated after 2027-03-13: not counted
+
+    3 entered, 1 not entered, 1 to check
+
+    """
+  expect_form(weekend_form, files, CommandResult { stdout: printed })
+}
+
+test "a grade stands on the day before the championship that closes it" with scenarios {
+  files = FormFiles {
+    pupils: """
+      name,born,reel,hornpipe
+      Niamh,2013-09-02,prizewinner,prizewinner
+      """,
+    results: """
+      pupil,date,feis,dance,level,place,competed
+      Niamh,2026-10-10,Harvest Feis,reel,prizewinner,1,7
+      Niamh,2026-10-10,Harvest Feis,hornpipe,prizewinner,1,9
+      """,
+    syllabus: """
+      number,dance,level,min_age,max_age,date
+      313,reel,prizewinner,12,,
+      900,championship,preliminary,,,2027-03-14
+      """,
+    wishes: "pupil,number\nNiamh,313\nNiamh,900\n",
+  }
+
+  printed = """
+    Form for 2027-03-13
+
+    Niamh, age 13
+      reel          313  prizewinner
+      championship  900  preliminary on 2027-03-14, which closes the grades
+
+    2 entered, 0 not entered, 0 to check
+
+    """
+  expect_form(weekend_form, files, CommandResult { stdout: printed })
+}
+
+test "a date before the first day is refused, though nobody wishes for it" with scenarios {
+  files = FormFiles {
+    ..weekend_files(),
+    syllabus: """
+      number,dance,level,min_age,max_age,date
+      212,reel,novice,10,11,2027-03-13
+      120,light jig,beginner,,,2027-03-12
+      """,
+    wishes: "pupil,number\nAoife,212\n",
+  }
+
+  expect_form(weekend_form, files, CommandResult {
+    exit_code: 1,
+    stderr: "stepdance: syllabus: line 3: date is before the feis's first day, 2027-03-13\n",
+  })
+}
+
+test "a date that isn't real is refused" with scenarios {
+  files = FormFiles {
+    ..weekend_files(),
+    syllabus: """
+      number,dance,level,min_age,max_age,date
+      212,reel,novice,10,11,2027-04-31
+      """,
+    wishes: "pupil\nAoife\n",
+  }
+
+  expect_form(weekend_form, files, CommandResult {
+    exit_code: 1,
+    stderr: "stepdance: syllabus: line 2: date has to be a date such as 2027-03-17\n",
+  })
+}
+
+test "over New Year her heading goes by the first day, and each line by its own" with scenarios {
+  files = FormFiles {
+    pupils: "name,born\nAoife,2016-05-14\n",
+    results: "{no_results}Aoife,2026-10-10,Harvest Feis,reel,beginner,2,11\n",
+    syllabus: """
+      number,dance,level,max_age,date
+      110,reel,beginner,,2027-01-01
+      210,reel,novice,,2027-01-01
+      120,light jig,beginner,9,
+      140,hornpipe,beginner,9,2027-01-01
+      """,
+    wishes: "pupil\nAoife\n",
+  }
+
+  printed = """
+    Form for 2026-12-31
+
+    Aoife, age 9
+      reel       210  novice on 2027-01-01
+      light jig  120  beginner
+      hornpipe   -    not entered, no beginner competition for age 10
+
+    2 entered, 1 not entered, 0 to check
+
+    """
+  command = weekend_form.replace("2027-03-13", "2026-12-31")
+  expect_form(command, files, CommandResult { stdout: printed })
+}

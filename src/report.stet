@@ -100,17 +100,19 @@ fn need_text(rules: Rulebook, event: Size, need: Need) -> Text {
 fn wins(count: Int) -> Text { count.with_noun("win", "wins") }
 
 // The competitions that each pupil is entered in, and why she isn't in the others.
-pub fn entry_form(sections: [Section], date: Date) -> Text {
-  var report = "Form for {date}\n"
+pub fn entry_form(sections: [Section], first_day: Date) -> Text {
+  var report = "Form for {first_day}\n"
   for section in sections {
     career = section.career
-    age = career.day(date).age
+    age = career.day(first_day).age
     report.add("\n" + line("{career.pupil.name}, age {age}"))
-    report.add(indented_table(section.choices.map(choice => choice_row(career.rules, choice))))
-    report.add(check_lines(career, date).join(""))
+    report.add(
+      indented_table(section.choices.map(choice => choice_row(career.rules, choice, first_day)))
+    )
+    report.add(check_lines(career, first_day).join(""))
   }
 
-  "{report}\n{form_counts(sections, date)}\n"
+  "{report}\n{form_counts(sections, first_day)}\n"
 }
 
 // Just the entries. Cells are written unchanged, since the feis has to match them with its own.
@@ -146,13 +148,13 @@ pub fn form_counts(sections: [Section], date: Date) -> Text {
   "{entered} entered, {not_entered} not entered, {to_check} to check"
 }
 
-fn choice_row(rules: Rulebook, choice: Choice) -> List<Text> {
+fn choice_row(rules: Rulebook, choice: Choice, first_day: Date) -> List<Text> {
   event = choice.event
   match choice.decision {
     :entered(entry) => [
       rules.event_name(event),
       entry.listing.number,
-      entry_text(rules, event, entry),
+      entry_text(rules, event, entry, first_day),
     ]
     :not_entered(obstacle) => [
       rules.event_name(event),
@@ -162,13 +164,15 @@ fn choice_row(rules: Rulebook, choice: Choice) -> List<Text> {
   }
 }
 
-fn entry_text(rules: Rulebook, event: Size, entry: Entry) -> Text {
+fn entry_text(rules: Rulebook, event: Size, entry: Entry, first_day: Date) -> Text {
   levels = rules.levels(event)
   var closed = entry.closes.map(level => levels[level].name)
   if entry.closes_grades { closed.push("the grades") }
 
-  name = levels[entry.level].name
-  if closed.is_empty() { name } else { "{name}, which closes {closed.join(" and ")}" }
+  date = entry.listing.held_on(first_day)
+  when = if date == first_day { "" } else { " on {date}" }
+  closing = if closed.is_empty() { "" } else { ", which closes {closed.join(" and ")}" }
+  "{levels[entry.level].name}{when}{closing}"
 }
 
 fn obstacle_text(rules: Rulebook, event: Size, obstacle: Obstacle) -> Text {

@@ -70,9 +70,9 @@ pub fn read_results(rules: Rulebook, pupils: [Pupil], sheet: Str) -> List<Career
 }
 
 // Returns a listing for each row, in their order.
-pub fn read_syllabus(rules: Rulebook, sheet: Str) -> List<Listing> {
+pub fn read_syllabus(rules: Rulebook, first_day: Date, sheet: Str) -> List<Listing> {
   var listings = List<Listing>(), numbers = Set<Text>()
-  for row in read_rows(sheet, ["number", "dance", "level"], ["min_age", "max_age"]) {
+  for row in read_rows(sheet, ["number", "dance", "level"], ["min_age", "max_age", "date"]) {
     number = row.required("number")
     if not numbers.add(unicode.name_key(number)) {
       fail row.error("two competitions are numbered {number}")
@@ -85,7 +85,12 @@ pub fn read_syllabus(rules: Rulebook, sheet: Str) -> List<Listing> {
     max_age = row.age("max_age")
     if min_age > (max_age else min_age) { fail row.error("min_age is above max_age") }
 
-    listings.push(Listing { number, event, levels, min_age, max_age })
+    date: Date? = if row.cell("date") is none { none } else { row.date("date") }
+    if date is some(day) and day < first_day {
+      fail row.error("date is before the feis's first day, {first_day}")
+    }
+
+    listings.push(Listing { number, event, levels, min_age, max_age, date })
   }
 
   listings

@@ -314,9 +314,11 @@ test "leaving out group_tied never changes a verdict, and is refused only where 
   }
 }
 
+const saturday = Date { year: 2027, month: 3, day: 13 }
+
 test "a syllabus is read as a spreadsheet saves it" {
   sheet = "\u{feff}Number,Dance,Level,Max_Age,min_age,Notes\r\n 212A ,REEL,Novice ; beginner,11,0,\r\n,,,,,\r\n900,championship,open,,12,late\r\n"
-  expect read_syllabus(example_rules(), sheet) == [
+  expect read_syllabus(example_rules(), saturday, sheet) == [
     Listing { number: "212A", event: 0, levels: [1, 0], max_age: 11 },
     Listing { number: "900", event: 6, levels: [1], min_age: 12 },
   ]
@@ -324,11 +326,16 @@ test "a syllabus is read as a spreadsheet saves it" {
 
 test "a syllabus's level may have a semicolon in its name" {
   rules = rules_with("novice", "novice; first year")
-  expect read_syllabus(rules, "number,dance,level\n1,reel,novice; first year")[0].levels == [1]
+  expect read_syllabus(rules, saturday, "number,dance,level\n1,reel,novice; first year")[0].levels
+    == [1]
 }
 
 fn syllabus_problem(rows: Str) -> Text {
-  _ = read_syllabus(example_rules(), "number,dance,level,min_age,max_age\n{rows}") catch e {
+  _ = read_syllabus(
+    example_rules(),
+    saturday,
+    "number,dance,level,min_age,max_age\n{rows}",
+  ) catch e {
     return "{e}"
   }
 
@@ -352,9 +359,28 @@ test syllabus_problem {
   "1,reel,novice,,U12"                     => "line 2: max_age has to be a whole number, at least 0"
 }
 
+fn syllabus_date(cell: Str) -> Text {
+  sheet = "number,dance,level,Date\n1,reel,novice,{cell}"
+  listings = read_syllabus(example_rules(), saturday, sheet) catch e { return "{e}" }
+  listings[0].date.map(day => "{day}") else "no date"
+}
+
+test syllabus_date {
+  ""             => "no date"
+  " "            => "no date"
+  "2027-03-13"   => "2027-03-13"
+  " 2027-03-14 " => "2027-03-14"
+  "9999-12-31"   => "9999-12-31"
+  "2027-03-12"   => "line 2: date is before the feis's first day, 2027-03-13"
+  "2029-02-29"   => "line 2: date has to be a date such as 2027-03-17"
+  "2027-3-14"    => "line 2: date has to be a date such as 2027-03-17"
+  "Sunday"       => "line 2: date has to be a date such as 2027-03-17"
+}
+
 fn wishes_from(rows: Str) -> List<Wishes> {
   rules = example_rules()
-  listings = read_syllabus(rules, "number,dance,level\n212A,reel,novice\n110,reel,beginner")
+  listings =
+    read_syllabus(rules, saturday, "number,dance,level\n212A,reel,novice\n110,reel,beginner")
   read_wishes(rules, read_pupils(rules, pupils_sheet), listings, "pupil,number,dance,level\n{rows}")
 }
 
