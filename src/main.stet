@@ -76,7 +76,10 @@ fn fill_form(
   )
   sections = form.sections(school.careers, listings, wishes, options.on)
   if options.csv {
-    Output { text: report.entry_csv(sections), summary: report.form_counts(sections, options.on) }
+    Output {
+      text: report.entry_csv(sections, listings, options.on),
+      summary: report.form_counts(sections, options.on),
+    }
   } else {
     Output { text: report.entry_form(sections, options.on) }
   }

@@ -1092,3 +1092,66 @@ test "over New Year her heading goes by the first day, and each line by its own"
   command = weekend_form.replace("2027-03-13", "2026-12-31")
   expect_form(command, files, CommandResult { stdout: printed })
 }
+
+test "with --csv every entry has its date, also on the first day" with scenarios {
+  files = weekend_files()
+  printed = """
+    pupil,born,number,dance,level,date
+    Aoife,2016-05-14,212,reel,novice,2027-03-13
+    Aoife,2016-05-14,220,light jig,novice,2027-03-14
+    Aoife,2016-05-14,240,hornpipe,beginner,2027-03-14
+    Ciara,2018-02-01,111,reel,beginner,2027-03-13
+    Ciara,2018-02-01,120,light jig,beginner,2027-03-13
+    Ciara,2018-02-01,240,hornpipe,beginner,2027-03-14
+
+    """
+  expect_form("{weekend_form} --csv", files, CommandResult {
+    stdout: printed,
+    stderr: "6 entered, 0 not entered, 0 to check\n",
+  })
+}
+
+test "with --csv a date column that's all blank adds none" with scenarios {
+  files = FormFiles {
+    ..weekend_files(),
+    syllabus: """
+      number,dance,level,min_age,max_age,date
+      111,reel,beginner,,9,
+      212,reel,novice,10,11,
+      """,
+    wishes: "pupil\nAoife\n",
+  }
+
+  printed = """
+    pupil,born,number,dance,level
+    Aoife,2016-05-14,212,reel,novice
+
+    """
+  expect_form("{weekend_form} --csv", files, CommandResult {
+    stdout: printed,
+    stderr: "1 entered, 0 not entered, 0 to check\n",
+  })
+}
+
+test "with --csv any date adds the column, even the first day in a row that nobody enters"
+    with scenarios {
+  files = FormFiles {
+    ..weekend_files(),
+    syllabus: """
+      number,dance,level,min_age,max_age,date
+      111,reel,beginner,,9,2027-03-13
+      212,reel,novice,10,11,
+      """,
+    wishes: "pupil\nAoife\n",
+  }
+
+  printed = """
+    pupil,born,number,dance,level,date
+    Aoife,2016-05-14,212,reel,novice,2027-03-13
+
+    """
+  expect_form("{weekend_form} --csv", files, CommandResult {
+    stdout: printed,
+    stderr: "1 entered, 0 not entered, 0 to check\n",
+  })
+}

@@ -9,6 +9,7 @@ import ./moves { Move }
 import ./needs { Need }
 import ./placing { Outcome, Standing }
 import ./rulebook { Competition, Rulebook }
+import ./syllabus { Listing }
 
 // What each pupil may enter on one date, has to move up to, and still needs.
 pub fn entries(careers: [Career], date: Date) -> Text {
@@ -116,21 +117,29 @@ pub fn entry_form(sections: [Section], first_day: Date) -> Text {
 }
 
 // Just the entries. Cells are written unchanged, since the feis has to match them with its own.
-pub fn entry_csv(sections: [Section]) -> Text {
+// There's a `date` column if any of the feis's listings has a date, whether or not it's entered.
+pub fn entry_csv(sections: [Section], listings: [Listing], first_day: Date) -> Text {
+  has_dates = listings.any(listing => listing.date is not none)
+  var columns: List<Text> = ["pupil", "born", "number", "dance", "level"]
+  if has_dates { columns.push("date") }
+
   var writer = csv.Writer.for_programs(',', line_ending: :lf)
-  writer.write_row(["pupil", "born", "number", "dance", "level"])
+  writer.write_row(columns)
   for section in sections {
     pupil = section.career.pupil
     rules = section.career.rules
     for choice in section.choices {
       :entered(entry) = choice.decision else continue
-      writer.write_row([
+      var cells: List<Text> = [
         pupil.name,
         "{pupil.born}",
         entry.listing.number,
         rules.event_name(choice.event),
         rules.levels(choice.event)[entry.level].name,
-      ])
+      ]
+
+      if has_dates { cells.push("{entry.listing.held_on(first_day)}") }
+      writer.write_row(cells)
     }
   }
 
