@@ -796,16 +796,132 @@ fn checks_in(printed: Str) -> List<Text> {
   printed.lines().filter(line => line.starts_with("  Check")).map(line => "{line}")
 }
 
-// This doesn't ask how the form was filled in. She dances all of it, and then has no more results.
+// A feis of up to this many days. They're feis dates, so that things often change between them.
+fn days_from(first_day: Date, count: Size) -> List<Date> {
+  copy feis_dates().filter(day => day >= first_day).first_items(count)
+}
+
+// A feis of one day gives no dates.
+fn random_dated_syllabus(edit rng: Rng, rules: Rulebook, days: [Date]) -> List<Listing> {
+  var listings = random_syllabus(edit rng, rules)
+  for edit listing in listings {
+    if days.size > 1 and rng.below(5) > 0 { listing.date = pick(edit rng, days) }
+  }
+
+  listings
+}
+
+test "over several days, she has the best of the entries that each competition alone would give" (
+  seed: u64,
+) {
+  life = random_life(seed)
+  career = life.career(_ => true)
+  var rng = random.new(seed)
+  for today in feis_dates() {
+    days = days_from(today, 3)
+    models = Map.of(days, day => (day, life.model_on(day)))
+    listings = random_dated_syllabus(edit rng, life.rules, days)
+    wishes = random_wishes(edit rng, life.rules, listings)
+    choices = form.choices(career, listings, wishes, today)
+
+    // The championship comes first, since it may close the grades.
+    var last_day = days[days.size - 1]
+    for event in reverse 0..life.rules.event_count() {
+      named = wishes.named.first_where(wish => wish.event() == event)
+      if named is none and not wishes.wants_rest { continue }
+
+      wish = named else Wish.dance(event)
+      var possible = List<Entry>()
+      for listing in listings {
+        day = listing.date else today
+        if day > last_day or (wish is :number(only) and listing != only) { continue }
+
+        alone = models[day].decision(career, [listing], event, wish, named is not none, day)
+        if alone is :entered(entry) { possible.push(entry) }
+      }
+
+      possible.sort_by(entry => (entry.listing.max_age else 99, -entry.listing.min_age))
+      decision = choices.first_where(choice => choice.event == event)?.decision
+      if possible.first() is some(best) {
+        expect decision == Decision.entered(best)
+        if best.closes_grades { last_day = best.listing.date else today }
+      } else {
+        expect decision is not some(:entered(_))
+      }
+    }
+  }
+}
+
+test "a dance that's held on one later day has the line that a feis on that day would give" (
+  seed: u64,
+) {
+  life = random_life(seed)
+  career = life.career(_ => true)
+  var rng = random.new(seed)
+  for today in feis_dates() {
+    day = pick(edit rng, days_from(today, 3))
+    listings =
+      random_syllabus(edit rng, life.rules).map(listing => Listing { ..listing, date: day })
+    var wishes = random_wishes(edit rng, life.rules, listings)
+
+    // A wish for what the feis doesn't hold has no day but the first.
+    wishes.named.retain(wish => listings.any(listing => {
+      listing.event == wish.event()
+        and not (wish is :level(named) and not listing.levels.has(named.level))
+    }))
+
+    expect form.choices(career, listings, wishes, today)
+      == life.model_on(day).form(career, listings, wishes, day)
+  }
+}
+
+test "both outputs show each entry on the day that the syllabus gives its number" (seed: u64) {
+  life = random_life(seed)
+  careers = [life.career(_ => true)]
+  var rng = random.new(seed)
+  for today in feis_dates() {
+    listings = random_dated_syllabus(edit rng, life.rules, days_from(today, 3))
+    wishes = random_wishes(edit rng, life.rules, listings)
+    sections = form.sections(careers, listings, [wishes], today)
+    printed = report.entry_form(sections, today)
+    lines = printed.lines().filter(line => line.contains("  level "))
+    sheet = report.entry_csv(sections, listings, today)
+    rows = sheet.lines().map(row => row.split(',').list())
+    expect rows.size == lines.size + 1
+
+    is_dated = listings.any(listing => listing.date is not none)
+    expect rows.all(row => row.size == if is_dated { 6 } else { 5 })
+    for at, line in lines {
+      row = rows[at + 1]
+      day = listings.first_where(listing => listing.number == row[2])?.date else today
+      if is_dated { expect row[5] == "{day}" }
+
+      (entry, _) = line.cut(',')
+      when = if day > today { " on {day}" } else { "" }
+      expect entry.words().list().join(" ") == "{row[3]} {row[2]} {row[4]}{when}"
+    }
+  }
+}
+
 test "dancing her form unplaced closes just what it says, and only where that was named" (
   seed: u64,
 ) {
+  dance_her_forms(seed, day_count: 1)
+}
+
+test "she may dance all of a form of several days, and it closes just what it says" (seed: u64) {
+  dance_her_forms(seed, day_count: 3)
+}
+
+// This doesn't ask how the form was filled in. She dances all of it, and then has no more results.
+fn dance_her_forms(seed: u64, day_count: Size) {
   life = random_life(seed)
   var rng = random.new(seed)
   for today in feis_dates() {
     earlier = life.performances.filter(danced => danced.date < today)
     stayed_home = Career.new(life.rules, life.pupil, earlier)
-    listings = random_syllabus(edit rng, life.rules)
+    feis_days = days_from(today, day_count)
+    listings = random_dated_syllabus(edit rng, life.rules, feis_days)
     wishes = random_wishes(edit rng, life.rules, listings)
 
     var danced = List<Performance>(), said_to_close = List<Competition>()
@@ -813,7 +929,7 @@ test "dancing her form unplaced closes just what it says, and only where that wa
       :entered(entry) = choice.decision else continue
       event = choice.event
       danced.push(Performance {
-        date: today,
+        date: entry.listing.date else today,
         feis: "feis",
         competition: Competition { event, level: entry.level },
         outcome: Outcome { overall: Standing { competed: 9 } },
@@ -838,7 +954,7 @@ test "dancing her form unplaced closes just what it says, and only where that wa
     went = Career.new(life.rules, life.pupil, earlier + danced)
     expect went.history[earlier.size..].all(judged => judged.verdict == :no_win(:unplaced))
     for days in [1, 200, 400, 1500] {
-      later = today.plus_days(days) else panic("it's within the calendar")
+      later = feis_days[feis_days.size - 1].plus_days(days) else panic("it's within the calendar")
       for event in 0..life.rules.event_count() {
         expect went.allowed_levels(event, later)
           == stayed_home.allowed_levels(event, later)
