@@ -46,3 +46,16 @@ test "$(tail -n 1 form.txt)" = "3000 entered, 0 not entered, 0 to check"
   > form.csv 2> counts.txt
 test "$(grep -c ',2016-05-01,[1-6]210,.*,novice$' form.csv)" = 3000
 test "$(cat counts.txt)" = "3000 entered, 0 not entered, 0 to check"
+
+# The same syllabus, with a day for each dance.
+awk 'NR == 1 { print $0 ",date"; next } { print $0 ",2027-03-" 16 + substr($0, 1, 1) }' \
+  syllabus.csv > dated.csv
+
+"$PROGRAM" form "$rules" pupils.csv results.csv dated.csv wishes.csv --on 2027-03-17 > form.txt
+test "$(grep -c ' 1210  novice$' form.txt)" = 500
+test "$(grep -c ' [2-6]210  novice on 2027-03-..$' form.txt)" = 2500
+
+"$PROGRAM" form "$rules" pupils.csv results.csv dated.csv wishes.csv --on 2027-03-17 --csv \
+  > form.csv 2> counts.txt
+test "$(grep -c ',6210,hornpipe,novice,2027-03-22$' form.csv)" = 500
+test "$(cat counts.txt)" = "3000 entered, 0 not entered, 0 to check"
