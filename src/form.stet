@@ -2,6 +2,7 @@
 import time { Date }
 import ./ages
 import ./career { Career, Refusal }
+import ./ladder
 import ./rulebook { Competition, Rulebook }
 import ./syllabus { Listing }
 
@@ -90,16 +91,34 @@ pub fn choices(
     every earlier in result[..at] { earlier.event < choice.event }
   }
 
-  // She's offered each entry's level, and its competition takes her.
+  // On each entry's own day, she's offered its level and its competition takes her.
   claim every choice in result { is_permitted(career, listings, wishes, choice, first_day) }
+
+  // She's never sent to dance a grade after a championship has closed it.
+  claim every closing in result {
+    every choice in result {
+      if career.rules.championship?.closes_grades == true
+          and closing.event == career.rules.dances.size
+          and closing.decision is :entered(championship)
+          and choice.decision is :entered(entry) {
+        day_of(entry.listing, first_day) <= day_of(championship.listing, first_day)
+      }
+    }
+  }
 
   // An entry says just what it closes, and closes nothing unless her teacher asked for that.
   claim every choice in result { closes_as_asked(career, wishes, choice, first_day) }
 
-  // What's named is entered exactly, or has a reason that's true.
+  // What's named is entered exactly, or can't be and has a reason that's true.
   claim every wish in wishes.named {
     any choice in result {
-      choice.event == wish.event() and answers(career, listings, wish, choice.decision, first_day)
+      choice.event == wish.event()
+        and answers(
+          career,
+          listings,
+          named_request(career, wish, first_day, closing_day(result, first_day)),
+          choice.decision,
+        )
     }
   }
 
@@ -111,7 +130,10 @@ pub fn choices(
   claim every listing in listings {
     every level: Size {
       if wishes.wants_rest
-          and career.is_allowed(Competition { event: listing.event, level }, first_day) {
+          and career.is_allowed(
+            Competition { event: listing.event, level },
+            day_of(listing, first_day),
+          ) {
         any choice in result { choice.event == listing.event }
       }
     }
@@ -119,14 +141,26 @@ pub fn choices(
 
   // Where she's offered nothing at all, every event is listed, so that her teacher sees why.
   lists_all = wishes.named.is_empty() and not is_any_offered(career, listings, first_day)
-  last_grade_day = day_grades_close(career, listings, wishes, first_day)
+  grades_end = day_grades_close(career, listings, wishes, first_day)
   var chosen = List<Choice>()
   for event in 0..career.rules.event_count() {
+    invariant every choice in chosen { choice.event < event }
+    invariant every at, choice in chosen {
+      every earlier in chosen[..at] { earlier.event < choice.event }
+    }
+
+    invariant every choice in chosen { is_permitted(career, listings, wishes, choice, first_day) }
+    invariant every choice in chosen { closes_as_asked(career, wishes, choice, first_day) }
     invariant every wish in wishes.named {
       if wish.event() < event {
         any choice in chosen {
           choice.event == wish.event()
-            and answers(career, listings, wish, choice.decision, first_day)
+            and answers(
+              career,
+              listings,
+              named_request(career, wish, first_day, grades_end),
+              choice.decision,
+            )
         }
       }
     }
@@ -135,24 +169,67 @@ pub fn choices(
       every level: Size {
         if listing.event < event
             and wishes.wants_rest
-            and career.is_allowed(Competition { event: listing.event, level }, first_day) {
+            and career.is_allowed(
+              Competition { event: listing.event, level },
+              day_of(listing, first_day),
+            ) {
           any choice in chosen { choice.event == listing.event }
         }
       }
     }
 
+    invariant every choice in chosen {
+      if choice.decision is :entered(entry) {
+        if choice.event == career.rules.dances.size {
+          grades_end == closing_day([choice], first_day)
+        } else {
+          day_of(entry.listing, first_day) <= (grades_end else day_of(entry.listing, first_day))
+        }
+      }
+    }
+
+    invariant every choice in chosen {
+      if choice.decision is :entered(entry) {
+        entry.closes_grades
+          == would_close_grades(career, choice.event, day_of(entry.listing, first_day))
+      }
+    }
+
+    invariant closing_day(chosen, first_day)
+      == if event > career.rules.dances.size { grades_end } else { none }
+
+    last_day = if event == career.rules.championship_event() { none } else { grades_end }
     if wishes.named.first_where(wish => wish.event() == event) is some(wish) {
-      request = Request { wish, is_named: true, first_day, last_grade_day }
+      request = Request { wish, is_named: true, first_day, last_day }
       chosen.push(Choice { event, decision: decide(career, listings, request) })
     } else if wishes.wants_rest
         and is_held(listings, event)
         and (lists_all or is_offered(career, listings, event, first_day)) {
-      request = Request { wish: :dance(event), is_named: false, first_day, last_grade_day }
+      request = Request { wish: :dance(event), is_named: false, first_day, last_day }
       chosen.push(Choice { event, decision: decide(career, listings, request) })
     }
   }
 
+  proof grades_stay_closed(career)
+
   chosen
+}
+
+proof fn grades_stay_closed(career: Career) {
+  claim every offered: Competition, then: Date, date: Date {
+    if career.are_grades_closed(then) and then <= date and career.is_allowed(offered, date) {
+      offered.event == career.rules.dances.size
+    }
+  }
+}
+
+// This reads the date straight from the listing, so that it doesn't depend on `held_on`.
+spec fn day_of(listing: Listing, first_day: Date) -> Date { listing.date else first_day }
+
+// The day of the entry that says that it closes the grades. The championship is the last event.
+spec fn closing_day(chosen: [Choice], first_day: Date) -> Date? {
+  :entered(entry) = (try chosen.last()).decision else return none
+  if entry.closes_grades { day_of(entry.listing, first_day) } else { none }
 }
 
 spec fn is_permitted(
@@ -160,19 +237,19 @@ spec fn is_permitted(
   listings: [Listing],
   wishes: Wishes,
   choice: Choice,
-  date: Date,
+  first_day: Date,
 ) -> Bool {
   :entered(entry) = choice.decision else return true
-  age = career.rules.age_on.age(career.pupil.born, date)
+  date = day_of(entry.listing, first_day)
   career.is_allowed(Competition { event: choice.event, level: entry.level }, date)
-    and entry.listing.is_for(choice.event, entry.level, age)
+    and entry.listing.is_for(choice.event, entry.level, age_on(career, date))
     and (listings.has(entry.listing) or wishes.named.has(:number(entry.listing)))
 }
 
-spec fn closes_as_asked(career: Career, wishes: Wishes, choice: Choice, date: Date) -> Bool {
+spec fn closes_as_asked(career: Career, wishes: Wishes, choice: Choice, first_day: Date) -> Bool {
   :entered(entry) = choice.decision else return true
   event = choice.event
-  says_what_closes(career, event, entry, date)
+  says_what_closes(career, event, entry, day_of(entry.listing, first_day))
     and (entry.closes.is_empty()
       or wishes.named.has(:number(entry.listing))
       or wishes.named.has(:level(Competition { event, level: entry.level })))
@@ -187,33 +264,130 @@ spec fn says_what_closes(career: Career, event: Size, entry: Entry, date: Date) 
   }
 }
 
-spec fn answers(
+spec fn answers(career: Career, listings: [Listing], request: Request, decision: Decision) -> Bool {
+  match decision {
+    :entered(entry) => can_enter(career, entry.listing, request, entry.level)
+    :not_entered(reason) =>
+      has_no_entry(career, listings, request) and is_true(career, listings, request, reason)
+  }
+}
+
+spec fn can_enter(career: Career, listing: Listing, request: Request, level: Size) -> Bool {
+  date = day_of(listing, request.first_day)
+  is_her_level(career, request.wish, level, date)
+    and listing.is_for(request.wish.event(), level, age_on(career, date))
+    and not is_too_late(request, date)
+    and if request.wish is :number(named) { listing == named }
+}
+
+spec fn meets(career: Career, request: Request, entry: Entry) -> Bool {
+  event = request.wish.event()
+  date = day_of(entry.listing, request.first_day)
+  can_enter(career, entry.listing, request, entry.level)
+    and says_what_closes(career, event, entry, date)
+    and entry.closes_grades == would_close_grades(career, event, date)
+    and (request.is_named or not entry.closes_grades)
+    and (request.wish is not :dance(_) or entry.closes.is_empty())
+}
+
+spec fn is_ruled_out(career: Career, listing: Listing, request: Request) -> Bool {
+  every level: Size { not can_enter(career, listing, request, level) }
+}
+
+spec fn has_no_entry(career: Career, listings: [Listing], request: Request) -> Bool {
+  if request.wish is :number(named) { return is_ruled_out(career, named, request) }
+  every listing in listings { is_ruled_out(career, listing, request) }
+}
+
+spec fn is_too_late(request: Request, date: Date) -> Bool {
+  request.last_day is some(last) and last < date
+}
+
+spec fn named_request(career: Career, wish: Wish, first_day: Date, grades_end: Date?) -> Request {
+  last_day = if wish.event() == career.rules.dances.size { none } else { grades_end }
+  Request { wish, is_named: true, first_day, last_day }
+}
+
+spec fn age_on(career: Career, date: Date) -> Int {
+  career.rules.age_on.age(career.pupil.born, date)
+}
+
+// A number's reason is true on its own day. Any other's is on the first, or on one of its dance's.
+spec fn is_true(career: Career, listings: [Listing], request: Request, reason: Obstacle) -> Bool {
+  first_day = request.first_day
+  if request.wish is :number(named) {
+    return is_true_on(career, [], request, reason, day_of(named, first_day))
+  }
+
+  is_true_on(career, listings, request, reason, first_day) or any listing in listings {
+    listing.event == request.wish.event()
+      and is_true_on(career, listings, request, reason, day_of(listing, first_day))
+  }
+}
+
+spec fn is_true_on(
   career: Career,
   listings: [Listing],
-  wish: Wish,
-  decision: Decision,
+  request: Request,
+  reason: Obstacle,
   date: Date,
 ) -> Bool {
-  event = wish.event()
-  age = career.rules.age_on.age(career.pupil.born, date)
-  match decision {
-    :entered(entry) => is_her_level(career, wish, entry.level, date)
-      and if wish is :number(named) { entry.listing == named }
-    :not_entered(:not_offered(_)) => every level: Size {
-      not is_offered_for(career, wish, level, date)
-    }
-    :not_entered(:would_close_grades) => false
-    :not_entered(:wrong_age(listing)) =>
-      wish == :number(listing) and not (listing.min_age <= age <= (listing.max_age else age))
-    :not_entered(:no_competition(level, _)) => wish is not :number(_)
+  wish = request.wish
+  match reason {
+    // She has no such level, or she'll have lost it by the day of a competition for it.
+    :not_offered(_) => (every level: Size { not is_offered_for(career, wish, level, date) })
+      or any listing in listings {
+        held = day_of(listing, request.first_day)
+        listing.event == wish.event() and any level in listing.levels {
+          is_her_level(career, wish, level, date)
+            and (not is_offered_for(career, wish, level, held) or is_too_late(request, held))
+        }
+      }
+      or is_too_late(request, date)
+    :would_close_grades => false
+    :wrong_age(listing) => not fits_age(career, listing, day_of(listing, request.first_day))
+      and (wish == :number(listing)
+        or (listings.has(listing)
+          and listing.event == wish.event()
+          and fits_age(career, listing, date)))
+    :no_competition(level, age) => wish is not :number(_)
       and is_her_level(career, wish, level, date)
-      and every listing in listings { not listing.is_for(event, level, age) }
+      and age == age_on(career, date)
+      and every listing in listings { not listing.is_for(wish.event(), level, age) }
   }
+}
+
+spec fn fits_age(career: Career, listing: Listing, date: Date) -> Bool {
+  age = age_on(career, date)
+  listing.min_age <= age <= (listing.max_age else age)
 }
 
 spec fn is_her_level(career: Career, wish: Wish, level: Size, date: Date) -> Bool {
   is_offered_for(career, wish, level, date) and every lower: Size {
     if lower < level { not is_offered_for(career, wish, lower, date) }
+  }
+}
+
+// No lower level opens later, so the lowest is still the lowest for as long as she's offered it.
+proof fn her_level_stays(career: Career, wish: Wish, level: Size, then: Date, date: Date) {
+  claim if then <= date
+      and is_her_level(career, wish, level, then)
+      and is_offered_for(career, wish, level, date) {
+    is_her_level(career, wish, level, date)
+  } by {
+    prove every lower: Size {
+      if lower < level and is_offered_for(career, wish, lower, date) {
+        is_offered_for(career, wish, lower, then)
+      }
+    } by {
+      ladder.lower_level_was_open(
+        career.tracks[wish.event()],
+        level,
+        career.day(then),
+        lower,
+        career.day(date),
+      )
+    }
   }
 }
 
@@ -246,6 +420,11 @@ fn is_any_offered(career: Career, listings: [Listing], first_day: Date) -> Bool 
 
 // The days of the listings that the wish covers. A run of listings on one day gives it just once.
 fn days_held(listings: [Listing], wish: Wish, first_day: Date) -> List<Date> {
+  claim every date: Date {
+    result.has(date)
+      == any listing in listings { wish.covers(listing) and day_of(listing, first_day) == date }
+  }
+
   var days = List<Date>()
   for listing in listings {
     if not wish.covers(listing) { continue }
@@ -262,7 +441,7 @@ data Request {
   wish: Wish,
   is_named: Bool,  // Otherwise it comes from `wants_rest`.
   first_day: Date,
-  last_grade_day: Date? = none,
+  last_day: Date? = none,  // For a grade, the day that a championship on her form closes it.
 }
 
 // The day of the championship on her form, if it closes her grades. Her career doesn't have that
@@ -274,6 +453,12 @@ fn day_grades_close(career: Career, listings: [Listing], wishes: Wishes, first_d
 }
 
 fn decide(career: Career, listings: [Listing], request: Request) -> Decision {
+  claim if request.is_named { answers(career, listings, request, result) }
+  claim match result {
+    :entered(entry) => best_entry(career, listings, request) == entry
+    :not_entered(_) => best_entry(career, listings, request) is none
+  }
+
   match best_entry(career, listings, request) {
     some(entry) => :entered(entry)
     none => :not_entered(obstacle(career, listings, request))
@@ -281,6 +466,16 @@ fn decide(career: Career, listings: [Listing], request: Request) -> Decision {
 }
 
 fn best_entry(career: Career, listings: [Listing], request: Request) -> Entry? {
+  claim match result {
+    some(entry) => meets(career, request, entry)
+      and if request.wish is :number(named) {
+        entry.listing == named
+      } else {
+        listings.has(entry.listing)
+      }
+    none => not request.is_named or has_no_entry(career, listings, request)
+  }
+
   if request.wish is :number(named) { return entry_in(career, named, request) }
 
   fitting = listings.filter(listing => entry_in(career, listing, request) is not none)
@@ -289,6 +484,11 @@ fn best_entry(career: Career, listings: [Listing], request: Request) -> Entry? {
 
 // Returns none unless the listing meets the request, by her age and levels on its own day.
 fn entry_in(career: Career, listing: Listing, request: Request) -> Entry? {
+  claim match result {
+    some(entry) => entry.listing == listing and meets(career, request, entry)
+    none => not request.is_named or is_ruled_out(career, listing, request)
+  }
+
   if not request.wish.covers(listing) { return none }
 
   date = listing.held_on(request.first_day)
@@ -312,6 +512,10 @@ fn entry_in(career: Career, listing: Listing, request: Request) -> Entry? {
 // Why no listing meets the request. That's judged on the earliest day with one that the wish
 // covers.
 fn obstacle(career: Career, listings: [Listing], request: Request) -> Obstacle {
+  claim if request.is_named and has_no_entry(career, listings, request) {
+    is_true(career, listings, request, result)
+  }
+
   wish = request.wish
   first_day = request.first_day
   date = if wish is :number(named) {
@@ -328,20 +532,30 @@ fn obstacle(career: Career, listings: [Listing], request: Request) -> Obstacle {
   missed = syllabus.best_fit(listings, Competition { event: wish.event(), level }, age)
     else return :no_competition(level, age)
 
+  proof her_level_stays(career, wish, level, date, day_of(missed, first_day))
+  prove if has_no_entry(career, listings, request) { not can_enter(career, missed, request, level) }
+
   // It would have taken her on that day, so something has changed by its own.
   level_obstacle(career, request, level, missed.held_on(first_day)) else :wrong_age(missed)
 }
 
 // What keeps her out of every competition at this level on one day.
 fn level_obstacle(career: Career, request: Request, level: Size, date: Date) -> Obstacle? {
+  spec is_open = career.is_allowed(Competition { event: request.wish.event(), level }, date)
+    and not is_too_late(request, date)
+  claim match result {
+    none =>
+      is_open and (request.is_named or not would_close_grades(career, request.wish.event(), date))
+    some(:not_offered(_)) => not is_open
+    some(_) => not request.is_named
+  }
+
   event = request.wish.event()
   if career.refusal(Competition { event, level }, date) is some(refusal) {
     return :not_offered(refusal)
   }
 
-  if event != career.rules.championship_event() and date > (request.last_grade_day else date) {
-    return :not_offered(:is_championship_dancer)
-  }
+  if date > (request.last_day else date) { return :not_offered(:is_championship_dancer) }
 
   if not request.is_named and would_close_grades(career, event, date) { return :would_close_grades }
 
@@ -357,6 +571,16 @@ fn would_close_grades(career: Career, event: Size, date: Date) -> Bool {
 // The lowest offered level that the wish allows. If there's none, it's the level whose refusal is
 // the one to give. What the feis holds plays no part, since dancing a higher level is for good.
 fn wished_level(career: Career, wish: Wish, offered: [Size], date: Date) -> Size {
+  proved require every level: Size {
+    offered.has(level) == career.is_allowed(Competition { event: wish.event(), level }, date)
+  }
+
+  claim if career.is_allowed(Competition { event: wish.event(), level: result }, date) {
+    is_her_level(career, wish, result, date)
+  } else {
+    every level: Size { not is_offered_for(career, wish, level, date) }
+  }
+
   match wish {
     :number(listing) => offered.filter(level => listing.levels.has(level)).min()
       else listing.levels.min()
