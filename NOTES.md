@@ -78,7 +78,8 @@
 - A pupil who fits no age group on the `--on` date has no Check lines on the form, and none counted.
 - A championship closes her grades even if she has outgrown them all, so it still has to be named.
 - A form doesn't foresee a win at the feis itself, though a link could carry it to a later day's dance
-  and move her up there. Once the win is in the results, it counts for the later days.
+  and move her up there. Once the win is in the results, it counts for the later days. That's so even
+  if it's dated after `--on`, when its Check line, which goes by `--on`, says "not counted".
 - The form's last line has no commas within its numbers.
 - With `--csv`, names and numbers are written unchanged, even if they have control characters or a
   spreadsheet would take them for formulas.

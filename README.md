@@ -46,13 +46,15 @@ lines. The last line counts the entries, the dances not entered and the "Check" 
       slip jig   -    not entered, not yet qualified for the level
 
 With `--csv` it prints only the entries, as `pupil,born,number,dance,level`, and the counts go to
-standard error. It doesn't say what an entry closes, so read the plain form first.
+standard error. It doesn't say what an entry closes, so read the plain form first. If any row of the
+syllabus gives a date, a last column, `date`, has the day of every entry.
 
 It takes two more CSV files. Either may have a `notes` column, and "dance" includes the championship.
 
-**The syllabus** has `number`, `dance` and `level`, and optionally `min_age` and `max_age`. A number is
-text, such as `212A`, and can't be repeated. A merged competition has several levels between
-semicolons. The ages are competition ages, both included, and blank means no limit.
+**The syllabus** has `number`, `dance` and `level`, and optionally `min_age`, `max_age` and `date`. A
+number is text, such as `212A`, and can't be repeated. A merged competition has several levels between
+semicolons. The ages are competition ages, both included, and blank means no limit. `--on` is the
+feis's first day, so a blank date means that day, and an earlier one is refused.
 
 **The wishes** have `pupil`, and optionally `number`, `dance` and `level`. A pupil has at most one row
 for each dance, and one that names nothing.
@@ -75,6 +77,17 @@ For a championship it may say `the grades`, though her grade entries that day st
 2. `it would close the grades`, unless a row names the championship or its number.
 3. `wrong age for 212`, for a number.
 4. `no novice competition for age 10`.
+
+**Over several days,** an entry after the first reads `novice on 2027-03-14`. The title, the age in
+her heading and her "Check" lines go by `--on`.
+- Each competition is judged by her age and the levels that she's offered on its own day. A birthday,
+  New Year, a dated move or a result from an earlier day can change those. Neither day is preferred.
+- No grade is entered for a day after a championship on her form that closes the grades. If that
+  leaves no competition, the line says `closed to a championship dancer`.
+- A row that names nothing skips a dance if she's offered no level on any day that it's held.
+- The reason after `not entered`, and any age in it, go by the earliest day that holds what was wished
+  for, or else by `--on`. If a later competition would have taken her then, the reason is what keeps
+  her out on its own day, which may be `wrong age for 212`.
 
 ## The files
 **Pupils** is a CSV file in UTF-8, with the columns `name` and `born` (as 2016-05-14). A column that's
@@ -160,10 +173,12 @@ fn reel_levels(rules_json: [u8], on: Date) -> List<Text> {
 `needs.remaining` give the rest of the report. A `Pupil` may have `starts`, and `moves` such as
 `DatedMove { to: rules.competition("reel", "novice"), from: date }`.
 
-`form.choices(career, listings, wishes, date)` gives her form, as a `Choice` for each line: an `Entry`
-with its listing, its level and what it closes, or the `Obstacle` that kept her out. Build the
+`form.choices(career, listings, wishes, first_day)` gives her form, as a `Choice` for each line: an
+`Entry` with its listing, its level and what it closes, or the `Obstacle` that kept her out. Build the
 `Listing`s and `Wishes` yourself, as in `Wishes { named: [:dance(reel)], wants_rest: true }`, or with
-`sheets.read_syllabus` and `sheets.read_wishes`. `form.sections` does a whole school.
+`sheets.read_syllabus` and `sheets.read_wishes`. `form.sections` does a whole school. A `Listing` may
+have a `date`, and `entry.listing.held_on(first_day)` is an entry's day. Only `read_syllabus` refuses
+a date before the first day.
 
 ## What's proved and what's tested
 The proofs are about the library, for any rules and results. They start from the values that
@@ -215,17 +230,20 @@ They cover the calls that return, so they don't rule out a crash.
   any dance can matter, by deciding whether she was allowed to dance that championship.
 
 **Her form**
-- She has at most one entry in a dance. It's at a level that she's offered that day, in a competition
-  that takes her dance, level and age.
+- She has at most one entry in a dance. It's at a level that she's offered on its competition's day,
+  and that competition takes her dance, her level and her age on that day.
+- If the rules have `closes_grades`, none of her entries is on a day after her championship entry.
 - If she dances one entry unplaced, and has no later results, then on every later day it has closed
   to her just what the entry says. That's nothing, unless you named its level, its number or the
   championship. Dancing a whole form at once is only tested.
-- What you name is entered exactly, at the lowest offered level that fits it. Otherwise it has a
-  reason that's true: she's offered no such level, she's the wrong age for the number, or no
-  competition takes her. Why she isn't offered a level is only tested.
+- What you name is entered exactly, at the lowest offered level that fits it on its day. Otherwise no
+  competition on any day could meet it, and it has a reason that's true on one of the feis's days:
+  she's offered no such level or loses it before its competition, she's the wrong age for the number,
+  or no competition takes her. Why she isn't offered a level, and which day's reason is given for a
+  dance or a level, are only tested.
 - A row that names nothing gives her a line for each of the syllabus's dances where she's offered a
-  level. That she's then entered wherever she can be is only tested. Without such a row, she has no
-  line for a dance that you didn't name.
+  level on a day that it's held. That she's then entered wherever she can be is only tested. Without
+  such a row, she has no line for a dance that you didn't name.
 
 **Only tested.** On random rules and careers:
 - Exactly which levels are open, against a separate model. Beyond the proofs, that covers that a link
@@ -238,7 +256,10 @@ They cover the calls that return, so they don't rule out a crash.
 - That when a dated move takes effect, she keeps her entries at its level and above.
 - The "Check" lines for several wins on one day, and for results dated after the competition.
 - Her whole form, on random syllabuses and wishes, against a model. That covers which of several
-  competitions is chosen, which dances are skipped and which reason comes first.
+  competitions is chosen, which dances are skipped and which reason comes first. Where a syllabus has
+  several days, the model covers her entries, and the other lines are tested by examples.
+- That both outputs show each entry on its competition's day, and that a syllabus with no dates gives
+  the choices of a one-day feis.
 - That her form has the same "Check" lines as her entries.
 
 Reading a result's places, ties and fields is tested on generated values, and refusing a merged
