@@ -184,16 +184,19 @@ a date before the first day.
 The proofs are about the library, for any rules and results. They start from the values that
 `Career.new` is given, and end at its entries, age groups, verdicts, needs and choices for a form.
 Most are stated in [src/promises.stet](src/promises.stet), or on `Career.new` and `form.choices`.
-They cover the calls that return, so they don't rule out a crash.
+They don't cover reading your files or printing the answers, and they don't rule out a crash.
 
 **Which results count**
 - A placing is a win exactly when its place and field meet one of the level's `placings`, under the
   rules for ties and merges, and she was allowed to enter. Its verdict says the same.
 - Each win counts exactly once in its own dance, and at most once in each dance that it's linked to.
 - A list of results is refused exactly when it repeats a date, feis, dance and level, or has one from
-  before her birth. Telling that two spellings name one feis is only tested, and a result that's
-  listed again under other words for the feis counts twice. Its "Check" line is only tested.
-- Her entries for a date don't depend on the order of her results, or on any from that date on.
+  before her birth. Telling that two spellings name one feis is only tested. A win counts twice if you
+  list it again under other words for the feis, and its "Check" line is only tested. Listed again under
+  another date, it counts twice with no warning.
+- Her entries for a date don't depend on the order of her results, or on any from that date on. On a
+  form, that date is each competition's own day. So a result from during the feis counts for its later
+  days, though the "Check" lines, which go by `--on`, leave it out or call it "not counted".
 
 **What she's offered**
 - Her competition age is right. She's offered just the age groups that it fits, and a level only if
@@ -236,11 +239,13 @@ They cover the calls that return, so they don't rule out a crash.
 - If she dances one entry unplaced, and has no later results, then on every later day it has closed
   to her just what the entry says. That's nothing, unless you named its level, its number or the
   championship. Dancing a whole form at once is only tested.
-- What you name is entered exactly, at the lowest offered level that fits it on its day. Otherwise no
-  competition on any day could meet it, and it has a reason that's true on one of the feis's days:
-  she's offered no such level or loses it before its competition, she's the wrong age for the number,
-  or no competition takes her. Why she isn't offered a level, and which day's reason is given for a
-  dance or a level, are only tested.
+- What you name is entered exactly, if some competition for it takes her on its own day. If you name
+  no level, she's entered only at the lowest that she's offered that day in that dance or number.
+  But a grade is left out if it's on a day after a championship entry that closes the grades, even if
+  she could have danced the championship later.
+- If what you name isn't entered, the reason is true of one of the feis's days, but it may not be what
+  kept her out on another. Which day's reason is given, and why she isn't offered a level, are only
+  tested.
 - A row that names nothing gives her a line for each of the syllabus's dances where she's offered a
   level on a day that it's held. That she's then entered wherever she can be is only tested. Without
   such a row, she has no line for a dance that you didn't name.
@@ -260,7 +265,7 @@ They cover the calls that return, so they don't rule out a crash.
   several days, the model covers her entries, and the other lines are tested by examples.
 - That both outputs show each entry on its competition's day, and that a syllabus with no dates gives
   the choices of a one-day feis.
-- That her form has the same "Check" lines as her entries.
+- That her form has the same "Check" lines as her entries for the `--on` date.
 
 Reading a result's places, ties and fields is tested on generated values, and refusing a merged
 result that can't have happened, or that lacks `group_tied`, is tested on every field of up to five.
