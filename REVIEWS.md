@@ -93,3 +93,61 @@ These are as README.md or NOTES.md describes, or follow from them, but could hur
    `entries` for the day before lists no such move, and says that she still needs the prerequisites.
 7. **Should a note that runs over other rows be refused?** A ditto mark (`"`) typed by hand as the
    `notes` of two rows makes one quoted cell, as CSV has it. The second row, a win, is lost in silence.
+
+## 2027-01-07, at 0fd54d2
+A second review of the same code, which looked where the one above didn't. It found one minor bug, a
+needless Check line, and no wrong entry. The two bugs above are still open, and weren't tried again.
+Every case here uses example/rules.json and `--on 2027-03-13`, unless it says otherwise.
+
+**Tried:**
+- The rest of what `entries` and `placings` print, on 800 random rulebooks with 8,000 pupils, against a
+  new model. Ties and merges were worked out from whole fields of scores. It agreed on about 200,000
+  verdicts, 10,800 needs for wins and the levels and dates of 9,200 moves, and none was missing. Nor
+  was any Check line. It didn't compare the reason for a refusal or a move, or a need for age.
+- About 1,300 rules files, each with one value removed, misnamed, of the wrong type or out of range,
+  and each example sheet cut short at every character. Nothing panicked, and no misnamed rule passed.
+- Links, a slow pipe, a folder, swapped files, a file twice over, the CSV piped back in as wishes, a
+  closed output, and the line number of a mistake that follows blank rows and a cell of two lines.
+- The library, with moves out of order, listings that no sheet could give, and the years 1 and 9999.
+- One pupil with 20,000 wins that all count and are carried along a link (0.4 s).
+
+### Bug 3 (minor). An old result from below her starting level is flagged
+Run `entries` with these pupils and results. She was four at that feis, but three on January 1.
+
+    name,born,reel
+    Aoife,2016-05-14,novice
+
+    pupil,date,feis,dance,level,place,competed
+    Aoife,2020-10-10,Harvest Feis,reel,beginner,,8
+
+**Right:** no Check line. NOTES.md says that results below her starting level are "flagged only if a
+link would have carried one to another dance as a win". This is no win, and the reel has no link. The
+same row dated 2021 gets no line.
+
+**It printed** `Check 2020-10-10 Harvest Feis, beginner reel: not counted, in no age group`. Her form
+has the line too, and counts `1 to check`. Her entries are right.
+
+It's the same if she starts in `championship` at `preliminary`, though NOTES.md says that her old grade
+results then aren't flagged. A result below her starting level is also flagged if it's from after she
+danced a championship that closed her grades. That line is useful, so there the fault may be NOTES.md's.
+
+### For the owner
+None of these breaks a written rule, but each could hurt, and none gets a Check line.
+
+8. **Should a result below her starting level be flagged, if it's from after she danced that level?** She
+   starts in novice reel, and dances it on 2026-10-10. Her novice win of 2027-02-06 is typed as
+   `beginner`. It's taken for an old result, so the form enters her in novice, which she has won out of.
+9. **Should a blank `place` be refused when `group_place` settles it?** A beginner is 1st of 7 in her own
+   group, in a merge of ages with 8 dancers, so she was 1st or 2nd overall. Either is a win, and `place`
+   3 is refused as impossible. But a blank is accepted as unplaced, and she stays a beginner.
+10. **Should a form that's run again during the feis leave out a dance that she has danced?** She's
+    entered in novice reel on 03-13 (ages 10 to 11), and wins it. With that result added, the form
+    enters her in prizewinner reel on 03-14 (age 10), her second reel of the feis.
+11. **Should two pupils' names that differ only in the apostrophe be refused?** With `Seán O'Neill` and
+    `Seán O’Neill`, born on one day, his win goes to one and his wishes to the other. He's entered in
+    beginner when he has to dance novice. Two such names for a feis are taken as one.
+12. **Should she be told when a raised starting level carries an old win?** README.md warns of it. With
+    a novice light jig win on 2026-10-10, writing `novice` with no date for her single jig takes her
+    from beginner to prizewinner there.
+13. **Should a placing with more `places` than `competed` be refused?** With the novice rule's numbers
+    swapped, as `{ "places": 20, "competed": 2 }`, coming last of three is a win.
