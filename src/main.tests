@@ -914,6 +914,7 @@ test "with --csv a cell is quoted only where it has to be, and Check lines are o
 }
 
 const weekend_form = "form rules pupils results syllabus wishes --on 2027-03-13"
+const new_year_form = "form rules pupils results syllabus wishes --on 2026-12-31"
 
 fn weekend_files() -> FormFiles {
   FormFiles {
@@ -961,7 +962,7 @@ test "an entry after the first day has its date after the level" with scenarios 
   expect_form(weekend_form, files, CommandResult { stdout: printed })
 }
 
-test "neither day is preferred, and the Check lines go by the first" with scenarios {
+test "neither day is preferred, and the Check lines go by the last" with scenarios {
   files = FormFiles {
     ..weekend_files(),
     results: """
@@ -991,7 +992,7 @@ test "neither day is preferred, and the Check lines go by the first" with scenar
       light jig   120  beginner on 2027-03-14
       single jig  130  beginner
       hornpipe    -    not entered, no beginner competition for age 8
-      Check 1 result dated after 2027-03-13: not counted
+      Check 1 result dated after 2027-03-15: not counted
 
     3 entered, 1 not entered, 1 to check
 
@@ -1089,8 +1090,7 @@ test "over New Year her heading goes by the first day, and each line by its own"
     2 entered, 1 not entered, 0 to check
 
     """
-  command = weekend_form.replace("2027-03-13", "2026-12-31")
-  expect_form(command, files, CommandResult { stdout: printed })
+  expect_form(new_year_form, files, CommandResult { stdout: printed })
 }
 
 test "with --csv every entry has its date, also on the first day" with scenarios {
@@ -1154,4 +1154,96 @@ test "with --csv any date adds the column, even the first day in a row that nobo
     stdout: printed,
     stderr: "1 entered, 0 not entered, 0 to check\n",
   })
+}
+
+test "a Saturday win that counts twice for Sunday is flagged" with scenarios {
+  files = FormFiles {
+    rules: rules_file.utf8_lossy(),
+    pupils: "name,born,championship\nSean,2011-01-20,preliminary\n",
+    results: """
+      pupil,date,feis,dance,level,place,competed
+      Sean,2027-01-16,Winter Feis,championship,preliminary,1,14
+      Sean,2027-03-13,St Brigid's Feis,championship,preliminary,1,9
+      Sean,2027-03-13,Brigid's Feis,championship,preliminary,1,9
+      """,
+    syllabus: """
+      number,dance,level,date
+      900,championship,preliminary,2027-03-14
+      950,championship,open,2027-03-14
+      """,
+    wishes: "pupil\nSean\n",
+  }
+
+  printed = """
+    Form for 2027-03-13
+
+    Sean, age 15
+      championship  950  open on 2027-03-14
+      Check 2027-03-13, preliminary championship: 2 wins on one day
+
+    1 entered, 0 not entered, 1 to check
+
+    """
+  expect_form(weekend_form, files, CommandResult { stdout: printed })
+}
+
+test "a form checks the results before its last day, and counts those after it" with scenarios {
+  files = FormFiles {
+    rules: rules_file.utf8_lossy(),
+    pupils: "name,born,reel\nAoife,2016-05-14,novice\n",
+    results: """
+      pupil,date,feis,dance,level,place,competed
+      Aoife,2027-03-14,March Feis,reel,novice,1,8
+      Aoife,2027-03-13,March Feis,hornpipe,novice,,8
+      Aoife,2027-03-15,March Feis,slip jig,novice,,8
+      Aoife,2027-03-16,March Feis,light jig,beginner,,8
+      """,
+    syllabus: """
+      number,dance,level,date
+      212,reel,novice,2027-03-15
+      312,reel,prizewinner,2027-03-15
+      140,hornpipe,beginner,
+      """,
+    wishes: "pupil,dance\nAoife,reel\n",
+  }
+
+  printed = """
+    Form for 2027-03-13
+
+    Aoife, age 10
+      reel  312  prizewinner on 2027-03-15
+      Check 2027-03-13 March Feis, novice hornpipe: not counted, not yet qualified for the level
+      Check 1 result dated after 2027-03-15: not counted
+
+    1 entered, 0 not entered, 2 to check
+
+    """
+  expect_form(weekend_form, files, CommandResult { stdout: printed })
+}
+
+test "a pupil who fits an age group on just one of the days has Check lines, which go by the last"
+    with scenarios {
+  // She's too old after the first day, or too young until the last.
+  (born, age) = each(("2008-03-14", 18), ("2023-03-15", 3))
+  files = FormFiles {
+    rules: form_rules
+      .replace("january_1", "competition_day")
+      .replace(`"min_age": 12`, `"min_age": 12, "max_age": 18`),
+    pupils: "name,born\nTara,{born}\n",
+    results: "{no_results}Tara,2062-10-10,Harvest Feis,reel,beginner,,7\n",
+    syllabus: "number,dance,level,date\n110,reel,beginner,2027-03-15\n140,hornpipe,beginner,2027-03-14\n",
+    wishes: "pupil,number\nTara,140\n",
+  }
+
+  printed = """
+    Form for 2027-03-13
+
+    Tara, age {age}
+      hornpipe  -  not entered, in no age group
+      Check 1 result dated after 2027-03-15: not counted
+
+    0 entered, 1 not entered, 1 to check
+
+    """
+  expect_form(weekend_form, files, CommandResult { stdout: printed })
 }
