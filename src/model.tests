@@ -875,6 +875,41 @@ test "a dance that's held on one later day has the line that a feis on that day 
   }
 }
 
+test "a form checks every result that can decide an entry, and counts none that it says it didn't" (
+  seed: u64,
+) {
+  life = random_life(seed)
+  careers = [life.career(_ => true)]
+  var rng = random.new(seed)
+  for today in feis_dates() {
+    var listings = random_dated_syllabus(edit rng, life.rules, days_from(today, 3))
+    wishes = random_wishes(edit rng, life.rules, listings)
+
+    // The library's caller can name a competition without listing it.
+    if rng.below(4) == 0 { listings.truncate(1) }
+
+    sections = form.sections(careers, listings, [wishes], today)
+    [section] = sections else continue
+    printed = report.entry_form(sections, today)
+    checks = checks_in(printed)
+    expect printed.ends_with(", {checks.size} to check\n")
+
+    for choice in section.choices {
+      :entered(entry) = choice.decision else continue
+      for check in checks_in(report.entries(careers, entry.listing.date else today)) {
+        expect checks.has(check) or check.contains("dated after")
+      }
+    }
+
+    for day in days_from(today, 3) {
+      if not printed.contains("dated after {day}: not counted") { continue }
+
+      counted = life.career(kept => kept.date <= day)
+      expect form.choices(counted, listings, wishes, today) == section.choices
+    }
+  }
+}
+
 test "both outputs show each entry on the day that the syllabus gives its number" (seed: u64) {
   life = random_life(seed)
   careers = [life.career(_ => true)]
