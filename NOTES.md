@@ -27,6 +27,8 @@
 11. What I name is entered exactly, or its line says why not.
 12. The day shown for an entry is the one that the syllabus gives its competition, in both outputs.
 13. A syllabus that gives no dates has exactly the form that it had before it could give any.
+14. A form checks every result that can decide its entries, and never calls one that it counted "not
+    counted".
 
 ## Other rules
 - Entries for a date use only the results from before it, so a win takes effect the day after.
@@ -75,11 +77,9 @@
 - A wish for a dance that the rules have and the syllabus doesn't is no mistake. Its line says that
   there's no competition.
 - With an empty syllabus, a pupil whose only row names nothing has her heading and no dances.
-- A pupil who fits no age group on the `--on` date has no Check lines on the form, and none counted.
 - A championship closes her grades even if she has outgrown them all, so it still has to be named.
 - A form doesn't foresee a win at the feis itself, though a link could carry it to a later day's dance
-  and move her up there. Once the win is in the results, it counts for the later days. That's so even
-  if it's dated after `--on`, when its Check line, which goes by `--on`, says "not counted".
+  and move her up there. Once the win is in the results, it counts for the later days.
 - The form's last line has no commas within its numbers.
 - With `--csv`, names and numbers are written unchanged, even if they have control characters or a
   spreadsheet would take them for formulas.

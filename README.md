@@ -78,8 +78,10 @@ For a championship it may say `the grades`, though her grade entries that day st
 3. `wrong age for 212`, for a number.
 4. `no novice competition for age 10`.
 
-**Over several days,** an entry after the first reads `novice on 2027-03-14`. The title, the age in
-her heading and her "Check" lines go by `--on`.
+**Over several days,** an entry after the first reads `novice on 2027-03-14`. The title and the age
+in her heading go by `--on`.
+- Her "Check" lines go by the feis's last day, which is the syllabus's latest date, or else `--on`. She
+  gets them if she fits an age group on `--on` or on any date in the syllabus.
 - Each competition is judged by her age and the levels that she's offered on its own day. A birthday,
   New Year, a dated move or a result from an earlier day can change those. Neither day is preferred.
 - No grade is entered for a day after a championship on her form that closes the grades. If that
@@ -196,7 +198,7 @@ They don't cover reading your files or printing the answers, and they don't rule
   another date, it counts twice with no warning.
 - Her entries for a date don't depend on the order of her results, or on any from that date on. On a
   form, that date is each competition's own day. So a result from during the feis counts for its later
-  days, though the "Check" lines, which go by `--on`, leave it out or call it "not counted".
+  days.
 
 **What she's offered**
 - Her competition age is right. She's offered just the age groups that it fits, and a level only if
@@ -265,7 +267,8 @@ They don't cover reading your files or printing the answers, and they don't rule
   several days, the model covers her entries, and the other lines are tested by examples.
 - That both outputs show each entry on its competition's day, and that a syllabus with no dates gives
   the choices of a one-day feis.
-- That her form has the same "Check" lines as her entries for the `--on` date.
+- That a one-day form has the same "Check" lines as her entries. A longer one flags every result that
+  `entries` would on each entry's day, and is the same without those that it says are dated too late.
 
 Reading a result's places, ties and fields is tested on generated values, and refusing a merged
 result that can't have happened, or that lacks `group_tied`, is tested on every field of up to five.

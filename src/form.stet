@@ -54,8 +54,8 @@ pub type Decision = entered(Entry) | not_entered(Obstacle)
 
 pub data Choice { event: Size, decision: Decision }
 
-// One pupil's part of a form.
-pub data Section { career: read Career, choices: List<Choice> }
+// One pupil's part of a form. `days` has each day of the feis, whether or not she's entered on it.
+pub data Section { career: read Career, choices: List<Choice>, days: List<Date> }
 
 // There's a section for each pupil who has wishes. `wishes` is in the same order as `careers`.
 pub fn sections(
@@ -66,11 +66,21 @@ pub fn sections(
 ) -> List<Section> {
   require wishes.size == careers.size
 
+  var feis_days: List<Date> = [first_day]
+  for listing in listings { feis_days.push_unique(listing.held_on(first_day)) }
+
   var filled = List<Section>()
   for position, career in careers {
     if wishes[position] == Wishes {} { continue }
 
-    filled.push(Section { career, choices: choices(career, listings, wishes[position], first_day) })
+    // A competition that a wish names needn't be one of `listings`.
+    var days = feis_days
+    for wish in wishes[position].named {
+      if wish is :number(named) { days.push_unique(named.held_on(first_day)) }
+    }
+
+    chosen = choices(career, listings, wishes[position], first_day)
+    filled.push(Section { career, choices: chosen, days })
   }
 
   filled

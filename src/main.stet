@@ -78,7 +78,7 @@ fn fill_form(
   if options.csv {
     Output {
       text: report.entry_csv(sections, listings, options.on),
-      summary: report.form_counts(sections, options.on),
+      summary: report.form_counts(sections),
     }
   } else {
     Output { text: report.entry_form(sections, options.on) }

@@ -28,13 +28,15 @@ fn pupil_entries(career: Career, date: Date) -> Text {
   for event in 0..career.rules.event_count() { rows.append(event_rows(career, event, date)) }
 
   heading = line("{career.pupil.name}, age {career.day(date).age}: {groups.join(" or ")}")
-  heading + indented_table(rows) + check_lines(career, date).join("")
+  heading + indented_table(rows) + check_lines(career, [date]).join("")
 }
 
-// The likely slips in her results. A pupil who fits no age group gets none.
-fn check_lines(career: Career, date: Date) -> List<Text> {
-  if career.age_groups(date).is_empty() { return [] }
+// The likely slips in her results, for a feis on these days. They go by the last, since any result
+// before it can decide an entry. A pupil who fits no age group on any of the days gets none.
+fn check_lines(career: Career, days: [Date]) -> List<Text> {
+  if days.all(day => career.age_groups(day).is_empty()) { return [] }
 
+  date = days.max() else panic("she fits an age group on one of them")
   var checks = List<Text>()
   for judged in career.history {
     if judged.performance.date < date and career.mistake(judged) is not none {
@@ -110,10 +112,10 @@ pub fn entry_form(sections: [Section], first_day: Date) -> Text {
     report.add(
       indented_table(section.choices.map(choice => choice_row(career.rules, choice, first_day)))
     )
-    report.add(check_lines(career, first_day).join(""))
+    report.add(check_lines(career, section.days).join(""))
   }
 
-  "{report}\n{form_counts(sections, first_day)}\n"
+  "{report}\n{form_counts(sections)}\n"
 }
 
 // Just the entries. Cells are written unchanged, since the feis has to match them with its own.
@@ -146,12 +148,12 @@ pub fn entry_csv(sections: [Section], listings: [Listing], first_day: Date) -> T
   writer.take_text()
 }
 
-pub fn form_counts(sections: [Section], date: Date) -> Text {
+pub fn form_counts(sections: [Section]) -> Text {
   var entered = 0, not_entered = 0, to_check = 0
   for section in sections {
     entered += section.choices.count(choice => choice.decision is :entered(_))
     not_entered += section.choices.count(choice => choice.decision is :not_entered(_))
-    to_check += check_lines(section.career, date).size
+    to_check += check_lines(section.career, section.days).size
   }
 
   "{entered} entered, {not_entered} not entered, {to_check} to check"
