@@ -1247,3 +1247,45 @@ test "a pupil who fits an age group on just one of the days has Check lines, whi
     """
   expect_form(weekend_form, files, CommandResult { stdout: printed })
 }
+
+test "a result below her starting level is flagged after an earlier day's has counted"
+    with scenarios {
+  files = FormFiles {
+    rules: rules_file.utf8_lossy(),
+    pupils: """
+      name,born,reel,hornpipe
+      Aoife,2016-05-14,novice,novice
+      Ciara,2016-08-02,novice,
+      """,
+    results: """
+      pupil,date,feis,dance,level,place,competed
+      Aoife,2027-02-06,Spring Feis,reel,beginner,1,8
+      Aoife,2026-10-10,Harvest Feis,reel,novice,,8
+      Aoife,2026-10-10,Morning Feis,reel,beginner,,8
+      Aoife,2025-10-11,Harvest Feis,reel,beginner,1,8
+      Aoife,2026-10-11,Sunday Feis,reel,beginner,,8
+      Aoife,2027-02-06,Spring Feis,hornpipe,beginner,1,8
+      Ciara,2026-10-10,Harvest Feis,reel,prizewinner,,8
+      Ciara,2027-02-06,Spring Feis,reel,beginner,1,8
+      """,
+    syllabus: "number,dance,level\n212,reel,novice\n312,reel,prizewinner\n",
+    wishes: "pupil\nAoife\nCiara\n",
+  }
+
+  printed = """
+    Form for 2027-03-13
+
+    Aoife, age 10
+      reel  212  novice
+      Check 2026-10-11 Sunday Feis, beginner reel: not counted, below the starting level
+      Check 2027-02-06 Spring Feis, beginner reel: not counted, below the starting level
+
+    Ciara, age 10
+      reel  212  novice
+      Check 2026-10-10 Harvest Feis, prizewinner reel: not counted, not yet qualified for the level
+
+    2 entered, 0 not entered, 3 to check
+
+    """
+  expect_form(weekend_form, files, CommandResult { stdout: printed })
+}
