@@ -114,11 +114,12 @@ fn Model.begin_day(edit self, today: Date) {
   if soft >= championship.soft_shoe and hard >= championship.hard_shoe { @is_admitted = true }
 }
 
-fn Model.allowed(self, event: Int) -> List<Size> {
-  if not @rules.age_groups.any(group => group.min_age <= @age <= (group.max_age else @age)) {
-    return []
-  }
+fn Model.fits_an_age_group(self) -> Bool {
+  @rules.age_groups.any(group => group.min_age <= @age <= (group.max_age else @age))
+}
 
+fn Model.allowed(self, event: Int) -> List<Size> {
+  if not @fits_an_age_group() { return [] }
   if event == @rules.dances.size and not @is_admitted { return [] }
   if event < @rules.dances.size and @is_champion and @rules.championship?.closes_grades == true {
     return []
@@ -150,6 +151,22 @@ fn Model.is_win(self, level: Level, outcome: Outcome) -> Bool {
   level.placings.any(placing => place <= placing.places and standing.competed >= placing.competed)
 }
 
+// The other dances where a win would count today.
+fn Model.carried_to(self, won: Competition) -> List<Size> {
+  Competition { event, level } = won
+  if event == @rules.dances.size or level == @rules.grades.size - 1 { return [] }
+
+  var others = List<Size>()
+  for other, dance in @rules.dances {
+    if @rules.links.any(link => link.from == @rules.dances[event].name and link.to == dance.name)
+        and @allowed(other).has(level) {
+      others.push(other)
+    }
+  }
+
+  others
+}
+
 fn Model.end_day(edit self, performances: [Performance]) {
   morning = copy self
   for performance in performances {
@@ -161,12 +178,8 @@ fn Model.end_day(edit self, performances: [Performance]) {
     if not morning.is_win(@cards[event].levels[level], performance.outcome) { continue }
 
     @cards[event].win_years[level].push(performance.date.year)
-    if event == @rules.dances.size or level == @rules.grades.size - 1 { continue }
-    for other, dance in @rules.dances {
-      if @rules.links.any(link => link.from == @rules.dances[event].name and link.to == dance.name)
-          and morning.allowed(other).has(level) {
-        @cards[other].win_years[level].push(performance.date.year)
-      }
+    for other in morning.carried_to(performance.competition) {
+      @cards[other].win_years[level].push(performance.date.year)
     }
   }
 }
@@ -571,6 +584,63 @@ test "a raised starting level changes no other event's entries without a warning
       }
     }
   }
+}
+
+// Whether a result of today's that doesn't count could be from before she had her starting levels.
+// `counted` has the events where an earlier day's result has counted.
+fn Model.may_be_old(self, pupil: Pupil, danced: Performance, counted: Set<Size>) -> Bool {
+  Competition { event, level } = danced.competition
+  moves = @moves.filter(
+    move => move.from <= danced.date and @age >= @cards[move.to.event].levels[move.to.level].min_age
+  )
+  if moves.any(move => move.to.event == event and move.to.level > level) { return false }
+  if not @fits_an_age_group() { return false }
+
+  championship = @rules.dances.size
+  if event != championship and @is_champion and @rules.championship?.closes_grades == true {
+    return pupil.starts.any(start => start.event == championship)
+      and moves.all(move => move.to.event != championship)
+  }
+
+  if counted.has(event) { return false }
+
+  is_missed = @is_win(@cards[event].levels[level], danced.outcome)
+    and not @carried_to(danced.competition).is_empty()
+  pupil.starts.any(start => start.event == event and start.level > level) and not is_missed
+}
+
+test "every result that doesn't count is flagged, unless it could be from before her records" (
+  seed: u64,
+) {
+  life = random_life(seed)
+  careers = [life.career(_ => true)]
+  var model = Model.new(life.rules, life.pupil), counted = Set<Size>(), flagged = List<Text>()
+  for today in feis_dates() {
+    model.begin_day(today)
+    if model.fits_an_age_group() {
+      expect checks_in(report.entries(careers, today))
+          .filter(check => check.contains(": not counted, "))
+          .map(check => "{check.cut(':').0}")
+        == flagged
+    }
+
+    results = life.performances.filter(kept => kept.date == today)
+    earlier = copy counted
+    for danced in results {
+      if model.allowed(danced.competition.event).has(danced.competition.level) {
+        counted.add(danced.competition.event)
+      } else if not model.may_be_old(life.pupil, danced, earlier) {
+        flagged.push(life.check_title(danced))
+      }
+    }
+
+    model.end_day(results)
+  }
+}
+
+fn Life.check_title(self, danced: Performance) -> Text {
+  Competition { event, level } = danced.competition
+  "  Check {danced.date} {danced.feis}, level {level} {@rules.event_name(event)}"
 }
 
 // Some of her results are listed again under another feis, once or twice, and all are shuffled.
