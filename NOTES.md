@@ -44,9 +44,12 @@
 - Of several moves to one level, the report names the earliest. On one date, wins come before age,
   and age before the teacher.
 - A dated move to a level that she has outgrown by then isn't listed. She goes on from it by age.
-- Results below her starting level don't count. They're flagged only if a link would have carried
-  one to another dance as a win. Her old grade results aren't flagged if she starts in a championship
-  that closes the grades, unless they're from after a dated move in the championship took effect.
+- Results below her starting level don't count. README.md says when "below the starting level" is
+  flagged.
+- A result from when she fitted no age group, or from after she danced a championship that closed her
+  grades, is flagged even if it's below her starting level.
+- If she starts in a championship that closes the grades, her grade results aren't flagged, unless she
+  fitted no age group then or a dated move in the championship had taken effect.
 - A linked win counts only if that level was open to her in the other dance that day. It isn't passed
   along a second link, and a top grade win is never carried. But a result at a level that it opened
   counts as usual, so one dance can matter to another through a chain of links, or through a

@@ -24,7 +24,10 @@ also fills in an entry form from a feis's syllabus. It's a library in src/, with
 Lines that begin with "Check" point to likely slips in the results, in this order:
 - A result at a level that the pupil couldn't have entered, which usually means that a level is
   mistyped or an earlier win is missing. If it says that a win isn't carried to a linked dance, and
-  the win was real, check her starting level in that dance too.
+  the win was real, check her starting level in that dance too. One that's `below the starting level`
+  is taken for an old result and gets no line, unless a link would have carried it as a win, or a
+  result from an earlier day counted in the same dance, win or no win. The championship is a dance
+  here, and a carried win isn't a result.
 - `2 wins on one day` in one dance and level. Both count, since she can dance two feiseanna in a day,
   so remove one if it's the same result under another name for the feis. Carried wins aren't
   included: a win of her own and one that a link carries on the same day both count with no warning.

@@ -364,16 +364,25 @@ fn Career.judge(self, performance: Performance) -> Verdict {
 }
 
 // Why a result wasn't allowed, if that points to a wrong level or a missing result in the records.
-// One from below where she starts is just older than they are, unless another dance misses it.
+// One from below where she starts is just older than they are, unless it follows a result that
+// counted or another dance misses it.
 pub fn Career.mistake(self, judged: Judged) -> Refusal? {
   match judged.verdict {
     :win | :no_win(_) => none
-    :not_allowed(:level(:below_start)) if @missed_links(judged).is_empty() => none
+    :not_allowed(:level(:below_start))
+      if not @follows_counted_result(judged.performance) and @missed_links(judged).is_empty() =>
+        none
     :not_allowed(:is_championship_dancer)
       if @starts_in_championship() and not @is_moved_to_championship(judged.performance.date) =>
         none
     :not_allowed(refusal) => refusal
   }
+}
+
+// Whether a result of her own counted in the same event, on an earlier day. Her appearances are
+// recorded oldest first.
+fn Career.follows_counted_result(self, danced: Performance) -> Bool {
+  @tracks[danced.competition.event].appearances.first() is some(first) and first.date < danced.date
 }
 
 // The dances that this result would have been a win in, if it weren't below her starting level in
