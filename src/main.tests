@@ -1,5 +1,6 @@
 // These tests run the real main on a simulated machine.
 import server/scenarios { CommandResult, run_command, start_command, write_file }
+import ./helpers
 
 const rules_file: [u8] = embed "../example/rules.json"
 const pupils_file: [u8] = embed "../example/pupils.csv"
@@ -1288,4 +1289,86 @@ test "a result below her starting level is flagged after an earlier day's has co
 
     """
   expect_form(weekend_form, files, CommandResult { stdout: printed })
+}
+
+test "a win is flagged if she won at a feis of that name up to 14 days earlier" with scenarios {
+  files = FormFiles {
+    rules: rules_file.utf8_lossy(),
+    pupils: """
+      name,born,championship
+      Sean,2011-01-20,preliminary
+      Aoife,2016-05-14,
+      """,
+    results: """
+      pupil,date,feis,dance,level,place,competed
+      Sean,2026-10-11,Harvest Feis,championship,preliminary,1,14
+      Sean,2026-10-10,Harvest Feis,championship,preliminary,1,14
+      Aoife,2027-01-02,Class Feis,reel,beginner,1,8
+      Aoife,2027-01-16,class-feis,reel,beginner,2,8
+      Aoife,2027-01-31,Class Feis,reel,beginner,1,8
+      Aoife,2027-02-01,Other Feis,reel,beginner,1,8
+      Aoife,2027-02-02,Class Feis,reel,beginner,1,4
+      Aoife,2027-02-03,Class Feis,reel,beginner,1,8
+      Aoife,2027-02-04,Class Feis,reel,beginner,1,8
+      Aoife,2027-02-01,Class Feis,hornpipe,novice,1,8
+      """,
+    syllabus: """
+      number,dance,level
+      112,reel,beginner
+      900,championship,preliminary
+      950,championship,open
+      """,
+    wishes: "pupil\nSean\nAoife\n",
+  }
+
+  printed = """
+    Form for 2027-03-13
+
+    Sean, age 15
+      championship  950  open
+      Check 2026-10-11 Harvest Feis, preliminary championship: also won on 2026-10-10
+
+    Aoife, age 10
+      reel  112  beginner
+      Check 2027-01-16 class-feis, beginner reel: also won on 2027-01-02
+      Check 2027-02-01 Class Feis, novice hornpipe: not counted, not yet qualified for the level
+      Check 2027-02-03 Class Feis, beginner reel: also won on 2027-01-31
+      Check 2027-02-04 Class Feis, beginner reel: also won on 2027-02-03
+
+    2 entered, 0 not entered, 5 to check
+
+    """
+  expect_form(weekend_form, files, CommandResult { stdout: printed })
+}
+
+test "repeated wins and results that don't count are flagged in one order, up to the date"
+    with scenarios {
+  example = helpers.example_rules()
+  jigs = Rulebook { ..example, dances: example.dances[1..3], championship: none }
+  pupils = "name,born,light jig,single jig\nMaeve,2014-06-30,prizewinner,novice\n"
+  results = """
+    pupil,date,feis,dance,level,place,competed
+    Maeve,2018-10-13,Harvest Feis,light jig,beginner,,8
+    Maeve,2026-10-10,Harvest Feis,light jig,prizewinner,1,8
+    Maeve,2026-10-11,Harvest Feis,light jig,prizewinner,1,8
+    Maeve,2026-11-14,Autumn Feis,light jig,novice,,8
+    Maeve,2027-02-06,Spring Feis,light jig,novice,1,8
+    Maeve,2027-03-12,March Feis,light jig,prizewinner,1,8
+    Maeve,2027-03-13,March Feis,light jig,prizewinner,1,8
+    """
+
+  printed = """
+    Entries for 2027-03-13
+
+    Maeve, age 12: U15
+      light jig   prizewinner
+      single jig  novice       needs 1 win in novice for prizewinner
+      Check 2018-10-13 Harvest Feis, beginner light jig: not counted, in no age group
+      Check 2026-10-11 Harvest Feis, prizewinner light jig: also won on 2026-10-10
+      Check 2026-11-14 Autumn Feis, novice light jig: not counted, below the starting level
+      Check 2027-02-06 Spring Feis, novice light jig: not counted, below the starting level, so it isn't carried to single jig
+
+    """
+  command = "entries rules pupils results --on 2027-03-13"
+  expect_run(command, json.encode(jigs), pupils, results, CommandResult { stdout: printed })
 }
