@@ -682,6 +682,52 @@ test "she never has several wins in one competition on one day without a warning
   }
 }
 
+// Some of her results are listed again up to 30 days later, under another spelling of the feis, and
+// all are shuffled. The digit that ends a name says which feis it is.
+test "she never wins one competition at one feis twice in 14 days without a warning" (seed: u64) {
+  var life = random_life(seed), rng = random.new(seed)
+  for danced in copy life.performances {
+    for _ in 0..pick(edit rng, [0, 0, 1, 2]) {
+      days = pick(edit rng, [1, 2, 13, 14, 15, 30])
+      again = Performance {
+        ..danced,
+        date: danced.date.plus_days(days) else panic("it's within the calendar"),
+        feis: danced.feis.replace("feis ", pick(edit rng, ["feis ", "FÉIS-", "Feis"])),
+      }
+
+      if not life.performances.any(other => other.date == again.date and is_alike(other, again)) {
+        life.performances.push(again)
+      }
+    }
+  }
+
+  rng.shuffle(edit life.performances)
+  career = life.career(_ => true)
+  wins = career.history.filter(judged => judged.verdict is :win).map(judged => judged.performance)
+  var warnings = List<(Date, Text)>()
+  for win in wins {
+    latest = wins
+        .filter(other => other.date < win.date and is_alike(other, win))
+        .map(other => other.date)
+        .max()
+      else continue
+    if latest.plus_days(14) is some(limit) and win.date <= limit {
+      warnings.push((win.date, "{life.check_title(win)}: also won on {latest}"))
+    }
+  }
+
+  for today in feis_dates() {
+    if career.age_groups(today).is_empty() { continue }
+
+    expect checks_in(report.entries([career], today)).filter(check => check.contains("also won"))
+      == warnings.filter(warning => warning.0 < today).map(warning => warning.1)
+  }
+}
+
+fn is_alike(a: Performance, b: Performance) -> Bool {
+  a.competition == b.competition and a.feis.bytes.last() == b.feis.bytes.last()
+}
+
 // A result counts here whatever its verdict, since a wrong date can give it a wrong one.
 test "results after the date add one last line that counts them, and change nothing else" (
   seed: u64,
