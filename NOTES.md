@@ -15,8 +15,9 @@
 4. She's offered a championship only when she has the wins in both soft and hard shoe, or I've said
    that she's already there.
 5. Winning never leaves her with nothing to enter.
-6. No result is counted twice, unless I list it again under other words for the feis, and then I'm
-   told if it's a win. The order in which I list results makes no difference.
+6. No result is counted twice, unless I list it again under other words for the feis or another date.
+   If it's a win, I'm told when it has the same date, or the same feis and a date within 14 days. The
+   order in which I list results makes no difference.
 7. A dated move changes no entry or verdict before it takes effect.
 8. Once it has, she's never offered a lower level in that event.
 9. On a form, she has at most one entry in a dance. It's at a level that she's offered on its

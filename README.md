@@ -28,6 +28,9 @@ Lines that begin with "Check" point to likely slips in the results, in this orde
   is taken for an old result and gets no line, unless a link would have carried it as a win, or a
   result from an earlier day counted in the same dance, win or no win. The championship is a dance
   here, and a carried win isn't a result.
+- Among those, by date, `also won on 2026-10-10` for a win that's 1 to 14 days after another of her
+  own in that dance and level, at a feis of the same name. It names the latest. Both count, since it
+  could have been a double feis, so remove one if it's the same result under two dates.
 - `2 wins on one day` in one dance and level. Both count, since she can dance two feiseanna in a day,
   so remove one if it's the same result under another name for the feis. Carried wins aren't
   included: a win of her own and one that a link carries on the same day both count with no warning.
@@ -174,9 +177,9 @@ fn reel_levels(rules_json: [u8], on: Date) -> List<Text> {
 }
 ```
 
-`Career` also has `age_groups`, `refusal`, `history` and `same_day_wins`. `moves.compulsory` and
-`needs.remaining` give the rest of the report. A `Pupil` may have `starts`, and `moves` such as
-`DatedMove { to: rules.competition("reel", "novice"), from: date }`.
+`Career` also has `age_groups`, `refusal`, `history`, `same_day_wins` and `also_won_on`.
+`moves.compulsory` and `needs.remaining` give the rest of the report. A `Pupil` may have `starts`, and
+`moves` such as `DatedMove { to: rules.competition("reel", "novice"), from: date }`.
 
 `form.choices(career, listings, wishes, first_day)` gives her form, as a `Choice` for each line: an
 `Entry` with its listing, its level and what it closes, or the `Obstacle` that kept her out. Build the
@@ -197,8 +200,8 @@ They don't cover reading your files or printing the answers, and they don't rule
 - Each win counts exactly once in its own dance, and at most once in each dance that it's linked to.
 - A list of results is refused exactly when it repeats a date, feis, dance and level, or has one from
   before her birth. Telling that two spellings name one feis is only tested. A win counts twice if you
-  list it again under other words for the feis, and its "Check" line is only tested. Listed again under
-  another date, it counts twice with no warning.
+  list it again under other words for the feis or under another date, and its "Check" line is only
+  tested. There's no line if both differ, or if the dates are more than 14 days apart.
 - Her entries for a date don't depend on the order of her results, or on any from that date on. On a
   form, that date is each competition's own day. So a result from during the feis counts for its later
   days.
@@ -264,7 +267,8 @@ They don't cover reading your files or printing the answers, and they don't rule
 - That the order of the results changes no move or need.
 - That raising her starting level in one dance changes no other event without a "Check" line.
 - That when a dated move takes effect, she keeps her entries at its level and above.
-- The "Check" lines for several wins on one day, and for results dated after the competition.
+- Which results that don't count have a "Check" line, and the lines for several wins on one day, for a
+  win that's repeated within 14 days and for results dated after the competition.
 - Her whole form, on random syllabuses and wishes, against a model. That covers which of several
   competitions is chosen, which dances are skipped and which reason comes first. Where a syllabus has
   several days, the model covers her entries, and the other lines are tested by examples.

@@ -424,6 +424,31 @@ pub fn Career.same_day_wins(self, date: Date) -> List<SameDayWins> {
     .map(same => SameDayWins { date: same[0].0, competition: same[0].1, count: same.size })
 }
 
+const max_days_between_repeats = 14
+
+// For each result in her history that's a win, the latest of the 14 days before it on which she won
+// the same competition at a feis of the same name. Both count, since it could be a double feis, but
+// it may be one result under two dates.
+pub fn Career.also_won_on(self) -> List<Date?> {
+  claim result.size == @history.size
+
+  var last_wins = Map<(Text, Competition), Date>(), dates = List<Date?>()
+  for judged in @history {
+    if judged.verdict is not :win {
+      dates.push(none)
+      continue
+    }
+
+    won = judged.performance
+    edit last = last_wins.get_or_insert((feis_key(won.feis), won.competition), won.date)
+    days = won.date.day_number() - last.day_number()
+    dates.push(if 1 <= days <= max_days_between_repeats { last } else { none })
+    last = won.date
+  }
+
+  dates
+}
+
 pub fn Career.day(self, date: Date) -> Day {
   Day { date, age: @rules.age_on.age(@pupil.born, date) }
 }

@@ -37,10 +37,15 @@ fn check_lines(career: Career, days: [Date]) -> List<Text> {
   if days.all(day => career.age_groups(day).is_empty()) { return [] }
 
   date = days.max() else panic("she fits an age group on one of them")
+  also_won = career.also_won_on()
   var checks = List<Text>()
-  for judged in career.history {
-    if judged.performance.date < date and career.mistake(judged) is not none {
+  for at, judged in career.history {
+    if judged.performance.date >= date { break }
+
+    if career.mistake(judged) is not none {
       checks.push(line("  Check {title(career.rules, judged)}: {verdict_text(career, judged)}"))
+    } else if also_won[at] is some(earlier) {
+      checks.push(line("  Check {title(career.rules, judged)}: also won on {earlier}"))
     }
   }
 
