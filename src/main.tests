@@ -1372,3 +1372,56 @@ test "repeated wins and results that don't count are flagged in one order, up to
   command = "entries rules pupils results --on 2027-03-13"
   expect_run(command, json.encode(jigs), pupils, results, CommandResult { stdout: printed })
 }
+
+test "a date more than 14 days after the first is refused, though nobody wishes for it"
+    with scenarios {
+  files = FormFiles {
+    rules: rules_file.utf8_lossy(),
+    pupils: "name,born\nAoife,2016-05-14\n",
+    results: """
+      pupil,date,feis,dance,level,place,competed
+      Aoife,2027-02-06,Spring Feis,reel,beginner,1,8
+      """,
+    syllabus: """
+      number,dance,level,date
+      112,reel,beginner,
+      240,hornpipe,novice,2027-03-28
+      """,
+    wishes: "pupil,dance\nAoife,reel\n",
+  }
+
+  expect_form(weekend_form, files, CommandResult {
+    exit_code: 1,
+    stderr: "stepdance: syllabus: line 3: date is more than 14 days after the feis's first day, 2027-03-13\n",
+  })
+}
+
+test "a date 14 days after the first is accepted, and with --csv the counts go by it"
+    with scenarios {
+  files = FormFiles {
+    rules: rules_file.utf8_lossy(),
+    pupils: "name,born\nAoife,2016-05-14\n",
+    results: """
+      pupil,date,feis,dance,level,place,competed
+      Aoife,2027-03-20,Spring Feis,reel,beginner,1,8
+      Aoife,2027-03-21,Spring Feis,reel,beginner,1,8
+      Aoife,2027-03-26,Eve Feis,hornpipe,novice,,8
+      """,
+    syllabus: """
+      number,dance,level,date
+      112,reel,beginner,
+      240,hornpipe,novice,2027-03-27
+      """,
+    wishes: "pupil,dance\nAoife,reel\n",
+  }
+
+  printed = """
+    pupil,born,number,dance,level,date
+    Aoife,2016-05-14,112,reel,beginner,2027-03-13
+
+    """
+  expect_form("{weekend_form} --csv", files, CommandResult {
+    stdout: printed,
+    stderr: "1 entered, 0 not entered, 2 to check\n",
+  })
+}

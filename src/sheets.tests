@@ -370,7 +370,8 @@ test syllabus_date {
   " "            => "no date"
   "2027-03-13"   => "2027-03-13"
   " 2027-03-14 " => "2027-03-14"
-  "9999-12-31"   => "9999-12-31"
+  "2028-03-14"   => "line 2: date is more than 14 days after the feis's first day, 2027-03-13"
+  "9999-12-31"   => "line 2: date is more than 14 days after the feis's first day, 2027-03-13"
   "2027-03-12"   => "line 2: date is before the feis's first day, 2027-03-13"
   "2029-02-29"   => "line 2: date has to be a date such as 2027-03-17"
   "2027-3-14"    => "line 2: date has to be a date such as 2027-03-17"
