@@ -378,6 +378,23 @@ test syllabus_date {
   "Sunday"       => "line 2: date has to be a date such as 2027-03-17"
 }
 
+test "a syllabus's date is accepted just if it's the first day or one of the next 14" (
+  first_day: Date,
+  any_day: Date,
+) {
+  rules = example_rules()
+  feis_days = first_day.through(first_day.plus_days(14) else date("9999-12-31"))
+  nearby = List.filled_by(20, at => at - 2).filter_map(days => first_day.plus_days(days))
+  for day in nearby + [any_day] {
+    sheet = "number,dance,level,date\n1,reel,novice,\n2,reel,novice,{day}"
+    if feis_days.has(day) {
+      expect read_syllabus(rules, first_day, sheet).map(listing => listing.date) == [none, day]
+    } else {
+      expect read_syllabus(rules, first_day, sheet) fails SheetError { line: 3, .. }
+    }
+  }
+}
+
 fn wishes_from(rows: Str) -> List<Wishes> {
   rules = example_rules()
   listings =
