@@ -60,7 +60,8 @@ It takes two more CSV files. Either may have a `notes` column, and "dance" inclu
 **The syllabus** has `number`, `dance` and `level`, and optionally `min_age`, `max_age` and `date`. A
 number is text, such as `212A`, and can't be repeated. A merged competition has several levels between
 semicolons. The ages are competition ages, both included, and blank means no limit. `--on` is the
-feis's first day, so a blank date means that day, and an earlier one is refused.
+feis's first day, so a blank date means that day. An earlier one is refused, and so is one that's more
+than 14 days later.
 
 **The wishes** have `pupil`, and optionally `number`, `dance` and `level`. A pupil has at most one row
 for each dance, and one that names nothing.
@@ -186,7 +187,7 @@ fn reel_levels(rules_json: [u8], on: Date) -> List<Text> {
 `Listing`s and `Wishes` yourself, as in `Wishes { named: [:dance(reel)], wants_rest: true }`, or with
 `sheets.read_syllabus` and `sheets.read_wishes`. `form.sections` does a whole school. A `Listing` may
 have a `date`, and `entry.listing.held_on(first_day)` is an entry's day. Only `read_syllabus` refuses
-a date before the first day.
+a date before the first day, or more than 14 days after it.
 
 ## What's proved and what's tested
 The proofs are about the library, for any rules and results. They start from the values that

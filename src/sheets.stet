@@ -69,6 +69,9 @@ pub fn read_results(rules: Rulebook, pupils: [Pupil], sheet: Str) -> List<Career
   careers
 }
 
+// A later date is likely to have a mistyped year, which would change her age and her levels.
+const max_days_after_first = 14
+
 // Returns a listing for each row, in their order.
 pub fn read_syllabus(rules: Rulebook, first_day: Date, sheet: Str) -> List<Listing> {
   var listings = List<Listing>(), numbers = Set<Text>()
@@ -88,6 +91,12 @@ pub fn read_syllabus(rules: Rulebook, first_day: Date, sheet: Str) -> List<Listi
     date: Date? = if row.cell("date") is none { none } else { row.date("date") }
     if date is some(day) and day < first_day {
       fail row.error("date is before the feis's first day, {first_day}")
+    }
+
+    if date is some(day) and day.day_number() - first_day.day_number() > max_days_after_first {
+      fail row.error(
+        "date is more than {max_days_after_first} days after the feis's first day, {first_day}"
+      )
     }
 
     listings.push(Listing { number, event, levels, min_age, max_age, date })
