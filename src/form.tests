@@ -219,3 +219,20 @@ test "a championship that isn't entered costs her no grade" {
   feis = weekend("3,reel,prizewinner,,,Sun\n9,championship,preliminary,12,,Sat")
   expect reel_beside_championship(feis, none) == entered_in(feis[0], 2)
 }
+
+test "a grade that only takes her after the championship is lost to it, however it's wished for" {
+  eleven_on_sunday = qualifier(rules_with("january_1", "competition_day"), "2016-03-14")
+  feis = weekend(
+    "3,reel,prizewinner,,9,Sat\n4,reel,prizewinner,11,,Sun\n9,championship,preliminary,,,Sat"
+  )
+  for_reel: List<Wish> = each(
+    List<Wish>(),
+    [Wish.dance(reel)],
+    [Wish.number(feis[1])],
+    [Wish.level(Competition { event: reel, level: 2 })],
+  )
+
+  wishes = Wishes { named: for_reel + [Wish.dance(championship)], wants_rest: true }
+  expect choices(eleven_on_sunday, feis, wishes, date("2027-03-13"))[0].decision
+    == :not_entered(:not_offered(:is_championship_dancer))
+}

@@ -1425,3 +1425,54 @@ test "a date 14 days after the first is accepted, and with --csv the counts go b
     stderr: "1 entered, 0 not entered, 2 to check\n",
   })
 }
+
+test "over New Year a grade that's lost to the championship says so, and no other does"
+    with scenarios {
+  files = FormFiles {
+    rules: rules_file.utf8_lossy(),
+    pupils: """
+      name,born,reel,hornpipe
+      Niamh,2013-09-02,prizewinner,prizewinner
+      Tara,2022-06-01,,
+      """,
+    results: """
+      pupil,date,feis,dance,level,place,competed
+      Niamh,2026-10-10,Harvest Feis,reel,prizewinner,1,7
+      Niamh,2026-10-10,Harvest Feis,hornpipe,prizewinner,1,7
+      Tara,2062-10-10,Harvest Feis,reel,beginner,,7
+      """,
+    syllabus: """
+      number,dance,level,min_age,max_age,date
+      900,championship,preliminary,,,
+      310,reel,prizewinner,,9,
+      313,reel,prizewinner,13,14,2027-01-01
+      340,hornpipe,prizewinner,,9,
+      345,hornpipe,prizewinner,15,,2027-01-01
+      110,reel,beginner,,,2027-01-01
+      """,
+    wishes: """
+      pupil,dance
+      Niamh,championship
+      Niamh,reel
+      Niamh,hornpipe
+      Tara,reel
+      """,
+  }
+
+  printed = """
+    Form for 2026-12-31
+
+    Niamh, age 12
+      reel          -    not entered, closed to a championship dancer
+      hornpipe      -    not entered, no prizewinner competition for age 12
+      championship  900  preliminary, which closes the grades
+
+    Tara, age 3
+      reel  110  beginner on 2027-01-01
+      Check 1 result dated after 2027-01-01: not counted
+
+    2 entered, 2 not entered, 1 to check
+
+    """
+  expect_form(new_year_form, files, CommandResult { stdout: printed })
+}
