@@ -116,6 +116,11 @@ pub fn choices(
     }
   }
 
+  // If the championship is all that keeps her out of a grade, its line says so.
+  claim every choice in result {
+    shows_lost_grade(career, listings, wishes, choice, first_day)
+  }
+
   // An entry says just what it closes, and closes nothing unless her teacher asked for that.
   claim every choice in result { closes_as_asked(career, wishes, choice, first_day) }
 
@@ -160,6 +165,10 @@ pub fn choices(
     }
 
     invariant every choice in chosen { is_permitted(career, listings, wishes, choice, first_day) }
+    invariant every choice in chosen {
+      shows_lost_grade(career, listings, wishes, choice, first_day)
+    }
+
     invariant every choice in chosen { closes_as_asked(career, wishes, choice, first_day) }
     invariant every wish in wishes.named {
       if wish.event() < event {
@@ -254,6 +263,22 @@ spec fn is_permitted(
   career.is_allowed(Competition { event: choice.event, level: entry.level }, date)
     and entry.listing.is_for(choice.event, entry.level, age_on(career, date))
     and (listings.has(entry.listing) or wishes.named.has(:number(entry.listing)))
+}
+
+// Any other reason is only given if no competition would take her, even with no championship.
+spec fn shows_lost_grade(
+  career: Career,
+  listings: [Listing],
+  wishes: Wishes,
+  choice: Choice,
+  first_day: Date,
+) -> Bool {
+  :not_entered(reason) = choice.decision else return true
+  wish =
+    wishes.named.first_where(named => named.event() == choice.event) else Wish.dance(choice.event)
+  if choice.event < career.rules.dances.size and reason != :not_offered(:is_championship_dancer) {
+    has_no_entry(career, listings, Request { wish, is_named: true, first_day })
+  }
 }
 
 spec fn closes_as_asked(career: Career, wishes: Wishes, choice: Choice, first_day: Date) -> Bool {
