@@ -91,12 +91,12 @@ in her heading go by `--on`.
   gets them if she fits an age group on `--on` or on any date in the syllabus.
 - Each competition is judged by her age and the levels that she's offered on its own day. A birthday,
   New Year, a dated move or a result from an earlier day can change those. Neither day is preferred.
-- No grade is entered for a day after a championship on her form that closes the grades. If that
-  leaves no competition, the line says `closed to a championship dancer`.
+- No grade is entered for a day after a championship on her form that closes the grades. Whenever a grade
+  isn't entered, but would be without that entry, its line says `closed to a championship dancer`.
 - A row that names nothing skips a dance if she's offered no level on any day that it's held.
-- The reason after `not entered`, and any age in it, go by the earliest day that holds what was wished
-  for, or else by `--on`. If a later competition would have taken her then, the reason is what keeps
-  her out on its own day, which may be `wrong age for 212`.
+- Any other reason after `not entered`, and any age in it, go by the earliest day that holds what was
+  wished for, or else by `--on`. If a later competition would have taken her then, the reason is what
+  keeps her out on its own day, which may be `wrong age for 212`.
 
 ## The files
 **Pupils** is a CSV file in UTF-8, with the columns `name` and `born` (as 2016-05-14). A column that's

@@ -118,7 +118,7 @@ pub fn choices(
 
   // If the championship is all that keeps her out of a grade, its line says so.
   claim every choice in result {
-    shows_lost_grade(career, listings, wishes, choice, first_day)
+    shows_lost_grade(career, listings, wishes.for_event(choice.event), choice.decision, first_day)
   }
 
   // An entry says just what it closes, and closes nothing unless her teacher asked for that.
@@ -166,7 +166,7 @@ pub fn choices(
 
     invariant every choice in chosen { is_permitted(career, listings, wishes, choice, first_day) }
     invariant every choice in chosen {
-      shows_lost_grade(career, listings, wishes, choice, first_day)
+      shows_lost_grade(career, listings, wishes.for_event(choice.event), choice.decision, first_day)
     }
 
     invariant every choice in chosen { closes_as_asked(career, wishes, choice, first_day) }
@@ -269,16 +269,20 @@ spec fn is_permitted(
 spec fn shows_lost_grade(
   career: Career,
   listings: [Listing],
-  wishes: Wishes,
-  choice: Choice,
+  wish: Wish,
+  decision: Decision,
   first_day: Date,
 ) -> Bool {
-  :not_entered(reason) = choice.decision else return true
-  wish =
-    wishes.named.first_where(named => named.event() == choice.event) else Wish.dance(choice.event)
-  if choice.event < career.rules.dances.size and reason != :not_offered(:is_championship_dancer) {
+  opaque
+
+  :not_entered(reason) = decision else return true
+  if wish.event() < career.rules.dances.size and reason != :not_offered(:is_championship_dancer) {
     has_no_entry(career, listings, Request { wish, is_named: true, first_day })
   }
+}
+
+spec fn Wishes.for_event(self, event: Size) -> Wish {
+  @named.first_where(wish => wish.event() == event) else :dance(event)
 }
 
 spec fn closes_as_asked(career: Career, wishes: Wishes, choice: Choice, first_day: Date) -> Bool {
@@ -332,6 +336,10 @@ spec fn is_ruled_out(career: Career, listing: Listing, request: Request) -> Bool
 spec fn has_no_entry(career: Career, listings: [Listing], request: Request) -> Bool {
   if request.wish is :number(named) { return is_ruled_out(career, named, request) }
   every listing in listings { is_ruled_out(career, listing, request) }
+}
+
+spec fn is_unnamed_championship(career: Career, request: Request) -> Bool {
+  not request.is_named and request.wish.event() == career.rules.dances.size
 }
 
 spec fn is_too_late(request: Request, date: Date) -> Bool {
@@ -489,6 +497,7 @@ fn day_grades_close(career: Career, listings: [Listing], wishes: Wishes, first_d
 
 fn decide(career: Career, listings: [Listing], request: Request) -> Decision {
   claim if request.is_named { answers(career, listings, request, result) }
+  claim shows_lost_grade(career, listings, request.wish, result, request.first_day)
   claim match result {
     :entered(entry) => best_entry(career, listings, request) == entry
     :not_entered(_) => best_entry(career, listings, request) is none
@@ -508,7 +517,7 @@ fn best_entry(career: Career, listings: [Listing], request: Request) -> Entry? {
       } else {
         listings.has(entry.listing)
       }
-    none => not request.is_named or has_no_entry(career, listings, request)
+    none => is_unnamed_championship(career, request) or has_no_entry(career, listings, request)
   }
 
   if request.wish is :number(named) { return entry_in(career, named, request) }
@@ -521,7 +530,7 @@ fn best_entry(career: Career, listings: [Listing], request: Request) -> Entry? {
 fn entry_in(career: Career, listing: Listing, request: Request) -> Entry? {
   claim match result {
     some(entry) => entry.listing == listing and meets(career, request, entry)
-    none => not request.is_named or is_ruled_out(career, listing, request)
+    none => is_unnamed_championship(career, request) or is_ruled_out(career, listing, request)
   }
 
   if not request.wish.covers(listing) { return none }
@@ -544,11 +553,16 @@ fn entry_in(career: Career, listing: Listing, request: Request) -> Entry? {
   }
 }
 
-// Why no listing meets the request. That's judged on the earliest day with one that the wish
-// covers.
+// Why no listing meets the request. Unless one would without her championship, that's judged on the
+// earliest day with one that the wish covers.
 fn obstacle(career: Career, listings: [Listing], request: Request) -> Obstacle {
   claim if request.is_named and has_no_entry(career, listings, request) {
     is_true(career, listings, request, result)
+  }
+
+  if request.last_day is not none
+      and best_entry(career, listings, Request { ..request, last_day: none }) is not none {
+    return :not_offered(:is_championship_dancer)
   }
 
   wish = request.wish
