@@ -1,12 +1,7 @@
 # Notes
 
 ## Open questions
-- **Which should give way, when a championship that closes her grades is on an earlier day than one
-  of them?** She couldn't dance both (rules 3 and 9). The championship was named, so it's entered. The
-  later grade isn't, even if it was named too, and its line says "closed to a championship dancer".
-- **Which level should she dance, if she has to move up during the feis?** With beginner on Saturday
-  and novice on Sunday, each may be the lowest that she's offered on its day. Neither day is preferred,
-  so the age limits and then the syllabus's order decide, unless a row names the level or the number.
+None.
 
 ## Rules that must always hold
 1. A placing moves my pupil up only when the required number actually competed.
@@ -27,7 +22,7 @@
     championship, and its line says what closes.
 11. What I name is entered exactly, or its line says why not.
 12. The day shown for an entry is the one that the syllabus gives its competition, in both outputs.
-13. A syllabus that gives no dates has exactly the form that it had before it could give any.
+13. A syllabus that gives no dates has exactly the form of a one-day feis, with no day on any entry.
 14. A form checks every result that can decide its entries, and never calls one that it counted "not
     counted".
 
@@ -67,7 +62,7 @@
 - No win is listed as needed at a level where no placing counts, or that she's too old to dance.
 - Results from one day are printed in the order that they're listed.
 - Names in the sheets match whatever their case. So does the word "from". Two pupils can't share a
-  name.
+  name, but names that differ only in the kind of apostrophe are different.
 - A level cell that's exactly a level's name means that level, even if the name has "from" or a
   semicolon in it.
 - A result that repeats a pupil, date, feis, dance and level is refused, and so is one from before her
@@ -75,13 +70,22 @@
 - Two feis names are the same if they differ only in case, accents, punctuation or spaces.
 - A merged result is refused if more dancers are ahead of her, level with her or behind her in her own
   group than in the whole field. So a tie within her group goes in both `tied` and `group_tied`.
+- A blank `place` means unplaced in the whole field, even if `group_place` shows that she was placed.
+- A cell that begins with a quotation mark runs to the next one, even over other rows, so a ditto mark
+  in `notes` can hide a result.
 - Rules are refused if their age limits go down or leave a gap from one level to the next.
+- A rule's placing may have more `places` than `competed`.
 - A blank `min_age` in a syllabus ranks as 0 does, so of two such competitions the first is chosen.
 - A level that's listed twice for one competition counts once.
 - A wish for a dance that the rules have and the syllabus doesn't is no mistake. Its line says that
   there's no competition.
 - With an empty syllabus, a pupil whose only row names nothing has her heading and no dances.
 - A championship closes her grades even if she has outgrown them all, so it still has to be named.
+- A named championship that closes her grades is entered even if that costs her a later day's grade
+  that was named too. If it's held on several days, the day isn't chosen to save her grades.
+- If she has to move up during the feis, each level may be the lowest that she's offered on its day.
+  The age limits and then the syllabus's order decide, unless a row names the level or the number.
+- A form that's run again during the feis may enter her on a later day in a dance that she has danced.
 - A form doesn't foresee a win at the feis itself, though a link could carry it to a later day's dance
   and move her up there. Once the win is in the results, it counts for the later days.
 - The form's last line has no commas within its numbers.

@@ -252,9 +252,11 @@ They don't cover reading your files or printing the answers, and they don't rule
   no level, she's entered only at the lowest that she's offered that day in that dance or number.
   But a grade is left out if it's on a day after a championship entry that closes the grades, even if
   she could have danced the championship later.
-- If what you name isn't entered, the reason is true of one of the feis's days, but it may not be what
-  kept her out on another. Which day's reason is given, and why she isn't offered a level, are only
-  tested.
+- If a grade's line isn't an entry, though some competition would take her but for her championship
+  entry, it says `closed to a championship dancer`. That's so whether or not you named the grade.
+- Otherwise, if what you name isn't entered, the reason is true of one of the feis's days, but it may
+  not be what kept her out on another. Which day's reason is given, and why she isn't offered a level,
+  are only tested.
 - A row that names nothing gives her a line for each of the syllabus's dances where she's offered a
   level on a day that it's held. That she's then entered wherever she can be is only tested. Without
   such a row, she has no line for a dance that you didn't name.
@@ -280,10 +282,10 @@ They don't cover reading your files or printing the answers, and they don't rule
 
 Reading a result's places, ties and fields is tested on generated values, and refusing a merged
 result that can't have happened, or that lacks `group_tied`, is tested on every field of up to five.
-That levels and dates have to rise is tested on every order of up to three. The rest of reading the
-files, the other needs, the reason given for a refusal or a move, the wording of the reports and the
-exit codes are tested by examples. A school of 500 pupils with 180,000 results takes about half a
-second.
+That levels and dates have to rise is tested on every order of up to three, and the limits on a
+syllabus's dates on generated days. The rest of reading the files, the other needs, the reason given
+for a refusal or a move, the wording of the reports and the exit codes are tested by examples. A school
+of 500 pupils with 180,000 results takes about half a second.
 
 **Checked at run time.** Rules that make no sense are refused as they're read. `Career.new`,
 `refusal` and `allowed_levels` panic if they're given the number of an event or a level that the
