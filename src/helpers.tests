@@ -10,10 +10,14 @@ const example_rules_file: [u8] = embed "../example/rules.json"
 
 pub fn example_rules() -> Rulebook { Rulebook.parse(example_rules_file) }
 
-// The example's rules, with one piece of their text replaced.
-pub fn rules_with(original: Str, replacement: Str) -> Rulebook {
+// The example's rules file, with one piece of its text replaced.
+pub fn rules_file_with(original: Str, replacement: Str) -> Text {
   expect example_rules_file.contains(original)
-  Rulebook.parse(example_rules_file.replace(original, replacement))
+  example_rules_file.replace(original, replacement).utf8_lossy()
+}
+
+pub fn rules_with(original: Str, replacement: Str) -> Rulebook {
+  Rulebook.parse(rules_file_with(original, replacement))
 }
 
 // A performance as a test writes it: the date, the dance, the level, the place and the field.

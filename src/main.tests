@@ -1476,3 +1476,288 @@ test "over New Year a grade that's lost to the championship says so, and no othe
     """
   expect_form(new_year_form, files, CommandResult { stdout: printed })
 }
+
+test "each placing is judged by its place and by how many competed in the field that counts"
+    with scenarios {
+  pupils = """
+    name,born,reel,hornpipe
+    Aoife,2016-05-14,novice,novice
+    Orla,2017-01-01,,
+    """
+  results = """
+    pupil,date,feis,dance,level,place,competed,tied,merged,group_place,group_competed
+    Aoife,2027-02-06,Tuam,reel,novice,2,20,2,,,
+    Aoife,2027-02-06,Tuam,hornpipe,novice,1,5,,ages,1,2
+    Aoife,2026-09-05,Cobh,reel,novice,1,4,,,,
+    Aoife,2026-10-10,Cork,reel,novice,2,19,,,,
+    Aoife,2026-11-14,Bray,reel,novice,3,30,,,,
+    Aoife,2026-12-05,Naas,reel,novice,,8,,,,
+    Aoife,2027-01-16,Trim,reel,novice,1,9,,levels,1,4
+    """
+  printed = """
+    Aoife
+      2026-09-05 Cobh, novice reel      1 of 4                    no win, 5 had to compete
+      2026-10-10 Cork, novice reel      2 of 19                   no win, 20 had to compete
+      2026-11-14 Bray, novice reel      3 of 30                   no win, that place doesn't count
+      2026-12-05 Naas, novice reel      unplaced of 8             no win
+      2027-01-16 Trim, novice reel      1 of 9, own group 1 of 4  no win, 5 had to compete
+      2027-02-06 Tuam, novice reel      2 of 20 (2 tied)          a win
+      2027-02-06 Tuam, novice hornpipe  1 of 5, own group 1 of 2  a win
+
+    Orla: no results
+
+    """
+  expect_run(
+    "placings rules pupils results",
+    rules_file.utf8_lossy(),
+    pupils,
+    results,
+    CommandResult { stdout: printed },
+  )
+}
+
+// The example's rules, with one dance of each shoe.
+fn two_dance_rules() -> Rulebook {
+  example = helpers.example_rules()
+  dances = example.dances.filter(dance => dance.name is "reel" | "hornpipe")
+  Rulebook { ..example, dances, links: [] }
+}
+
+test "on February 28, a pupil who was born on the 29th has yet to turn a year older"
+    with scenarios {
+  var rules = Rulebook { ..two_dance_rules(), age_on: :competition_day, championship: none }
+  rules.age_groups[3].min_age = 11  // U15 overlaps U12.
+  rules.grades[0].max_age = 10
+
+  pupils = """
+    name,born,hornpipe
+    Orla,2016-02-29,novice
+    Maeve,2016-02-28,prizewinner
+    Tara,2023-03-01,
+    """
+  results = """
+    pupil,date,feis,dance,level,place,competed
+    Tara,2026-10-10,Harvest Feis,reel,beginner,1,8
+    """
+  printed = """
+    Entries for 2027-02-28
+
+    Orla, age 10: U12
+      reel      beginner  must move up to novice from 2027-03-01 (age)
+                          needs 1 win in beginner for novice
+      hornpipe  novice    needs 1 win in novice for prizewinner
+
+    Maeve, age 11: U12 or U15
+      reel      novice       must move up to novice now (age)
+                             needs 1 win in novice for prizewinner
+      hornpipe  prizewinner
+
+    Tara: fits no age group on this date
+
+    """
+  expect_run(
+    "entries rules pupils results --on 2027-02-28",
+    json.encode(rules),
+    pupils,
+    results,
+    CommandResult { stdout: printed },
+  )
+}
+
+test "a win limit moves her at once, and an optional move only when she dances the level"
+    with scenarios {
+  var rules = Rulebook { ..two_dance_rules(), age_on: :last_december_31 }
+  rules.grades[1].move_up = :optional
+  edit championship = rules.championship else panic("the example has one")
+  championship.closes_grades = false
+
+  pupils = """
+    name,born,reel,hornpipe,championship
+    Sean,2012-01-01,prizewinner,prizewinner,preliminary
+    Niamh,2013-09-02,novice,novice,
+    """
+  results = """
+    pupil,date,feis,dance,level,place,competed
+    Sean,2027-01-16,Winter Feis,championship,preliminary,1,14
+    Sean,2027-02-06,Spring Feis,championship,preliminary,1,9
+    Sean,2027-03-16,Eve Feis,championship,preliminary,1,5
+    Niamh,2025-10-11,Harvest Feis,reel,novice,1,8
+    Niamh,2025-10-11,Harvest Feis,hornpipe,novice,1,8
+    Niamh,2026-10-10,Harvest Feis,reel,prizewinner,1,7
+    """
+  printed = """
+    Entries for 2027-03-17
+
+    Sean, age 14: U15
+      reel          prizewinner
+      hornpipe      prizewinner
+      championship  open         must move up to open now (wins)
+
+    Niamh, age 13: U15
+      reel          prizewinner
+      hornpipe      novice or prizewinner  needs 1 win in prizewinner to count for the championship
+      championship  -                      needs to win prizewinner in 1 hard shoe dance (hornpipe)
+
+    """
+  expect_run(list_entries, json.encode(rules), pupils, results, CommandResult { stdout: printed })
+}
+
+test "a form has every kind of Check line in order, and counts them all" with scenarios {
+  files = FormFiles {
+    rules: rules_file.utf8_lossy(),
+    pupils: """
+      name,born,championship
+      Aoife,2016-05-14,
+      Sean,2011-01-20,preliminary
+      """,
+    results: """
+      pupil,date,feis,dance,level,place,competed
+      Aoife,2062-02-06,Spring Feis,reel,beginner,1,8
+      Aoife,2027-03-14,Sunday Feis,reel,beginner,,8
+      Aoife,2027-01-16,Morning Feis,hornpipe,beginner,1,8
+      Aoife,2027-01-16,Noon Feis,hornpipe,beginner,2,8
+      Aoife,2027-01-16,Evening Feis,hornpipe,beginner,3,8
+      Aoife,2027-01-16,Morning Feis,reel,beginner,1,8
+      Aoife,2027-01-16,Noon Feis,reel,beginner,1,8
+      Aoife,2027-01-16,Morning Feis,light jig,beginner,1,8
+      Aoife,2027-01-16,Morning Feis,single jig,beginner,1,8
+      Aoife,2027-01-17,Noon Feis,slip jig,novice,,8
+      Aoife,2027-01-17,Noon Feis,reel,beginner,1,8
+      Sean,2025-10-11,Harvest Feis,reel,prizewinner,1,8
+      """,
+    syllabus: """
+      number,dance,level
+      112,reel,beginner
+      900,championship,preliminary
+      """,
+    wishes: "pupil\nAoife\nSean\n",
+  }
+
+  printed = """
+    Form for 2027-03-13
+
+    Aoife, age 10
+      reel  112  beginner
+      Check 2027-01-17 Noon Feis, novice slip jig: not counted, not yet qualified for the level
+      Check 2027-01-17 Noon Feis, beginner reel: also won on 2027-01-16
+      Check 2027-01-16, beginner reel: 2 wins on one day
+      Check 2027-01-16, beginner hornpipe: 3 wins on one day
+      Check 2 results dated after 2027-03-13: not counted
+
+    Sean, age 15
+      championship  900  preliminary
+
+    2 entered, 0 not entered, 5 to check
+
+    """
+  expect_form(weekend_form, files, CommandResult { stdout: printed })
+}
+
+test "a championship on both days costs her a grade, unless the later one is named" with scenarios {
+  files = FormFiles {
+    rules: rules_file.utf8_lossy(),
+    pupils: """
+      name,born,reel,hornpipe
+      Niamh,2013-09-02,prizewinner,prizewinner
+      Roisin,2013-03-09,prizewinner,prizewinner
+      """,
+    results: """
+      pupil,date,feis,dance,level,place,competed
+      Niamh,2026-10-10,Harvest Feis,reel,prizewinner,1,7
+      Niamh,2026-10-10,Harvest Feis,hornpipe,prizewinner,1,7
+      Roisin,2026-10-10,Harvest Feis,reel,prizewinner,1,7
+      Roisin,2026-10-10,Harvest Feis,hornpipe,prizewinner,1,7
+      """,
+    syllabus: """
+      number,dance,level,min_age,max_age,date
+      900,championship,preliminary,,,2027-03-13
+      901,championship,preliminary,,,2027-03-14
+      313,reel,prizewinner,13,14,2027-03-14
+      343,hornpipe,prizewinner,13,14,2027-03-14
+      340,hornpipe,prizewinner,,,2027-03-13
+      """,
+    wishes: """
+      pupil,number,dance
+      Niamh,,championship
+      Niamh,,
+      Roisin,901,
+      Roisin,,
+      """,
+  }
+
+  printed = """
+    Form for 2027-03-13
+
+    Niamh, age 13
+      reel          -    not entered, closed to a championship dancer
+      hornpipe      340  prizewinner
+      championship  900  preliminary, which closes the grades
+
+    Roisin, age 13
+      reel          313  prizewinner on 2027-03-14
+      hornpipe      343  prizewinner on 2027-03-14
+      championship  901  preliminary on 2027-03-14, which closes the grades
+
+    5 entered, 1 not entered, 0 to check
+
+    """
+  expect_form(weekend_form, files, CommandResult { stdout: printed })
+}
+
+test "a birthday and a dated move on the second day are behind each line's reason" with scenarios {
+  files = FormFiles {
+    rules: helpers.rules_file_with("january_1", "competition_day"),
+    pupils: """
+      name,born,hornpipe
+      Ciara,2017-03-14,novice from 2027-03-14
+      """,
+    syllabus: """
+      number,dance,level,min_age,max_age,date
+      111,reel,beginner,,9,2027-03-14
+      112,reel,beginner,10,11,2027-03-13
+      121,light jig,beginner,,9,2027-03-14
+      122,light jig,beginner,10,11,2027-03-14
+      131,slip jig,beginner,,9,2027-03-14
+      140,hornpipe,beginner,,,2027-03-14
+      240,hornpipe,novice,,,2027-03-13
+      """,
+    wishes: "pupil\nCiara\n",
+  }
+
+  printed = """
+    Form for 2027-03-13
+
+    Ciara, age 9
+      reel       -    not entered, wrong age for 111
+      light jig  122  beginner on 2027-03-14
+      slip jig   -    not entered, no beginner competition for age 10
+      hornpipe   -    not entered, already moved up from the level
+
+    1 entered, 3 not entered, 0 to check
+
+    """
+  expect_form(weekend_form, files, CommandResult { stdout: printed })
+}
+
+test "a result that's repeated in another spelling is refused" with scenarios {
+  pupils = "name,born\nAoife,2016-05-14\n"
+  results = """
+    pupil,date,feis,dance,level,place,competed
+    Aoife,2027-02-06,St Brigid's Feis,reel,beginner,1,8
+    Aoife,2027-02-06,St Brigid's Feis,hornpipe,beginner,1,8
+    aoife,2027-02-06,ST. BRIGIDS FÉIS,Reel,Beginner,2,9
+    """
+  expect_run(list_entries, rules_file.utf8_lossy(), pupils, results, CommandResult {
+    exit_code: 1,
+    stderr: "stepdance: results: line 4: an earlier line has the same pupil, date, feis, dance and level\n",
+  })
+}
+
+test "a misspelled rule is refused" with scenarios {
+  rules = helpers.rules_file_with("closes_grades", "close_grades")
+  pupils = "name,born\nAoife,2016-05-14\n"
+  expect_run(list_entries, rules, pupils, no_results, CommandResult {
+    exit_code: 1,
+    stderr: "stepdance: rules: \"championship\": line 37: close_grades isn't allowed here. Did you mean closes_grades?\n",
+  })
+}
