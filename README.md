@@ -178,7 +178,7 @@ fn reel_levels(rules_json: [u8], on: Date) -> List<Text> {
 }
 ```
 
-`Career` also has `age_groups`, `refusal`, `history`, `same_day_wins` and `also_won_on`.
+`Career` also has `age_groups`, `refusal` and `history`. `checks.for_feis`,
 `moves.compulsory` and `needs.remaining` give the rest of the report. A `Pupil` may have `starts`, and
 `moves` such as `DatedMove { to: rules.competition("reel", "novice"), from: date }`.
 

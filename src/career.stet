@@ -260,7 +260,7 @@ spec fn is_same_result(a: Performance, b: Performance) -> Bool {
 
 // A feis has no list to be spelled from, so only the letters and digits of its name are compared,
 // without their case or accents.
-fn feis_key(name: Str) -> Text {
+internal fn feis_key(name: Str) -> Text {
   var key = ""
   for char in unicode.nfkd(unicode.name_key(name)).chars {
     if unicode.is_letter(char) or unicode.is_digit(char) { key.push_char(char) }
@@ -363,28 +363,6 @@ fn Career.judge(self, performance: Performance) -> Verdict {
   :no_win(shortfall)
 }
 
-// Why a result wasn't allowed, if that points to a wrong level or a missing result in the records.
-// One from below where she starts is just older than they are, unless it follows a result that
-// counted or another dance misses it.
-pub fn Career.mistake(self, judged: Judged) -> Refusal? {
-  match judged.verdict {
-    :win | :no_win(_) => none
-    :not_allowed(:level(:below_start))
-      if not @follows_counted_result(judged.performance) and @missed_links(judged).is_empty() =>
-        none
-    :not_allowed(:is_championship_dancer)
-      if @starts_in_championship() and not @is_moved_to_championship(judged.performance.date) =>
-        none
-    :not_allowed(refusal) => refusal
-  }
-}
-
-// Whether a result of her own counted in the same event, on an earlier day. Her appearances are
-// recorded oldest first.
-fn Career.follows_counted_result(self, danced: Performance) -> Bool {
-  @tracks[danced.competition.event].appearances.first() is some(first) and first.date < danced.date
-}
-
 // The dances that this result would have been a win in, if it weren't below her starting level in
 // its own. A starting level has no date, so only her teacher knows whether it was one.
 pub fn Career.missed_links(self, judged: Judged) -> List<Size> {
@@ -400,53 +378,6 @@ pub fn Career.missed_links(self, judged: Judged) -> List<Size> {
   }
 
   missed
-}
-
-pub data SameDayWins { date: Date, competition: Competition, count: Size }
-
-// Where she won one competition several times on a day before `date`. They all count, since she can
-// dance two feiseanna in a day, but it may be one result under two names. They're in order of date,
-// event and level, and leave out carried wins.
-pub fn Career.same_day_wins(self, date: Date) -> List<SameDayWins> {
-  wins = @history
-    .filter_map(judged => {
-      danced = judged.performance
-      if judged.verdict is :win and danced.date < date {
-        (danced.date, danced.competition)
-      } else {
-        none
-      }
-    })
-    .sorted_by(((won_on, competition)) => (won_on, competition.event, competition.level))
-  wins
-    .chunks_by(win => win)
-    .filter(same => same.size > 1)
-    .map(same => SameDayWins { date: same[0].0, competition: same[0].1, count: same.size })
-}
-
-const max_days_between_repeats = 14
-
-// For each result in her history that's a win, the latest of the 14 days before it on which she won
-// the same competition at a feis of the same name. Both count, since it could be a double feis, but
-// it may be one result under two dates.
-pub fn Career.also_won_on(self) -> List<Date?> {
-  claim result.size == @history.size
-
-  var last_wins = Map<(Text, Competition), Date>(), dates = List<Date?>()
-  for judged in @history {
-    if judged.verdict is not :win {
-      dates.push(none)
-      continue
-    }
-
-    won = judged.performance
-    edit last = last_wins.get_or_insert((feis_key(won.feis), won.competition), won.date)
-    days = won.date.day_number() - last.day_number()
-    dates.push(if 1 <= days <= max_days_between_repeats { last } else { none })
-    last = won.date
-  }
-
-  dates
 }
 
 pub fn Career.day(self, date: Date) -> Day {
@@ -470,11 +401,11 @@ pub fn Career.dances_won(self, shoe: Shoe, date: Date) -> Int {
   @rules.dances_for(shoe).count(event => @tracks[event].has_wins(@rules.top_grade(), date))
 }
 
-fn Career.starts_in_championship(self) -> Bool {
+internal fn Career.starts_in_championship(self) -> Bool {
   @pupil.start_in(@rules.championship_event()) is not none
 }
 
-fn Career.is_moved_to_championship(self, date: Date) -> Bool {
+internal fn Career.is_moved_to_championship(self, date: Date) -> Bool {
   @tracks.get(@rules.championship_event()) is some(track) and track.is_moved_to(0, date)
 }
 

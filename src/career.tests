@@ -209,20 +209,8 @@ test "a pupil who starts in the championship needs no prerequisites" {
   )
 
   expect career.verdicts() == [:not_allowed(:is_championship_dancer), :win, :win]
-  expect career.mistake(career.history[0]) is none
   expect career.allowed("championship", "2027-03-07") == ["preliminary", "open"]
   expect career.allowed("championship", "2028-01-01") == ["open"]
-}
-
-test "a result below her starting level is no mistake, but one above her level is" {
-  career = career_of(
-    example_rules(),
-    "2016-05-01",
-    [("reel", "novice")],
-    [("2025-02-01", "reel", "beginner", 1, 9), ("2027-02-06", "reel", "prizewinner", 1, 9)],
-  )
-
-  expect career.history.map(judged => career.mistake(judged)) == [none, :level(:not_qualified)]
 }
 
 test "nobody has the prerequisites of a championship that isn't held" {
@@ -279,18 +267,6 @@ test "a feis is told from another by its words, and not by how they're typed" (s
   }
 }
 
-test "a result below her starting level is no mistake if it would change no linked dance" {
-  (single_jig, place) = each(("novice", 1), ("beginner", 4))
-  career = career_of(
-    example_rules(),
-    "2016-05-01",
-    [("light jig", "novice"), ("single jig", single_jig)],
-    [("2026-02-07", "light jig", "beginner", place, 9)],
-  )
-
-  expect career.mistake(career.history[0]) is none
-}
-
 test "a linked win from before a dated move isn't carried to her new level, but a later one is" {
   (won_on, level) = each(("2026-10-10", "novice"), ("2027-01-01", "prizewinner"))
   career = career_of(
@@ -337,28 +313,6 @@ test "a dated move doesn't bring her down from a level that she has won or grown
   expect career.allowed("hornpipe", "2029-01-01") == ["novice"]
 }
 
-test "a result below a dated move is flagged from its day, whatever else is wrong with it" {
-  (born, starts) = each(
-    ("2016-05-14", List<(Str, Str)>()),
-    ("2010-05-14", []),
-    ("2025-05-14", []),
-    ("2016-05-14", [("reel", "novice")]),
-    ("2016-05-14", [("championship", "preliminary")]),
-  )
-
-  career = career_of(
-    rules_with(`"prizewinner", "min_age": 7`, `"prizewinner"`),
-    born,
-    starts,
-    [("2027-02-05", "reel", "beginner", 1, 9), ("2027-02-06", "reel", "beginner", 1, 9)],
-    [("reel", "prizewinner", "2027-02-06")],
-  )
-
-  expect career.verdicts()[0] != :not_allowed(:level(:moved_up))
-  expect career.verdicts()[1] == :not_allowed(:level(:moved_up))
-  expect career.mistake(career.history[1]) == :level(:moved_up)
-}
-
 test "a dated move into the championship needs no prerequisites, and may close the grades" {
   closes = each(true, false)
   rules = rules_with(`"closes_grades": true`, "\"closes_grades\": {closes}")
@@ -372,16 +326,4 @@ test "a dated move into the championship needs no prerequisites, and may close t
   expect career.allowed("reel", "2026-12-31") == ["novice"]
   expect career.allowed("championship", "2027-01-01") == [level]
   expect career.allowed("reel", "2027-01-01").is_empty() == closes
-}
-
-test "a grade result is flagged from the day of a dated move in the championship" {
-  career = career_of(
-    example_rules(),
-    "2016-05-01",
-    each(List<(Str, Str)>(), [("championship", "preliminary")]),
-    [("2027-02-05", "reel", "beginner", 1, 9), ("2027-02-06", "hornpipe", "beginner", 1, 9)],
-    [("championship", "open", "2027-02-06")],
-  )
-
-  expect career.history.map(judged => career.mistake(judged)) == [none, :is_championship_dancer]
 }

@@ -2,6 +2,7 @@
 import time { Date }
 import ./ages
 import ./career { Career, Refusal }
+import ./checks { Check }
 import ./ladder
 import ./rulebook { Competition, Rulebook }
 import ./syllabus { Listing }
@@ -54,8 +55,8 @@ pub type Decision = entered(Entry) | not_entered(Obstacle)
 
 pub data Choice { event: Size, decision: Decision }
 
-// One pupil's part of a form. `days` has each day of the feis, whether or not she's entered on it.
-pub data Section { career: read Career, choices: List<Choice>, days: List<Date> }
+// One pupil's part of a form.
+pub data Section { career: read Career, choices: List<Choice>, checks: List<Check> }
 
 // There's a section for each pupil who has wishes. `wishes` is in the same order as `careers`.
 pub fn sections(
@@ -74,13 +75,13 @@ pub fn sections(
     if wishes[position] == Wishes {} { continue }
 
     // A competition that a wish names needn't be one of `listings`.
-    var days = feis_days
+    var days = copy feis_days
     for wish in wishes[position].named {
       if wish is :number(named) { days.push_unique(named.held_on(first_day)) }
     }
 
     chosen = choices(career, listings, wishes[position], first_day)
-    filled.push(Section { career, choices: chosen, days })
+    filled.push(Section { career, choices: chosen, checks: checks.for_feis(career, days) })
   }
 
   filled

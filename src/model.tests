@@ -5,6 +5,7 @@ import random { Rng }
 import time { Date }
 import ./ages { AgeGroup, AgeRule }
 import ./career { Career, DatedMove, Judged, Performance, Pupil }
+import ./checks
 import ./form { Choice, Decision, Entry, Wish, Wishes }
 import ./helpers { date }
 import ./ladder { Day, Level, MoveRule, Track }
@@ -574,7 +575,7 @@ test "a raised starting level changes no other event's entries without a warning
       pupil.starts.push(Competition { event: dance, level })
 
       raised = Career.new(life.rules, pupil, results)
-      first_warning = raised.history.first_where(judged => raised.mistake(judged) is not none)
+      first_warning = raised.history.first_where(judged => checks.is_mistake(raised, judged))
       for today in feis_dates() {
         if first_warning is some(warning) and warning.performance.date < today { break }
         for event in 0..life.rules.event_count() {
@@ -781,7 +782,7 @@ test "a dated move changes no need, verdict or warning until it takes effect, an
 fn Career.findings(self, today: Date) -> List<(Judged, Bool, List<Size>)> {
   @history
     .filter(judged => judged.performance.date == today)
-    .map(judged => (judged, @mistake(judged) is none, @missed_links(judged)))
+    .map(judged => (judged, checks.is_mistake(self, judged), @missed_links(judged)))
 }
 
 // Few events, levels and ages are drawn from, so that listings often overlap or tie.

@@ -3,7 +3,8 @@ import csv
 import printf
 import time { Date }
 import unicode
-import ./career { Career, Judged, Refusal }
+import ./career { Career, Judged, Performance, Refusal }
+import ./checks { Check }
 import ./form { Choice, Entry, Obstacle, Section }
 import ./moves { Move }
 import ./needs { Need }
@@ -28,38 +29,23 @@ fn pupil_entries(career: Career, date: Date) -> Text {
   for event in 0..career.rules.event_count() { rows.append(event_rows(career, event, date)) }
 
   heading = line("{career.pupil.name}, age {career.day(date).age}: {groups.join(" or ")}")
-  heading + indented_table(rows) + check_lines(career, [date]).join("")
+  heading + indented_table(rows) + check_lines(career, checks.for_feis(career, [date]))
 }
 
-// The likely slips in her results, for a feis on these days. They go by the last, since any result
-// before it can decide an entry. A pupil who fits no age group on any of the days gets none.
-fn check_lines(career: Career, days: [Date]) -> List<Text> {
-  if days.all(day => career.age_groups(day).is_empty()) { return [] }
+fn check_lines(career: Career, found: [Check]) -> Text {
+  found.map(check => line("  Check {check_text(career, check)}")).join("")
+}
 
-  date = days.max() else panic("she fits an age group on one of them")
-  also_won = career.also_won_on()
-  var checks = List<Text>()
-  for at, judged in career.history {
-    if judged.performance.date >= date { break }
-
-    if career.mistake(judged) is not none {
-      checks.push(line("  Check {title(career.rules, judged)}: {verdict_text(career, judged)}"))
-    } else if also_won[at] is some(earlier) {
-      checks.push(line("  Check {title(career.rules, judged)}: also won on {earlier}"))
-    }
+fn check_text(career: Career, check: Check) -> Text {
+  rules = career.rules
+  match check {
+    :not_counted(judged) => "{title(rules, judged.performance)}: {verdict_text(career, judged)}"
+    :also_won(won, earlier) => "{title(rules, won)}: also won on {earlier}"
+    :same_day_wins(date, competition, count) =>
+      "{date}, {competition_name(rules, competition)}: {wins(count)} on one day"
+    :dated_after(last_day, count) =>
+      "{count.with_noun("result")} dated after {last_day}: not counted"
   }
-
-  for same in career.same_day_wins(date) {
-    name = competition_name(career.rules, same.competition)
-    checks.push(line("  Check {same.date}, {name}: {wins(same.count)} on one day"))
-  }
-
-  later = career.history.count(judged => judged.performance.date > date)
-  if later > 0 {
-    checks.push(line("  Check {later.with_noun("result")} dated after {date}: not counted"))
-  }
-
-  checks
 }
 
 // The first row has the event and its levels. Each remark after the first gets a row of its own.
@@ -117,7 +103,7 @@ pub fn entry_form(sections: [Section], first_day: Date) -> Text {
     report.add(
       indented_table(section.choices.map(choice => choice_row(career.rules, choice, first_day)))
     )
-    report.add(check_lines(career, section.days).join(""))
+    report.add(check_lines(career, section.checks))
   }
 
   "{report}\n{form_counts(sections)}\n"
@@ -158,7 +144,7 @@ pub fn form_counts(sections: [Section]) -> Text {
   for section in sections {
     entered += section.choices.count(choice => choice.decision is :entered(_))
     not_entered += section.choices.count(choice => choice.decision is :not_entered(_))
-    to_check += check_lines(section.career, section.days).size
+    to_check += section.checks.size
   }
 
   "{entered} entered, {not_entered} not entered, {to_check} to check"
@@ -209,7 +195,7 @@ fn pupil_placings(career: Career) -> Text {
   if career.history.is_empty() { return line("{career.pupil.name}: no results") }
 
   rows: List<List<Text>> = career.history.map(judged => [
-    title(career.rules, judged),
+    title(career.rules, judged.performance),
     outcome_text(judged.performance.outcome),
     verdict_text(career, judged),
   ])
@@ -245,8 +231,7 @@ fn missed_text(career: Career, judged: Judged) -> Text {
   if names.is_empty() { "" } else { ", so it isn't carried to {names.join(" or ")}" }
 }
 
-fn title(rules: Rulebook, judged: Judged) -> Text {
-  danced = judged.performance
+fn title(rules: Rulebook, danced: Performance) -> Text {
   "{danced.date} {danced.feis}, {competition_name(rules, danced.competition)}"
 }
 
