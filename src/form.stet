@@ -1,4 +1,7 @@
-// Chooses the competitions that go on a teacher's entry form.
+// Chooses the competitions that go on a teacher's entry form. The terms that the claims use are
+// defined in form/terms.stet.
+part form/terms, form/proofs
+
 import time { Date }
 import ./ages
 import ./career { Career, Refusal }
@@ -129,7 +132,7 @@ pub fn choices(
   claim every wish in wishes.named {
     any choice in result {
       choice.event == wish.event()
-        and answers(
+        and is_entered_or_explained(
           career,
           listings,
           named_request(career, wish, first_day, closing_day(result, first_day)),
@@ -175,7 +178,7 @@ pub fn choices(
       if wish.event() < event {
         any choice in chosen {
           choice.event == wish.event()
-            and answers(
+            and is_entered_or_explained(
               career,
               listings,
               named_request(career, wish, first_day, grades_end),
@@ -235,213 +238,164 @@ pub fn choices(
   chosen
 }
 
-proof fn grades_stay_closed(career: Career) {
-  claim every offered: Competition, then: Date, date: Date {
-    if career.are_grades_closed(then) and then <= date and career.is_allowed(offered, date) {
-      offered.event == career.rules.dances.size
-    }
-  }
-}
-
-// This reads the date straight from the listing, so that it doesn't depend on `held_on`.
-spec fn day_of(listing: Listing, first_day: Date) -> Date { listing.date else first_day }
-
-// The day of the entry that says that it closes the grades. The championship is the last event.
-spec fn closing_day(chosen: [Choice], first_day: Date) -> Date? {
-  :entered(entry) = (try chosen.last()).decision else return none
-  if entry.closes_grades { day_of(entry.listing, first_day) } else { none }
-}
-
-spec fn is_permitted(
-  career: Career,
-  listings: [Listing],
-  wishes: Wishes,
-  choice: Choice,
-  first_day: Date,
-) -> Bool {
-  :entered(entry) = choice.decision else return true
-  date = day_of(entry.listing, first_day)
-  career.is_allowed(Competition { event: choice.event, level: entry.level }, date)
-    and entry.listing.is_for(choice.event, entry.level, age_on(career, date))
-    and (listings.has(entry.listing) or wishes.named.has(:number(entry.listing)))
-}
-
-// Any other reason is only given if no competition would take her, even with no championship.
-spec fn shows_lost_grade(
-  career: Career,
-  listings: [Listing],
+// One line of her form to decide.
+data Request {
   wish: Wish,
-  decision: Decision,
+  is_named: Bool,  // Otherwise it comes from `wants_rest`.
   first_day: Date,
-) -> Bool {
-  opaque
+  last_day: Date? = none,  // For a grade, the day that a championship on her form closes it.
+}
 
-  :not_entered(reason) = decision else return true
-  if wish.event() < career.rules.dances.size and reason != :not_offered(:is_championship_dancer) {
-    has_no_entry(career, listings, Request { wish, is_named: true, first_day })
+// The day of the championship on her form, if it closes her grades. Her career doesn't have that
+// result yet, so it still offers her grades on later days, when she couldn't dance them.
+fn day_grades_close(career: Career, listings: [Listing], wishes: Wishes, first_day: Date) -> Date? {
+  wish = try wishes.named.first_where(named => named.event() == career.rules.championship_event())
+  entry = try best_entry(career, listings, Request { wish, is_named: true, first_day })
+  if entry.closes_grades { entry.listing.held_on(first_day) } else { none }
+}
+
+fn decide(career: Career, listings: [Listing], request: Request) -> Decision {
+  claim if request.is_named { is_entered_or_explained(career, listings, request, result) }
+  claim shows_lost_grade(career, listings, request.wish, result, request.first_day)
+  claim match result {
+    :entered(entry) => best_entry(career, listings, request) == entry
+    :not_entered(_) => best_entry(career, listings, request) is none
+  }
+
+  match best_entry(career, listings, request) {
+    some(entry) => :entered(entry)
+    none => :not_entered(obstacle(career, listings, request))
   }
 }
 
-spec fn Wishes.for_event(self, event: Size) -> Wish {
-  @named.first_where(wish => wish.event() == event) else :dance(event)
+fn best_entry(career: Career, listings: [Listing], request: Request) -> Entry? {
+  claim match result {
+    some(entry) => is_entry_as_requested(career, request, entry)
+      and if request.wish is :number(named) {
+        entry.listing == named
+      } else {
+        listings.has(entry.listing)
+      }
+    none => is_unnamed_championship(career, request) or has_no_entry(career, listings, request)
+  }
+
+  if request.wish is :number(named) { return entry_in(career, named, request) }
+
+  fitting = listings.filter(listing => entry_in(career, listing, request) is not none)
+  entry_in(career, try syllabus.closest_in_age(fitting), request)
 }
 
-spec fn closes_as_asked(career: Career, wishes: Wishes, choice: Choice, first_day: Date) -> Bool {
-  :entered(entry) = choice.decision else return true
-  event = choice.event
-  says_what_closes(career, event, entry, day_of(entry.listing, first_day))
-    and (entry.closes.is_empty()
-      or wishes.named.has(:number(entry.listing))
-      or wishes.named.has(:level(Competition { event, level: entry.level })))
-    and (not entry.closes_grades or any wish in wishes.named { wish.event() == event })
-}
+// Returns none unless the listing meets the request, by her age and levels on its own day.
+fn entry_in(career: Career, listing: Listing, request: Request) -> Entry? {
+  claim match result {
+    some(entry) => entry.listing == listing and is_entry_as_requested(career, request, entry)
+    none => is_unnamed_championship(career, request) or is_ruled_out(career, listing, request)
+  }
 
-// `dancing_unplaced_closes_little` shows that `is_closed_by` is just what dancing it would close.
-spec fn says_what_closes(career: Career, event: Size, entry: Entry, date: Date) -> Bool {
-  every other: Competition {
-    career.is_closed_by(Competition { event, level: entry.level }, date, other)
-      == if other.event == event { entry.closes.has(other.level) } else { entry.closes_grades }
+  if not request.wish.covers(listing) { return none }
+
+  date = listing.held_on(request.first_day)
+  if not ages.is_within(career.day(date).age, listing.min_age, listing.max_age) { return none }
+
+  event = listing.event
+  offered = career.allowed_levels(event, date)
+  level = wished_level(career, request.wish, offered, date)
+  if not listing.levels.has(level) or level_obstacle(career, request, level, date) is not none {
+    return none
+  }
+
+  Entry {
+    listing,
+    level,
+    closes: offered.filter(lower => lower < level),
+    closes_grades: would_close_grades(career, event, date),
   }
 }
 
-spec fn answers(career: Career, listings: [Listing], request: Request, decision: Decision) -> Bool {
-  match decision {
-    :entered(entry) => can_enter(career, entry.listing, request, entry.level)
-    :not_entered(reason) =>
-      has_no_entry(career, listings, request) and is_true(career, listings, request, reason)
+// The lowest offered level that the wish allows. If there's none, it's the level whose refusal is
+// the one to give. What the feis holds plays no part, since dancing a higher level is for good.
+fn wished_level(career: Career, wish: Wish, offered: [Size], date: Date) -> Size {
+  proved require every level: Size {
+    offered.has(level) == career.is_allowed(Competition { event: wish.event(), level }, date)
+  }
+
+  claim if career.is_allowed(Competition { event: wish.event(), level: result }, date) {
+    is_lowest_offered(career, wish, result, date)
+  } else {
+    every level: Size { not is_offered_for(career, wish, level, date) }
+  }
+
+  match wish {
+    :number(listing) => offered.filter(level => listing.levels.has(level)).min()
+      else listing.levels.min()
+      else panic("a listing has a level")
+    :dance(event) => offered.min() else career.tracks[event].highest(career.day(date))
+    :level(competition) => competition.level
   }
 }
 
-spec fn can_enter(career: Career, listing: Listing, request: Request, level: Size) -> Bool {
-  date = day_of(listing, request.first_day)
-  is_her_level(career, request.wish, level, date)
-    and listing.is_for(request.wish.event(), level, age_on(career, date))
+// What keeps her out of every competition at this level on one day.
+fn level_obstacle(career: Career, request: Request, level: Size, date: Date) -> Obstacle? {
+  spec is_open = career.is_allowed(Competition { event: request.wish.event(), level }, date)
     and not is_too_late(request, date)
-    and if request.wish is :number(named) { listing == named }
-}
+  claim match result {
+    none =>
+      is_open and (request.is_named or not would_close_grades(career, request.wish.event(), date))
+    some(:not_offered(_)) => not is_open
+    some(_) => not request.is_named
+  }
 
-spec fn meets(career: Career, request: Request, entry: Entry) -> Bool {
   event = request.wish.event()
-  date = day_of(entry.listing, request.first_day)
-  can_enter(career, entry.listing, request, entry.level)
-    and says_what_closes(career, event, entry, date)
-    and entry.closes_grades == would_close_grades(career, event, date)
-    and (request.is_named or not entry.closes_grades)
-    and (request.wish is not :dance(_) or entry.closes.is_empty())
-}
-
-spec fn is_ruled_out(career: Career, listing: Listing, request: Request) -> Bool {
-  every level: Size { not can_enter(career, listing, request, level) }
-}
-
-spec fn has_no_entry(career: Career, listings: [Listing], request: Request) -> Bool {
-  if request.wish is :number(named) { return is_ruled_out(career, named, request) }
-  every listing in listings { is_ruled_out(career, listing, request) }
-}
-
-spec fn is_unnamed_championship(career: Career, request: Request) -> Bool {
-  not request.is_named and request.wish.event() == career.rules.dances.size
-}
-
-spec fn is_too_late(request: Request, date: Date) -> Bool {
-  request.last_day is some(last) and last < date
-}
-
-spec fn named_request(career: Career, wish: Wish, first_day: Date, grades_end: Date?) -> Request {
-  last_day = if wish.event() == career.rules.dances.size { none } else { grades_end }
-  Request { wish, is_named: true, first_day, last_day }
-}
-
-spec fn age_on(career: Career, date: Date) -> Int {
-  career.rules.age_on.age(career.pupil.born, date)
-}
-
-// A number's reason is true on its own day. Any other's is on the first, or on one of its dance's.
-spec fn is_true(career: Career, listings: [Listing], request: Request, reason: Obstacle) -> Bool {
-  first_day = request.first_day
-  if request.wish is :number(named) {
-    return is_true_on(career, [], request, reason, day_of(named, first_day))
+  if career.refusal(Competition { event, level }, date) is some(refusal) {
+    return :not_offered(refusal)
   }
 
-  is_true_on(career, listings, request, reason, first_day) or any listing in listings {
-    listing.event == request.wish.event()
-      and is_true_on(career, listings, request, reason, day_of(listing, first_day))
-  }
+  if date > (request.last_day else date) { return :not_offered(:is_championship_dancer) }
+
+  if not request.is_named and would_close_grades(career, event, date) { return :would_close_grades }
+
+  none
 }
 
-spec fn is_true_on(
-  career: Career,
-  listings: [Listing],
-  request: Request,
-  reason: Obstacle,
-  date: Date,
-) -> Bool {
+fn would_close_grades(career: Career, event: Size, date: Date) -> Bool {
+  event == career.rules.championship_event()
+    and career.rules.championship_closes_grades()
+    and not career.are_grades_closed(date)
+}
+
+// Why no listing meets the request. Unless one would without her championship, that's judged on the
+// earliest day with one that the wish covers.
+fn obstacle(career: Career, listings: [Listing], request: Request) -> Obstacle {
+  claim if request.is_named and has_no_entry(career, listings, request) {
+    is_true_reason(career, listings, request, result)
+  }
+
+  if request.last_day is not none
+      and best_entry(career, listings, Request { ..request, last_day: none }) is not none {
+    return :not_offered(:is_championship_dancer)
+  }
+
   wish = request.wish
-  match reason {
-    // She has no such level, or she'll have lost it by the day of a competition for it.
-    :not_offered(_) => (every level: Size { not is_offered_for(career, wish, level, date) })
-      or any listing in listings {
-        held = day_of(listing, request.first_day)
-        listing.event == wish.event() and any level in listing.levels {
-          is_her_level(career, wish, level, date)
-            and (not is_offered_for(career, wish, level, held) or is_too_late(request, held))
-        }
-      }
-      or is_too_late(request, date)
-    :would_close_grades => false
-    :wrong_age(listing) => not fits_age(career, listing, day_of(listing, request.first_day))
-      and (wish == :number(listing)
-        or (listings.has(listing)
-          and listing.event == wish.event()
-          and fits_age(career, listing, date)))
-    :no_competition(level, age) => wish is not :number(_)
-      and is_her_level(career, wish, level, date)
-      and age == age_on(career, date)
-      and every listing in listings { not listing.is_for(wish.event(), level, age) }
+  first_day = request.first_day
+  date = if wish is :number(named) {
+    named.held_on(first_day)
+  } else {
+    days_held(listings, wish, first_day).min() else first_day
   }
-}
 
-spec fn fits_age(career: Career, listing: Listing, date: Date) -> Bool {
-  age = age_on(career, date)
-  listing.min_age <= age <= (listing.max_age else age)
-}
+  level = wished_level(career, wish, career.allowed_levels(wish.event(), date), date)
+  if level_obstacle(career, request, level, date) is some(found) { return found }
+  if wish is :number(named) { return :wrong_age(named) }
 
-spec fn is_her_level(career: Career, wish: Wish, level: Size, date: Date) -> Bool {
-  is_offered_for(career, wish, level, date) and every lower: Size {
-    if lower < level { not is_offered_for(career, wish, lower, date) }
-  }
-}
+  age = career.day(date).age
+  missed = syllabus.best_fit(listings, Competition { event: wish.event(), level }, age)
+    else return :no_competition(level, age)
 
-// No lower level opens later, so the lowest is still the lowest for as long as she's offered it.
-proof fn her_level_stays(career: Career, wish: Wish, level: Size, then: Date, date: Date) {
-  claim if then <= date
-      and is_her_level(career, wish, level, then)
-      and is_offered_for(career, wish, level, date) {
-    is_her_level(career, wish, level, date)
-  } by {
-    prove every lower: Size {
-      if lower < level and is_offered_for(career, wish, lower, date) {
-        is_offered_for(career, wish, lower, then)
-      }
-    } by {
-      ladder.lower_level_was_open(
-        career.tracks[wish.event()],
-        level,
-        career.day(then),
-        lower,
-        career.day(date),
-      )
-    }
-  }
-}
+  proof lowest_level_stays(career, wish, level, date, day_of(missed, first_day))
+  prove if has_no_entry(career, listings, request) { not can_enter(career, missed, request, level) }
 
-// She's offered this level, and it would meet the wish.
-spec fn is_offered_for(career: Career, wish: Wish, level: Size, date: Date) -> Bool {
-  career.is_allowed(Competition { event: wish.event(), level }, date) and match wish {
-    :number(listing) => listing.levels.has(level)
-    :dance(_) => true
-    :level(competition) => level == competition.level
-  }
+  // It would have taken her on that day, so something has changed by its own.
+  level_obstacle(career, request, level, missed.held_on(first_day)) else :wrong_age(missed)
 }
 
 fn is_held(listings: [Listing], event: Size) -> Bool {
@@ -478,164 +432,4 @@ fn days_held(listings: [Listing], wish: Wish, first_day: Date) -> List<Date> {
   }
 
   days
-}
-
-// One line of her form to decide.
-data Request {
-  wish: Wish,
-  is_named: Bool,  // Otherwise it comes from `wants_rest`.
-  first_day: Date,
-  last_day: Date? = none,  // For a grade, the day that a championship on her form closes it.
-}
-
-// The day of the championship on her form, if it closes her grades. Her career doesn't have that
-// result yet, so it still offers her grades on later days, when she couldn't dance them.
-fn day_grades_close(career: Career, listings: [Listing], wishes: Wishes, first_day: Date) -> Date? {
-  wish = try wishes.named.first_where(named => named.event() == career.rules.championship_event())
-  entry = try best_entry(career, listings, Request { wish, is_named: true, first_day })
-  if entry.closes_grades { entry.listing.held_on(first_day) } else { none }
-}
-
-fn decide(career: Career, listings: [Listing], request: Request) -> Decision {
-  claim if request.is_named { answers(career, listings, request, result) }
-  claim shows_lost_grade(career, listings, request.wish, result, request.first_day)
-  claim match result {
-    :entered(entry) => best_entry(career, listings, request) == entry
-    :not_entered(_) => best_entry(career, listings, request) is none
-  }
-
-  match best_entry(career, listings, request) {
-    some(entry) => :entered(entry)
-    none => :not_entered(obstacle(career, listings, request))
-  }
-}
-
-fn best_entry(career: Career, listings: [Listing], request: Request) -> Entry? {
-  claim match result {
-    some(entry) => meets(career, request, entry)
-      and if request.wish is :number(named) {
-        entry.listing == named
-      } else {
-        listings.has(entry.listing)
-      }
-    none => is_unnamed_championship(career, request) or has_no_entry(career, listings, request)
-  }
-
-  if request.wish is :number(named) { return entry_in(career, named, request) }
-
-  fitting = listings.filter(listing => entry_in(career, listing, request) is not none)
-  entry_in(career, try syllabus.closest_in_age(fitting), request)
-}
-
-// Returns none unless the listing meets the request, by her age and levels on its own day.
-fn entry_in(career: Career, listing: Listing, request: Request) -> Entry? {
-  claim match result {
-    some(entry) => entry.listing == listing and meets(career, request, entry)
-    none => is_unnamed_championship(career, request) or is_ruled_out(career, listing, request)
-  }
-
-  if not request.wish.covers(listing) { return none }
-
-  date = listing.held_on(request.first_day)
-  if not ages.is_within(career.day(date).age, listing.min_age, listing.max_age) { return none }
-
-  event = listing.event
-  offered = career.allowed_levels(event, date)
-  level = wished_level(career, request.wish, offered, date)
-  if not listing.levels.has(level) or level_obstacle(career, request, level, date) is not none {
-    return none
-  }
-
-  Entry {
-    listing,
-    level,
-    closes: offered.filter(lower => lower < level),
-    closes_grades: would_close_grades(career, event, date),
-  }
-}
-
-// Why no listing meets the request. Unless one would without her championship, that's judged on the
-// earliest day with one that the wish covers.
-fn obstacle(career: Career, listings: [Listing], request: Request) -> Obstacle {
-  claim if request.is_named and has_no_entry(career, listings, request) {
-    is_true(career, listings, request, result)
-  }
-
-  if request.last_day is not none
-      and best_entry(career, listings, Request { ..request, last_day: none }) is not none {
-    return :not_offered(:is_championship_dancer)
-  }
-
-  wish = request.wish
-  first_day = request.first_day
-  date = if wish is :number(named) {
-    named.held_on(first_day)
-  } else {
-    days_held(listings, wish, first_day).min() else first_day
-  }
-
-  level = wished_level(career, wish, career.allowed_levels(wish.event(), date), date)
-  if level_obstacle(career, request, level, date) is some(found) { return found }
-  if wish is :number(named) { return :wrong_age(named) }
-
-  age = career.day(date).age
-  missed = syllabus.best_fit(listings, Competition { event: wish.event(), level }, age)
-    else return :no_competition(level, age)
-
-  proof her_level_stays(career, wish, level, date, day_of(missed, first_day))
-  prove if has_no_entry(career, listings, request) { not can_enter(career, missed, request, level) }
-
-  // It would have taken her on that day, so something has changed by its own.
-  level_obstacle(career, request, level, missed.held_on(first_day)) else :wrong_age(missed)
-}
-
-// What keeps her out of every competition at this level on one day.
-fn level_obstacle(career: Career, request: Request, level: Size, date: Date) -> Obstacle? {
-  spec is_open = career.is_allowed(Competition { event: request.wish.event(), level }, date)
-    and not is_too_late(request, date)
-  claim match result {
-    none =>
-      is_open and (request.is_named or not would_close_grades(career, request.wish.event(), date))
-    some(:not_offered(_)) => not is_open
-    some(_) => not request.is_named
-  }
-
-  event = request.wish.event()
-  if career.refusal(Competition { event, level }, date) is some(refusal) {
-    return :not_offered(refusal)
-  }
-
-  if date > (request.last_day else date) { return :not_offered(:is_championship_dancer) }
-
-  if not request.is_named and would_close_grades(career, event, date) { return :would_close_grades }
-
-  none
-}
-
-fn would_close_grades(career: Career, event: Size, date: Date) -> Bool {
-  event == career.rules.championship_event()
-    and career.rules.championship_closes_grades()
-    and not career.are_grades_closed(date)
-}
-
-// The lowest offered level that the wish allows. If there's none, it's the level whose refusal is
-// the one to give. What the feis holds plays no part, since dancing a higher level is for good.
-fn wished_level(career: Career, wish: Wish, offered: [Size], date: Date) -> Size {
-  proved require every level: Size {
-    offered.has(level) == career.is_allowed(Competition { event: wish.event(), level }, date)
-  }
-
-  claim if career.is_allowed(Competition { event: wish.event(), level: result }, date) {
-    is_her_level(career, wish, result, date)
-  } else {
-    every level: Size { not is_offered_for(career, wish, level, date) }
-  }
-
-  match wish {
-    :number(listing) => offered.filter(level => listing.levels.has(level)).min()
-      else listing.levels.min()
-      else panic("a listing has a level")
-    :dance(event) => offered.min() else career.tracks[event].highest(career.day(date))
-    :level(competition) => competition.level
-  }
 }
