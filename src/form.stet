@@ -135,7 +135,7 @@ pub fn choices(
         and is_entered_or_explained(
           career,
           listings,
-          named_request(career, wish, first_day, closing_day(result, first_day)),
+          named_request(career, wish, first_day, grades_close_after_in(result, first_day)),
           choice.decision,
         )
     }
@@ -160,7 +160,7 @@ pub fn choices(
 
   // Where she's offered nothing at all, every event is listed, so that her teacher sees why.
   lists_all = wishes.named.is_empty() and not is_any_offered(career, listings, first_day)
-  grades_end = day_grades_close(career, listings, wishes, first_day)
+  grades_close_after = day_grades_close(career, listings, wishes, first_day)
   var chosen = List<Choice>()
   for event in 0..career.rules.event_count() {
     invariant every choice in chosen { choice.event < event }
@@ -181,7 +181,7 @@ pub fn choices(
             and is_entered_or_explained(
               career,
               listings,
-              named_request(career, wish, first_day, grades_end),
+              named_request(career, wish, first_day, grades_close_after),
               choice.decision,
             )
         }
@@ -204,9 +204,10 @@ pub fn choices(
     invariant every choice in chosen {
       if choice.decision is :entered(entry) {
         if choice.event == career.rules.dances.size {
-          grades_end == closing_day([choice], first_day)
+          grades_close_after == grades_close_after_in([choice], first_day)
         } else {
-          day_of(entry.listing, first_day) <= (grades_end else day_of(entry.listing, first_day))
+          day_of(entry.listing, first_day)
+            <= (grades_close_after else day_of(entry.listing, first_day))
         }
       }
     }
@@ -218,19 +219,25 @@ pub fn choices(
       }
     }
 
-    invariant closing_day(chosen, first_day)
-      == if event > career.rules.dances.size { grades_end } else { none }
+    invariant grades_close_after_in(chosen, first_day)
+      == if event > career.rules.dances.size { grades_close_after } else { none }
 
-    last_day = if event == career.rules.championship_event() { none } else { grades_end }
-    if wishes.named.first_where(wish => wish.event() == event) is some(wish) {
-      request = Request { wish, is_named: true, first_day, last_day }
-      chosen.push(Choice { event, decision: decide(career, listings, request) })
-    } else if wishes.wants_rest
+    named = wishes.named.first_where(wish => wish.event() == event)
+    is_wanted = named is not none
+      or (wishes.wants_rest
         and is_held(listings, event)
-        and (lists_all or is_offered(career, listings, event, first_day)) {
-      request = Request { wish: :dance(event), is_named: false, first_day, last_day }
-      chosen.push(Choice { event, decision: decide(career, listings, request) })
+        and (lists_all or is_offered(career, listings, event, first_day)))
+    if not is_wanted { continue }
+
+    is_grade = event != career.rules.championship_event()
+    request = Request {
+      wish: named else :dance(event),
+      is_named: named is not none,
+      first_day,
+      grades_close_after: if is_grade { grades_close_after } else { none },
     }
+
+    chosen.push(Choice { event, decision: decide(career, listings, request) })
   }
 
   proof grades_stay_closed(career)
@@ -243,7 +250,12 @@ data Request {
   wish: Wish,
   is_named: Bool,  // Otherwise it comes from `wants_rest`.
   first_day: Date,
-  last_day: Date? = none,  // For a grade, the day that a championship on her form closes it.
+  grades_close_after: Date? = none,  // Only a grade has this. See `day_grades_close`.
+}
+
+// A grade on the championship's own day still stands.
+fn Request.is_closed_on(self, date: Date) -> Bool {
+  @grades_close_after is some(day) and date > day
 }
 
 // The day of the championship on her form, if it closes her grades. Her career doesn't have that
@@ -262,12 +274,18 @@ fn decide(career: Career, listings: [Listing], request: Request) -> Decision {
     :not_entered(_) => best_entry(career, listings, request) is none
   }
 
-  match best_entry(career, listings, request) {
-    some(entry) => :entered(entry)
-    none => :not_entered(obstacle(career, listings, request))
+  if best_entry(career, listings, request) is some(entry) { return :entered(entry) }
+  if is_lost_to_championship(career, listings, request) {
+    return :not_entered(:not_offered(:is_championship_dancer))
   }
+
+  :not_entered(match request.wish {
+    :number(named) => number_obstacle(career, named, request)
+    :dance(_) | :level(_) => dance_obstacle(career, listings, request)
+  })
 }
 
+// Her entry in the competition that's named, or else in the closest in age of those that take her.
 fn best_entry(career: Career, listings: [Listing], request: Request) -> Entry? {
   claim match result {
     some(entry) => is_entry_as_requested(career, request, entry)
@@ -337,7 +355,7 @@ fn wished_level(career: Career, wish: Wish, offered: [Size], date: Date) -> Size
 // What keeps her out of every competition at this level on one day.
 fn level_obstacle(career: Career, request: Request, level: Size, date: Date) -> Obstacle? {
   spec is_open = career.is_allowed(Competition { event: request.wish.event(), level }, date)
-    and not is_too_late(request, date)
+    and not is_after_grades_close(request, date)
   claim match result {
     none =>
       is_open and (request.is_named or not would_close_grades(career, request.wish.event(), date))
@@ -350,7 +368,7 @@ fn level_obstacle(career: Career, request: Request, level: Size, date: Date) -> 
     return :not_offered(refusal)
   }
 
-  if date > (request.last_day else date) { return :not_offered(:is_championship_dancer) }
+  if request.is_closed_on(date) { return :not_offered(:is_championship_dancer) }
 
   if not request.is_named and would_close_grades(career, event, date) { return :would_close_grades }
 
@@ -363,32 +381,42 @@ fn would_close_grades(career: Career, event: Size, date: Date) -> Bool {
     and not career.are_grades_closed(date)
 }
 
-// Why no listing meets the request. Unless one would without her championship, that's judged on the
-// earliest day with one that the wish covers.
-fn obstacle(career: Career, listings: [Listing], request: Request) -> Obstacle {
-  claim if request.is_named and has_no_entry(career, listings, request) {
-    is_true_reason(career, listings, request, result)
+// Whether she'd be entered, if no championship on her form closed the grades.
+fn is_lost_to_championship(career: Career, listings: [Listing], request: Request) -> Bool {
+  request.grades_close_after is not none
+    and best_entry(career, listings, Request { ..request, grades_close_after: none }) is not none
+}
+
+// Why she isn't entered in the competition that's named, judged on its own day.
+fn number_obstacle(career: Career, named: Listing, request: Request) -> Obstacle {
+  claim if request.wish == :number(named)
+      and request.is_named
+      and is_ruled_out(career, named, request) {
+    is_true_reason(career, [], request, result)
   }
 
-  if request.last_day is not none
-      and best_entry(career, listings, Request { ..request, last_day: none }) is not none {
-    return :not_offered(:is_championship_dancer)
+  date = named.held_on(request.first_day)
+  offered = career.allowed_levels(request.wish.event(), date)
+  level = wished_level(career, request.wish, offered, date)
+  level_obstacle(career, request, level, date) else :wrong_age(named)
+}
+
+// Why she has no entry in a dance, judged on the earliest day that holds what was wished for.
+fn dance_obstacle(career: Career, listings: [Listing], request: Request) -> Obstacle {
+  claim if request.wish is not :number(_)
+      and request.is_named
+      and has_no_entry(career, listings, request) {
+    is_true_reason(career, listings, request, result)
   }
 
   wish = request.wish
   first_day = request.first_day
-  date = if wish is :number(named) {
-    named.held_on(first_day)
-  } else {
-    days_held(listings, wish, first_day).min() else first_day
-  }
-
+  date = days_held(listings, wish, first_day).min() else first_day
   level = wished_level(career, wish, career.allowed_levels(wish.event(), date), date)
   if level_obstacle(career, request, level, date) is some(found) { return found }
-  if wish is :number(named) { return :wrong_age(named) }
 
   age = career.day(date).age
-  missed = syllabus.best_fit(listings, Competition { event: wish.event(), level }, age)
+  missed = missed_listing(listings, Competition { event: wish.event(), level }, age)
     else return :no_competition(level, age)
 
   proof lowest_level_stays(career, wish, level, date, day_of(missed, first_day))
@@ -396,6 +424,19 @@ fn obstacle(career: Career, listings: [Listing], request: Request) -> Obstacle {
 
   // It would have taken her on that day, so something has changed by its own.
   level_obstacle(career, request, level, missed.held_on(first_day)) else :wrong_age(missed)
+}
+
+// The listing that her reason is about. It's the closest in age of those that take this level and
+// age, whatever their days.
+fn missed_listing(listings: [Listing], competition: Competition, age: Int) -> Listing? {
+  claim match result {
+    some(best) => listings.has(best) and best.is_for(competition.event, competition.level, age)
+    none => every listing in listings {
+      not listing.is_for(competition.event, competition.level, age)
+    }
+  }
+
+  syllabus.closest_in_age(listings.filter(listing => listing.takes(competition, age)))
 }
 
 fn is_held(listings: [Listing], event: Size) -> Bool {

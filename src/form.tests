@@ -236,3 +236,49 @@ test "a grade that only takes her after the championship is lost to it, however 
   expect choices(eleven_on_sunday, feis, wishes, date("2027-03-13"))[0].decision
     == :not_entered(:not_offered(:is_championship_dancer))
 }
+
+// The competition that a ten-year-old novice is given for her reel. A reason would name it too.
+fn novice_reel_in(feis: [Listing]) -> Listing? {
+  novice = career_of(example_rules(), "2016-05-14", [("reel", "novice")])
+  given: Listing? = match decision_at(feis, novice, :dance(reel)) {
+    :entered(entry) => entry.listing
+    :not_entered(_) => none
+  }
+
+  expect missed_listing(feis, Competition { event: reel, level: 1 }, 10) == given
+  given
+}
+
+// The position of the novice reel that a ten-year-old is given, among some with these age limits.
+fn chosen(limits: [(ages.Age, ages.Age?)]) -> Text? {
+  feis = List.filled_by(limits.size, at => Listing {
+    number: "{at}",
+    event: reel,
+    levels: [1],
+    min_age: limits[at].0,
+    max_age: limits[at].1,
+  })
+
+  novice_reel_in(feis)?.number
+}
+
+test chosen {
+  []                                 => none
+  [(0, 9), (11, none)]               => none
+  [(10, 10)]                         => "0"
+  [(10, none), (9, 12), (0, 11)]     => "2"
+  [(0, 11), (9, 11), (8, 11)]        => "1"
+  [(0, none), (9, 11), (9, 11)]      => "1"
+  [(10, none), (0, Int.max_value())] => "1"
+}
+
+test "a competition has to take her dance and level, and may take others" {
+  feis = [
+    Listing { number: "111", event: reel, levels: [0], max_age: 10 },
+    Listing { number: "221", event: 1, levels: [1], max_age: 10 },
+    Listing { number: "310", event: reel, levels: [2, 1] },
+  ]
+
+  expect novice_reel_in(feis) == feis[2]
+  expect novice_reel_in(feis[..2]) is none
+}

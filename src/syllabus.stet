@@ -30,18 +30,6 @@ pub fn Listing.takes(self, competition: Competition, age: Int) -> Bool {
     and ages.is_within(age, @min_age, @max_age)
 }
 
-// The closest in age of the listings that take this level and age, whatever their days.
-pub fn best_fit(listings: [Listing], competition: Competition, age: Int) -> Listing? {
-  claim match result {
-    some(best) => listings.has(best) and best.is_for(competition.event, competition.level, age)
-    none => every listing in listings {
-      not listing.is_for(competition.event, competition.level, age)
-    }
-  }
-
-  closest_in_age(listings.filter(listing => listing.takes(competition, age)))
-}
-
 // The one with the lowest `max_age`, and then the highest `min_age`. If that leaves several, it's
 // the first.
 pub fn closest_in_age(listings: [Listing]) -> Listing? {

@@ -79,7 +79,7 @@ spec fn can_enter(career: Career, listing: Listing, request: Request, level: Siz
   date = day_of(listing, request.first_day)
   is_lowest_offered(career, request.wish, level, date)
     and listing.is_for(request.wish.event(), level, age_on(career, date))
-    and not is_too_late(request, date)
+    and not is_after_grades_close(request, date)
     and if request.wish is :number(named) { listing == named }
 }
 
@@ -125,10 +125,11 @@ spec fn is_true_reason_on(
         held = day_of(listing, request.first_day)
         listing.event == wish.event() and any level in listing.levels {
           is_lowest_offered(career, wish, level, date)
-            and (not is_offered_for(career, wish, level, held) or is_too_late(request, held))
+            and (not is_offered_for(career, wish, level, held)
+              or is_after_grades_close(request, held))
         }
       }
-      or is_too_late(request, date)
+      or is_after_grades_close(request, date)
     :would_close_grades => false
     :wrong_age(listing) => not fits_age(career, listing, day_of(listing, request.first_day))
       and (wish == :number(listing)
@@ -161,21 +162,30 @@ spec fn Wishes.for_event(self, event: Size) -> Wish {
   @named.first_where(wish => wish.event() == event) else :dance(event)
 }
 
-spec fn named_request(career: Career, wish: Wish, first_day: Date, grades_end: Date?) -> Request {
-  last_day = if wish.event() == career.rules.dances.size { none } else { grades_end }
-  Request { wish, is_named: true, first_day, last_day }
+spec fn named_request(
+  career: Career,
+  wish: Wish,
+  first_day: Date,
+  grades_close_after: Date?,
+) -> Request {
+  request = Request { wish, is_named: true, first_day }
+  if wish.event() == career.rules.dances.size {
+    request
+  } else {
+    Request { ..request, grades_close_after }
+  }
 }
 
 spec fn is_unnamed_championship(career: Career, request: Request) -> Bool {
   not request.is_named and request.wish.event() == career.rules.dances.size
 }
 
-spec fn is_too_late(request: Request, date: Date) -> Bool {
-  request.last_day is some(last) and last < date
+spec fn is_after_grades_close(request: Request, date: Date) -> Bool {
+  request.grades_close_after is some(day) and day < date
 }
 
 // The day of the entry that says that it closes the grades. The championship is the last event.
-spec fn closing_day(chosen: [Choice], first_day: Date) -> Date? {
+spec fn grades_close_after_in(chosen: [Choice], first_day: Date) -> Date? {
   :entered(entry) = (try chosen.last()).decision else return none
   if entry.closes_grades { day_of(entry.listing, first_day) } else { none }
 }
