@@ -163,64 +163,13 @@ pub fn choices(
   grades_close_after = day_grades_close(career, listings, wishes, first_day)
   var chosen = List<Choice>()
   for event in 0..career.rules.event_count() {
-    invariant every choice in chosen { choice.event < event }
-    invariant every at, choice in chosen {
-      every earlier in chosen[..at] { earlier.event < choice.event }
-    }
-
-    invariant every choice in chosen { is_permitted(career, listings, wishes, choice, first_day) }
-    invariant every choice in chosen {
-      shows_lost_grade(career, listings, wishes.for_event(choice.event), choice.decision, first_day)
-    }
-
-    invariant every choice in chosen { closes_as_asked(career, wishes, choice, first_day) }
-    invariant every wish in wishes.named {
-      if wish.event() < event {
-        any choice in chosen {
-          choice.event == wish.event()
-            and is_entered_or_explained(
-              career,
-              listings,
-              named_request(career, wish, first_day, grades_close_after),
-              choice.decision,
-            )
-        }
-      }
-    }
-
-    invariant every listing in listings {
-      every level: Size {
-        if listing.event < event
-            and wishes.wants_rest
-            and career.is_allowed(
-              Competition { event: listing.event, level },
-              day_of(listing, first_day),
-            ) {
-          any choice in chosen { choice.event == listing.event }
-        }
-      }
-    }
-
-    invariant every choice in chosen {
-      if choice.decision is :entered(entry) {
-        if choice.event == career.rules.dances.size {
-          grades_close_after == grades_close_after_in([choice], first_day)
-        } else {
-          day_of(entry.listing, first_day)
-            <= (grades_close_after else day_of(entry.listing, first_day))
-        }
-      }
-    }
-
-    invariant every choice in chosen {
-      if choice.decision is :entered(entry) {
-        entry.closes_grades
-          == would_close_grades(career, choice.event, day_of(entry.listing, first_day))
-      }
-    }
-
-    invariant grades_close_after_in(chosen, first_day)
-      == if event > career.rules.dances.size { grades_close_after } else { none }
+    invariant are_in_order_before(chosen, event)
+    invariant every choice in chosen { is_sound(career, listings, wishes, choice, first_day) }
+    invariant has_named_before(
+      career, listings, wishes, first_day, grades_close_after, chosen, event,
+    )
+    invariant if wishes.wants_rest { has_rest_before(career, listings, first_day, chosen, event) }
+    invariant agree_on_closing(career, first_day, grades_close_after, chosen, event)
 
     named = wishes.named.first_where(wish => wish.event() == event)
     is_wanted = named is not none
