@@ -49,3 +49,10 @@ pub fn career_of(
 
   Career.new(rules, pupil, performances)
 }
+
+pub fn is_check_line(line: Str) -> Bool { line.starts_with("  Check") }
+
+// The "Check" lines of a report, without their indent.
+pub fn checks_in(printed: Str) -> List<Text> {
+  printed.lines().filter(line => is_check_line(line)).map(line => "{line.trim_start()}")
+}

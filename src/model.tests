@@ -7,7 +7,7 @@ import ./ages { AgeGroup, AgeRule }
 import ./career { Career, DatedMove, Judged, Performance, Pupil }
 import ./checks
 import ./form { Choice, Decision, Entry, Wish, Wishes }
-import ./helpers { date }
+import ./helpers { checks_in, date, is_check_line }
 import ./ladder { Day, Level, MoveRule, Track }
 import ./moves
 import ./needs { Need }
@@ -364,7 +364,9 @@ fn random_life(seed: u64) -> Life {
   life
 }
 
-fn Life.career(self, is_kept: fn(Performance) -> Bool) -> Career {
+fn Life.career(self) -> Career { Career.new(@rules, @pupil, @performances) }
+
+fn Life.career_keeping(self, is_kept: fn(Performance) -> Bool) -> Career {
   Career.new(@rules, @pupil, @performances.filter(is_kept))
 }
 
@@ -373,7 +375,7 @@ test "the allowed entries are the model's, in whatever order the results come" (
   var rng = random.new(seed)
   rng.shuffle(edit life.performances)
 
-  career = life.career(_ => true)
+  career = life.career()
   for at, today in feis_dates() {
     for event, allowed in life.allowed[at] { expect career.allowed_levels(event, today) == allowed }
   }
@@ -384,7 +386,7 @@ test "the order of the results changes only the order in which one day's are pri
   var rng = random.new(seed), performances = copy life.performances
   rng.shuffle(edit performances)
 
-  listed = life.career(_ => true)
+  listed = life.career()
   shuffled = Career.new(life.rules, life.pupil, performances)
   expect shuffled.history.map(judged => judged.performance.date)
     == life.performances.map(danced => danced.date)
@@ -396,13 +398,10 @@ test "the order of the results changes only the order in which one day's are pri
 }
 
 // The lines of her entries as they're printed, and then the "Check" lines, sorted.
-fn entries_and_checks(career: Career, today: Date) -> (List<Text>, List<Text>) {
+fn entries_and_checks(career: Career, today: Date) -> (Text, List<Text>) {
   printed = report.entries([career], today)
-  lines: List<Text> = printed.lines().map(line => "{line}")
-  (
-    lines.filter(line => not line.starts_with("  Check")),
-    lines.filter(line => line.starts_with("  Check")).sorted(),
-  )
+  entries = printed.lines().filter(line => not is_check_line(line)).join("\n")
+  (entries, checks_in(printed).sorted())
 }
 
 test "her level in the reel is the same without the results that no rule links to it" (seed: u64) {
@@ -416,7 +415,7 @@ test "her level in the reel is the same without the results that no rule links t
     }
   }
 
-  career = life.career(kept => linked.has(life.rules.event_name(kept.competition.event)))
+  career = life.career_keeping(kept => linked.has(life.rules.event_name(kept.competition.event)))
   for at, today in feis_dates() {
     expect career.allowed_levels(0, today) == life.allowed[at][0]
   }
@@ -424,9 +423,9 @@ test "her level in the reel is the same without the results that no rule links t
 
 test "a compulsory move closes the lower levels on its date, and no sooner" (seed: u64) {
   life = random_life(seed)
-  whole_career = life.career(_ => true)
+  whole_career = life.career()
   for today in feis_dates() {
-    career = life.career(kept => kept.date < today)
+    career = life.career_keeping(kept => kept.date < today)
     for event in 0..life.rules.event_count() {
       lowest = career.allowed_levels(event, today).first() else continue
       listed = moves.compulsory(whole_career, event, today)
@@ -472,7 +471,7 @@ fn Life.with_wins(self, today: Date, competition: Competition, count: Int) -> Ca
 
 test "the wins that she's said to need are enough, and one fewer isn't" (seed: u64) {
   life = random_life(seed)
-  career = life.career(_ => true)
+  career = life.career()
 
   // Nobody's age changes between these two days.
   for year in 2024..2030 {
@@ -538,7 +537,7 @@ test "the dances and wins that she's said to need for the championship are the m
   life = random_life(seed)
   if life.rules.championship is none { return }
 
-  career = life.career(_ => true)
+  career = life.career()
   for year in 2024..2030 {
     today = date("{year}-07-15")
     model = life.model_on(today)
@@ -560,8 +559,7 @@ test "the dances and wins that she's said to need for the championship are the m
 // The teacher's records are in order, and then she moves the pupil up in one dance.
 test "a raised starting level changes no other event's entries without a warning" (seed: u64) {
   life = random_life(seed)
-  results = life
-    .career(_ => true).history
+  results = life.career().history
     .filter(judged => judged.verdict is not :not_allowed(_))
     .map(judged => judged.performance)
   before = Career.new(life.rules, life.pupil, results)
@@ -614,7 +612,7 @@ test "every result that doesn't count is flagged, unless it could be from before
   seed: u64,
 ) {
   life = random_life(seed)
-  careers = [life.career(_ => true)]
+  careers = [life.career()]
   var model = Model.new(life.rules, life.pupil), counted = Set<Size>(), flagged = List<Text>()
   for today in feis_dates() {
     model.begin_day(today)
@@ -641,7 +639,7 @@ test "every result that doesn't count is flagged, unless it could be from before
 
 fn Life.check_title(self, danced: Performance) -> Text {
   Competition { event, level } = danced.competition
-  "  Check {danced.date} {danced.feis}, level {level} {@rules.event_name(event)}"
+  "Check {danced.date} {danced.feis}, level {level} {@rules.event_name(event)}"
 }
 
 // Some of her results are listed again under another feis, once or twice, and all are shuffled.
@@ -657,7 +655,7 @@ test "she never has several wins in one competition on one day without a warning
   var model = Model.new(life.rules, life.pupil), warnings = List<Text>()
   for today in feis_dates() {
     model.begin_day(today)
-    career = life.career(kept => kept.date <= today)
+    career = life.career_keeping(kept => kept.date <= today)
     if not career.age_groups(today).is_empty() {
       printed = report.entries([career], today)
       expect printed.count("on one day") == warnings.size
@@ -703,7 +701,7 @@ test "she never wins one competition at one feis twice in 14 days without a warn
   }
 
   rng.shuffle(edit life.performances)
-  career = life.career(_ => true)
+  career = life.career()
   wins = career.history.filter(judged => judged.verdict is :win).map(judged => judged.performance)
   var warnings = List<(Date, Text)>()
   for win in wins {
@@ -734,7 +732,7 @@ test "results after the date add one last line that counts them, and change noth
   seed: u64,
 ) {
   life = random_life(seed)
-  career = life.career(_ => true)
+  career = life.career()
   for today in feis_dates() {
     later = life.performances.count(danced => danced.date > today)
     warning = if later == 0 or career.age_groups(today).is_empty() {
@@ -745,7 +743,7 @@ test "results after the date add one last line that counts them, and change noth
       "  Check {later} results dated after {today}: not counted\n"
     }
 
-    earlier = life.career(kept => kept.date < today)
+    earlier = life.career_keeping(kept => kept.date < today)
     expect report.entries([career], today) == report.entries([earlier], today) + warning
   }
 }
@@ -754,7 +752,7 @@ test "a dated move changes no need, verdict or warning until it takes effect, an
   seed: u64,
 ) {
   life = random_life(seed)
-  moved = life.career(_ => true)
+  moved = life.career()
   for move in life.pupil.moves {
     pupil = Pupil { ..life.pupil, moves: life.pupil.moves.filter(other => other != move) }
     unmoved = Career.new(life.rules, pupil, life.performances)
@@ -893,7 +891,7 @@ fn Model.decision(
 
 test "her form is the model's, and has the Check lines of her entries" (seed: u64) {
   life = random_life(seed)
-  careers = [life.career(_ => true)]
+  careers = [life.career()]
   var rng = random.new(seed)
   for today in feis_dates() {
     listings = random_syllabus(edit rng, life.rules)
@@ -907,10 +905,6 @@ test "her form is the model's, and has the Check lines of her entries" (seed: u6
     expect checks_in(printed) == checks
     expect printed.ends_with(", {checks.size} to check\n")
   }
-}
-
-fn checks_in(printed: Str) -> List<Text> {
-  printed.lines().filter(line => line.starts_with("  Check")).map(line => "{line}")
 }
 
 // A feis of up to this many days. They're feis dates, so that things often change between them.
@@ -932,7 +926,7 @@ test "over several days, she has the best of the entries that each competition a
   seed: u64,
 ) {
   life = random_life(seed)
-  career = life.career(_ => true)
+  career = life.career()
   var rng = random.new(seed)
   for today in feis_dates() {
     days = days_from(today, 3)
@@ -973,7 +967,7 @@ test "a dance that's held on one later day has the line that a feis on that day 
   seed: u64,
 ) {
   life = random_life(seed)
-  career = life.career(_ => true)
+  career = life.career()
   var rng = random.new(seed)
   for today in feis_dates() {
     day = pick(edit rng, days_from(today, 3))
@@ -996,7 +990,7 @@ test "a form checks every result that can decide an entry, and counts none that 
   seed: u64,
 ) {
   life = random_life(seed)
-  careers = [life.career(_ => true)]
+  careers = [life.career()]
   var rng = random.new(seed)
   for today in feis_dates() {
     var listings = random_dated_syllabus(edit rng, life.rules, days_from(today, 3))
@@ -1021,7 +1015,7 @@ test "a form checks every result that can decide an entry, and counts none that 
     for day in days_from(today, 3) {
       if not printed.contains("dated after {day}: not counted") { continue }
 
-      counted = life.career(kept => kept.date <= day)
+      counted = life.career_keeping(kept => kept.date <= day)
       expect form.choices(counted, listings, wishes, today) == section.choices
     }
   }
@@ -1029,7 +1023,7 @@ test "a form checks every result that can decide an entry, and counts none that 
 
 test "both outputs show each entry on the day that the syllabus gives its number" (seed: u64) {
   life = random_life(seed)
-  careers = [life.career(_ => true)]
+  careers = [life.career()]
   var rng = random.new(seed)
   for today in feis_dates() {
     listings = random_dated_syllabus(edit rng, life.rules, days_from(today, 3))

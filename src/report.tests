@@ -1,4 +1,4 @@
-import ./helpers { career_of, date, example_rules, rules_with }
+import ./helpers { career_of, checks_in, date, example_rules, rules_with }
 import ./ladder
 import ./sheets
 
@@ -6,6 +6,8 @@ import ./sheets
 fn entry_lines(career: Career, on: Str) -> List<Text> {
   entries([career], date(on)).lines().map(line => line.words().list().join(" "))
 }
+
+fn checks_on(career: Career, on: Str) -> List<Text> { checks_in(entries([career], date(on))) }
 
 test "all of her age groups are named when they overlap" {
   career = career_of(rules_with(`"U12", "min_age": 10`, `"U12", "min_age": 8`), "2017-05-01")
@@ -22,8 +24,8 @@ test "a move has a date until the day that it takes effect" {
 
 test "a doubtful result is flagged from the day after it" {
   career = career_of(example_rules(), "2019-05-01", rows: [("2027-02-06", "reel", "novice", 1, 9)])
-  expect entry_lines(career, "2027-02-06").filter(line => line.starts_with("Check")) == []
-  expect entry_lines(career, "2027-02-07").filter(line => line.starts_with("Check"))
+  expect checks_on(career, "2027-02-06") == []
+  expect checks_on(career, "2027-02-07")
     == ["Check 2027-02-06 Feis, novice reel: not counted, not yet qualified for the level"]
 }
 
@@ -46,7 +48,7 @@ test "a win that a raised starting level takes from a linked dance is flagged" {
     [("2026-02-07", "light jig", "beginner", 1, 9)],
   )
 
-  expect entry_lines(career, "2027-03-17").filter(line => line.starts_with("Check")) == [
+  expect checks_on(career, "2027-03-17") == [
     "Check 2026-02-07 Feis, beginner light jig: not counted, below the starting level, so it isn't carried to single jig",
   ]
 }
@@ -62,8 +64,8 @@ test "one win that's listed under two names for its feis counts twice, and is fl
     else panic("there's one pupil")
 
   expect career.allowed_levels(rules.championship_event(), date("2027-02-07")) == [0, 1]
-  expect entry_lines(career, "2027-02-06").filter(line => line.starts_with("Check")) == []
-  expect entry_lines(career, "2027-02-07").filter(line => line.starts_with("Check"))
+  expect checks_on(career, "2027-02-06") == []
+  expect checks_on(career, "2027-02-07")
     == ["Check 2027-02-06, preliminary championship: 2 wins on one day"]
 }
 
