@@ -1,6 +1,8 @@
 // These tests run the real main on a simulated machine.
 import server/scenarios { CommandResult, run_command, start_command, write_file }
-import ./helpers
+import ./ages { AgeGroup }
+import ./helpers { example_rules, rules_file_with, rules_with }
+import ./ladder { Level }
 
 const rules_file: [u8] = embed "../example/rules.json"
 const pupils_file: [u8] = embed "../example/pupils.csv"
@@ -35,7 +37,7 @@ test "the example's placings" with scenarios {
 
 test "a low place, a lost tie and a pupil with no results are explained" with scenarios {
   with_example(() => {
-    write_file("rules", rules_file.replace("highest_place", "lowest_place"))
+    write_file("rules", rules_file_with("highest_place", "lowest_place"))
     write_file("pupils", "name,born\nAoife,2016-05-01\nOrla,2016-05-01\n")
     write_file(
       "results",
@@ -155,46 +157,28 @@ test "each reason for not counting a result is explained" with scenarios {
   })
 }
 
-const shared_rules = """
-  "age_on": "january_1",
-  "age_groups": [\{ "name": "any age" }],
-  "judging": \{ "ties": "highest_place", "merged_ages": "whole_field", "merged_levels": "own_group" },
-  "grades": [
-    \{ "name": "beginner", "placings": [\{ "places": 3, "competed": 5 }], "move_up": "next_year" },
-    \{ "name": "novice", "placings": [\{ "places": 1, "competed": 5 }], "move_up": "at_once" },
-    \{ "name": "prizewinner", "min_age": 7, "placings": [\{ "places": 1, "competed": 5 }] }
-  ]
-  """
+// The example's rules, with one dance of each shoe.
+fn two_dance_rules() -> Rulebook {
+  example = example_rules()
+  dances = example.dances.filter(dance => dance.name is "reel" | "hornpipe")
+  Rulebook { ..example, dances, links: [] }
+}
 
-const jig_rules: Text = """
-  \{
-    {shared_rules},
-    "dances": [\{ "name": "light jig", "shoe": "soft" }, \{ "name": "single jig", "shoe": "soft" }],
-    "links": [\{ "from": "light jig", "to": "single jig" }]
-  }
-  """
+// The example's rules, with just its two linked dances.
+fn jig_rules() -> Rulebook {
+  example = example_rules()
+  dances = example.dances.filter(dance => dance.name is "light jig" | "single jig")
+  Rulebook { ..example, dances, championship: none }
+}
 
-const championship_rules: Text = """
-  \{
-    {shared_rules},
-    "dances": [\{ "name": "reel", "shoe": "soft" }, \{ "name": "hornpipe", "shoe": "hard" }],
-    "championship": \{
-      "soft_shoe": 1,
-      "hard_shoe": 1,
-      "closes_grades": true,
-      "levels": [
-        \{
-          "name": "preliminary",
-          "min_age": 8,
-          "placings": [\{ "places": 1, "competed": 5 }],
-          "wins": 2,
-          "move_up": "next_year"
-        },
-        \{ "name": "open", "min_age": 8 }
-      ]
-    }
+// The same rules with one age group, and no grade that a pupil outgrows.
+fn for_any_age(rules: Rulebook) -> Rulebook {
+  Rulebook {
+    ..rules,
+    age_groups: [AgeGroup { name: "any age" }],
+    grades: rules.grades.map(grade => Level { ..grade, max_age: none }),
   }
-  """
+}
 
 fn expect_run(command: Str, rules: Str, pupils: Str, results: Str, expected: CommandResult) {
   scenarios.run(main, autostart: false, () => {
@@ -223,7 +207,9 @@ test "a dated move leaves an earlier linked win behind" with scenarios {
                                needs 1 win in novice for prizewinner
 
     """
-  expect_run(list_entries, jig_rules, pupils, results, CommandResult { stdout: printed })
+  expect_run(list_entries, json.encode(for_any_age(jig_rules())), pupils, results, CommandResult {
+    stdout: printed,
+  })
 }
 
 test "a dated move is listed from the day that it takes effect" with scenarios {
@@ -255,7 +241,7 @@ test "a dated move is listed from the day that it takes effect" with scenarios {
     """
   expect_run(
     "entries rules pupils results --on 2026-12-01",
-    jig_rules,
+    json.encode(for_any_age(jig_rules())),
     pupils,
     results,
     CommandResult { stdout: printed },
@@ -285,9 +271,13 @@ test "results are judged by her level on their own day" with scenarios {
       2027-02-06 Spring Feis, novice light jig  1 of 7  a win
 
     """
-  expect_run("placings rules pupils results", jig_rules, pupils, results, CommandResult {
-    stdout: printed,
-  })
+  expect_run(
+    "placings rules pupils results",
+    json.encode(for_any_age(jig_rules())),
+    pupils,
+    results,
+    CommandResult { stdout: printed },
+  )
 }
 
 test "a dated move into the championship closes the grades from its day" with scenarios {
@@ -317,7 +307,13 @@ test "a dated move into the championship closes the grades from its day" with sc
                               needs to win prizewinner in 1 hard shoe dance (hornpipe)
 
     """
-  expect_run(list_entries, championship_rules, pupils, results, CommandResult { stdout: printed })
+  expect_run(
+    list_entries,
+    json.encode(for_any_age(two_dance_rules())),
+    pupils,
+    results,
+    CommandResult { stdout: printed },
+  )
 }
 
 test "two moves on one date are refused" with scenarios {
@@ -326,10 +322,16 @@ test "two moves on one date are refused" with scenarios {
     Aoife,2016-05-14,novice,
     Cara,2016-06-01,novice from 2027-02-06; prizewinner from 2027-02-06,
     """
-  expect_run(list_entries, jig_rules, pupils, no_results, CommandResult {
-    exit_code: 1,
-    stderr: "stepdance: pupils: line 3: the levels and the dates in light jig both have to rise\n",
-  })
+  expect_run(
+    list_entries,
+    json.encode(for_any_age(jig_rules())),
+    pupils,
+    no_results,
+    CommandResult {
+      exit_code: 1,
+      stderr: "stepdance: pupils: line 3: the levels and the dates in light jig both have to rise\n",
+    },
+  )
 }
 
 test "two wins on one day, and a result from a later year, are flagged in that order"
@@ -356,11 +358,17 @@ test "two wins on one day, and a result from a later year, are flagged in that o
       Check 1 result dated after 2027-03-17: not counted
 
     """
-  expect_run(list_entries, championship_rules, pupils, results, CommandResult { stdout: printed })
+  expect_run(
+    list_entries,
+    json.encode(for_any_age(two_dance_rules())),
+    pupils,
+    results,
+    CommandResult { stdout: printed },
+  )
 }
 
 test "a tie that's left out of her own group is refused where it could make a win" with scenarios {
-  rules = jig_rules.replace("highest_place", "lowest_place")
+  rules = rules_file_with("highest_place", "lowest_place")
   pupils = "name,born,light jig,single jig\nAoife,2016-05-14,novice,\n"
   results = """
     pupil,date,feis,dance,level,place,competed,tied,merged,group_place,group_competed,group_tied
@@ -374,6 +382,9 @@ test "a tie that's left out of her own group is refused where it could make a wi
 
 test "a blank group_tied is accepted where the whole field is judged, and a 1 anywhere"
     with scenarios {
+  // Only a 1st is a novice win.
+  var rules = rules_with(`, { "places": 2, "competed": 20 }`, "")
+  rules.judging.ties = :lowest_place
   pupils = """
     name,born,light jig,single jig
     Aoife,2016-05-14,novice,
@@ -389,62 +400,15 @@ test "a blank group_tied is accepted where the whole field is judged, and a 1 an
       2026-11-14 Autumn Feis, novice light jig   1 of 12 (2 tied), own group 1 of 6  a win
 
     """
-  expect_run(
-    "placings rules pupils results",
-    jig_rules.replace("highest_place", "lowest_place"),
-    pupils,
-    results,
-    CommandResult { stdout: printed },
-  )
+  expect_run("placings rules pupils results", json.encode(rules), pupils, results, CommandResult {
+    stdout: printed,
+  })
 }
 
 const fill_in_form = "form rules pupils results syllabus wishes --on 2027-03-17"
 
-const form_rules = """
-  \{
-    "age_on": "january_1",
-    "age_groups": [
-      \{ "name": "junior", "min_age": 4, "max_age": 11 },
-      \{ "name": "senior", "min_age": 12 }
-    ],
-    "judging": \{ "ties": "highest_place", "merged_ages": "whole_field", "merged_levels": "own_group" },
-    "dances": [
-      \{ "name": "reel", "shoe": "soft" },
-      \{ "name": "light jig", "shoe": "soft", "counts_for_championship": false },
-      \{ "name": "single jig", "shoe": "soft", "counts_for_championship": false },
-      \{ "name": "hornpipe", "shoe": "hard" }
-    ],
-    "grades": [
-      \{
-        "name": "beginner",
-        "max_age": 11,
-        "placings": [\{ "places": 3, "competed": 5 }],
-        "move_up": "next_year"
-      },
-      \{ "name": "novice", "placings": [\{ "places": 1, "competed": 5 }], "move_up": "at_once" },
-      \{ "name": "prizewinner", "min_age": 7, "placings": [\{ "places": 1, "competed": 5 }] }
-    ],
-    "links": [\{ "from": "light jig", "to": "single jig" }],
-    "championship": \{
-      "soft_shoe": 1,
-      "hard_shoe": 1,
-      "closes_grades": true,
-      "levels": [
-        \{
-          "name": "preliminary",
-          "min_age": 8,
-          "placings": [\{ "places": 1, "competed": 5 }],
-          "wins": 2,
-          "move_up": "next_year"
-        },
-        \{ "name": "open", "min_age": 8 }
-      ]
-    }
-  }
-  """
-
 data FormFiles {
-  rules: Text = form_rules,
+  rules: Text = rules_file.utf8_lossy(),
   pupils: Text,
   results: Text = no_results,
   syllabus: Text,
@@ -765,13 +729,10 @@ test "of several competitions that take her, she gets the closest in age" with s
 }
 
 test "a line names every level that it closes, lowest first" with scenarios {
+  var rules = rules_with("at_once", "optional")
+  rules.links.push(rulebook.Link { from: "reel", to: "single jig" })
   files = FormFiles {
-    rules: form_rules
-      .replace("at_once", "optional")
-      .replace(
-        `"links": [{ "from": "light jig", "to": "single jig" }]`,
-        `"links": [{ "from": "light jig", "to": "single jig" }, { "from": "reel", "to": "single jig" }]`,
-      ),
+    rules: json.encode(rules),
     pupils: "name,born,reel\nAoife,2016-05-14,novice\n",
     results: """
       pupil,date,feis,dance,level,place,competed
@@ -1159,7 +1120,6 @@ test "with --csv any date adds the column, even the first day in a row that nobo
 
 test "a Saturday win that counts twice for Sunday is flagged" with scenarios {
   files = FormFiles {
-    rules: rules_file.utf8_lossy(),
     pupils: "name,born,championship\nSean,2011-01-20,preliminary\n",
     results: """
       pupil,date,feis,dance,level,place,competed
@@ -1190,7 +1150,6 @@ test "a Saturday win that counts twice for Sunday is flagged" with scenarios {
 
 test "a form checks the results before its last day, and counts those after it" with scenarios {
   files = FormFiles {
-    rules: rules_file.utf8_lossy(),
     pupils: "name,born,reel\nAoife,2016-05-14,novice\n",
     results: """
       pupil,date,feis,dance,level,place,competed
@@ -1226,10 +1185,9 @@ test "a pupil who fits an age group on just one of the days has Check lines, whi
     with scenarios {
   // She's too old after the first day, or too young until the last.
   (born, age) = each(("2008-03-14", 18), ("2023-03-15", 3))
+  rules = rules_with(`"min_age": 15`, `"min_age": 15, "max_age": 18`)
   files = FormFiles {
-    rules: form_rules
-      .replace("january_1", "competition_day")
-      .replace(`"min_age": 12`, `"min_age": 12, "max_age": 18`),
+    rules: json.encode(Rulebook { ..rules, age_on: :competition_day }),
     pupils: "name,born\nTara,{born}\n",
     results: "{no_results}Tara,2062-10-10,Harvest Feis,reel,beginner,,7\n",
     syllabus: "number,dance,level,date\n110,reel,beginner,2027-03-15\n140,hornpipe,beginner,2027-03-14\n",
@@ -1252,7 +1210,6 @@ test "a pupil who fits an age group on just one of the days has Check lines, whi
 test "a result below her starting level is flagged after an earlier day's has counted"
     with scenarios {
   files = FormFiles {
-    rules: rules_file.utf8_lossy(),
     pupils: """
       name,born,reel,hornpipe
       Aoife,2016-05-14,novice,novice
@@ -1293,7 +1250,6 @@ test "a result below her starting level is flagged after an earlier day's has co
 
 test "a win is flagged if she won at a feis of that name up to 14 days earlier" with scenarios {
   files = FormFiles {
-    rules: rules_file.utf8_lossy(),
     pupils: """
       name,born,championship
       Sean,2011-01-20,preliminary
@@ -1343,8 +1299,6 @@ test "a win is flagged if she won at a feis of that name up to 14 days earlier" 
 
 test "repeated wins and results that don't count are flagged in one order, up to the date"
     with scenarios {
-  example = helpers.example_rules()
-  jigs = Rulebook { ..example, dances: example.dances[1..3], championship: none }
   pupils = "name,born,light jig,single jig\nMaeve,2014-06-30,prizewinner,novice\n"
   results = """
     pupil,date,feis,dance,level,place,competed
@@ -1370,13 +1324,12 @@ test "repeated wins and results that don't count are flagged in one order, up to
 
     """
   command = "entries rules pupils results --on 2027-03-13"
-  expect_run(command, json.encode(jigs), pupils, results, CommandResult { stdout: printed })
+  expect_run(command, json.encode(jig_rules()), pupils, results, CommandResult { stdout: printed })
 }
 
 test "a date more than 14 days after the first is refused, though nobody wishes for it"
     with scenarios {
   files = FormFiles {
-    rules: rules_file.utf8_lossy(),
     pupils: "name,born\nAoife,2016-05-14\n",
     results: """
       pupil,date,feis,dance,level,place,competed
@@ -1399,7 +1352,6 @@ test "a date more than 14 days after the first is refused, though nobody wishes 
 test "a date 14 days after the first is accepted, and with --csv the counts go by it"
     with scenarios {
   files = FormFiles {
-    rules: rules_file.utf8_lossy(),
     pupils: "name,born\nAoife,2016-05-14\n",
     results: """
       pupil,date,feis,dance,level,place,competed
@@ -1429,7 +1381,6 @@ test "a date 14 days after the first is accepted, and with --csv the counts go b
 test "over New Year a grade that's lost to the championship says so, and no other does"
     with scenarios {
   files = FormFiles {
-    rules: rules_file.utf8_lossy(),
     pupils: """
       name,born,reel,hornpipe
       Niamh,2013-09-02,prizewinner,prizewinner
@@ -1516,13 +1467,6 @@ test "each placing is judged by its place and by how many competed in the field 
   )
 }
 
-// The example's rules, with one dance of each shoe.
-fn two_dance_rules() -> Rulebook {
-  example = helpers.example_rules()
-  dances = example.dances.filter(dance => dance.name is "reel" | "hornpipe")
-  Rulebook { ..example, dances, links: [] }
-}
-
 test "on February 28, a pupil who was born on the 29th has yet to turn a year older"
     with scenarios {
   var rules = Rulebook { ..two_dance_rules(), age_on: :competition_day, championship: none }
@@ -1604,7 +1548,6 @@ test "a win limit moves her at once, and an optional move only when she dances t
 
 test "a form has every kind of Check line in order, and counts them all" with scenarios {
   files = FormFiles {
-    rules: rules_file.utf8_lossy(),
     pupils: """
       name,born,championship
       Aoife,2016-05-14,
@@ -1655,7 +1598,6 @@ test "a form has every kind of Check line in order, and counts them all" with sc
 
 test "a championship on both days costs her a grade, unless the later one is named" with scenarios {
   files = FormFiles {
-    rules: rules_file.utf8_lossy(),
     pupils: """
       name,born,reel,hornpipe
       Niamh,2013-09-02,prizewinner,prizewinner
@@ -1706,7 +1648,7 @@ test "a championship on both days costs her a grade, unless the later one is nam
 
 test "a birthday and a dated move on the second day are behind each line's reason" with scenarios {
   files = FormFiles {
-    rules: helpers.rules_file_with("january_1", "competition_day"),
+    rules: rules_file_with("january_1", "competition_day"),
     pupils: """
       name,born,hornpipe
       Ciara,2017-03-14,novice from 2027-03-14
@@ -1754,7 +1696,7 @@ test "a result that's repeated in another spelling is refused" with scenarios {
 }
 
 test "a misspelled rule is refused" with scenarios {
-  rules = helpers.rules_file_with("closes_grades", "close_grades")
+  rules = rules_file_with("closes_grades", "close_grades")
   pupils = "name,born\nAoife,2016-05-14\n"
   expect_run(list_entries, rules, pupils, no_results, CommandResult {
     exit_code: 1,
