@@ -11,150 +11,42 @@ const expected_entries: [u8] = embed "../example/entries.txt"
 const expected_placings: [u8] = embed "../example/placings.txt"
 
 const no_results = "pupil,date,feis,dance,level,place,competed\n"
-const list_entries = "entries rules pupils results --on 2027-03-17"
 
-fn with_example(scene: fn()) {
+const list_entries = "entries rules pupils results --on 2027-03-17"
+const list_placings = "placings rules pupils results"
+const fill_in_form = "form rules pupils results syllabus wishes --on 2027-03-17"
+const weekend_form = "form rules pupils results syllabus wishes --on 2027-03-13"
+const new_year_form = "form rules pupils results syllabus wishes --on 2026-12-31"
+
+// What's on the machine. Each file has its field's name.
+data Files {
+  rules: Text = rules_file.utf8_lossy(),
+  pupils: Text,
+  results: Text = no_results,
+  syllabus: Text = "",
+  wishes: Text = "",
+}
+
+// Runs the command to its end, on a new machine.
+fn stepdance(arguments: Str, files: Files) -> CommandResult {
+  var ended: CommandResult? = none
+  on_machine(files, () => { ended = run_command(arguments) })
+  ended else panic("the scene has run")
+}
+
+fn on_machine(files: Files, scene: fn()) {
   scenarios.run(main, autostart: false, () => {
-    write_file("rules", rules_file)
-    write_file("pupils", pupils_file)
-    write_file("results", results_file)
+    write_file("rules", files.rules)
+    write_file("pupils", files.pupils)
+    write_file("results", files.results)
+    write_file("syllabus", files.syllabus)
+    write_file("wishes", files.wishes)
     scene()
   })
 }
 
-test "the example's entries" with scenarios {
-  with_example(() => {
-    expect run_command(list_entries) == CommandResult { stdout: expected_entries.utf8_lossy() }
-  })
-}
-
-test "the example's placings" with scenarios {
-  with_example(() => {
-    expect run_command("placings rules pupils results")
-      == CommandResult { stdout: expected_placings.utf8_lossy() }
-  })
-}
-
-test "a low place, a lost tie and a pupil with no results are explained" with scenarios {
-  with_example(() => {
-    write_file("rules", rules_file_with("highest_place", "lowest_place"))
-    write_file("pupils", "name,born\nAoife,2016-05-01\nOrla,2016-05-01\n")
-    write_file(
-      "results",
-      """
-        pupil,date,feis,dance,level,place,competed,tied
-        Aoife,2027-02-06,Cork,reel,beginner,3,9,2
-        Aoife,2027-01-09,Cobh,reel,beginner,4,9,
-        """,
-    )
-    expect run_command("placings rules pupils results").stdout == """
-      Aoife
-        2027-01-09 Cobh, beginner reel  4 of 9           no win, that place doesn't count
-        2027-02-06 Cork, beginner reel  3 of 9 (2 tied)  no win, the tie counts as a lower place
-
-      Orla: no results
-
-      """
-  })
-}
-
-test "results from the competition date on are left out, and those after it are flagged"
-    with scenarios {
-  with_example(() => {
-    on_the_day = "entries rules pupils results --on 2026-10-10"
-    with_later_results = run_command(on_the_day)
-    write_file("results", no_results)
-    warning = "  Check 2 results dated after 2026-10-10: not counted\n"
-    expect with_later_results.stdout.count(warning) == 3
-    expect run_command(on_the_day) == CommandResult {
-      ..with_later_results,
-      stdout: with_later_results.stdout.replace(warning, ""),
-    }
-  })
-}
-
-test "a pupil who is too young is told why" with scenarios {
-  with_example(() => {
-    write_file("pupils", "name,born,reel\nBaby,2025-01-02,\nOrla,2021-06-01,prizewinner\n")
-    write_file("results", no_results)
-    printed = run_command(list_entries).stdout
-    expect printed.contains("\nBaby: fits no age group on this date\n\nOrla, age 5: U8\n")
-    expect printed.contains("\n  reel          -         needs to be age 7 for prizewinner\n")
-  })
-}
-
-test "a name can't send commands to the terminal" with scenarios {
-  with_example(() => {
-    write_file("pupils", "name,born\nA\u{1b}[2J,2016-05-01\n")
-    write_file("results", "{no_results}A\u{1b}[2J,2027-02-06,F\u{1b}[2J,reel,novice,1,9\n")
-    result = run_command(list_entries)
-    expect result.exit_code == 0 and not result.stdout.contains("\u{1b}")
-  })
-}
-
-test "a mistake in a file names the file, and nothing else is printed" with scenarios {
-  with_example(() => {
-    write_file("results", "{no_results}Zed,2027-02-06,Cork,reel,novice,1,9\n")
-    expect run_command(list_entries) == CommandResult {
-      exit_code: 1,
-      stderr: "stepdance: results: line 2: there is no pupil called Zed\n",
-    }
-
-    write_file("pupils", "name\n")
-    expect run_command(list_entries) == CommandResult {
-      exit_code: 1,
-      stderr: "stepdance: pupils: line 1: there is no column called born\n",
-    }
-
-    write_file("rules", "\{}")
-    expect run_command(list_entries)
-      == CommandResult { exit_code: 1, stderr: "stepdance: rules: \"age_on\": is needed\n" }
-  })
-}
-
-test "a missing file or a wrong date exits with 2" with scenarios {
-  with_example(() => {
-    expect run_command("entries rules absent results --on 2027-03-17")
-      == CommandResult { exit_code: 2, stderr: "stepdance: absent: no such file or folder\n" }
-    expect run_command("entries rules pupils results --on 2027-02-30").exit_code == 2
-  })
-}
-
-test "a reader that stops early ends it with 141" with scenarios {
-  with_example(() => {
-    command = start_command(list_entries)
-    command.close_output()
-    expect command.wait_for_exit(5s) == 141
-  })
-}
-
-test "each reason for not counting a result is explained" with scenarios {
-  with_example(() => {
-    write_file("pupils", "name,born,reel,hornpipe\nAoife,2016-05-01,prizewinner,\n")
-    write_file(
-      "results",
-      """
-        pupil,date,feis,dance,level,place,competed
-        Aoife,2019-03-01,A,hornpipe,beginner,1,9
-        Aoife,2022-03-01,B,reel,prizewinner,1,9
-        Aoife,2023-03-01,C,reel,novice,1,9
-        Aoife,2024-03-01,D,hornpipe,beginner,1,9
-        Aoife,2025-03-01,E,hornpipe,beginner,1,9
-        Aoife,2026-03-01,F,championship,preliminary,1,9
-        Aoife,2029-03-01,G,slip jig,beginner,1,9
-        """,
-    )
-    printed = run_command("placings rules pupils results").stdout
-    expect printed.lines().filter_map(line => line.cut_text("1 of 9  ").1) == [
-      "not counted, in no age group",
-      "not counted, too young for the level",
-      "not counted, below the starting level",
-      "a win",
-      "not counted, already moved up from the level",
-      "not counted, without the championship prerequisites",
-      "not counted, too old for the level",
-    ]
-  })
+fn example_files() -> Files {
+  Files { pupils: pupils_file.utf8_lossy(), results: results_file.utf8_lossy() }
 }
 
 // The example's rules, with one dance of each shoe.
@@ -180,24 +72,140 @@ fn for_any_age(rules: Rulebook) -> Rulebook {
   }
 }
 
-fn expect_run(command: Str, rules: Str, pupils: Str, results: Str, expected: CommandResult) {
-  scenarios.run(main, autostart: false, () => {
-    write_file("rules", rules)
-    write_file("pupils", pupils)
-    write_file("results", results)
-    expect run_command(command) == expected
+test "the example's entries" with scenarios {
+  expect stepdance(list_entries, example_files())
+    == CommandResult { stdout: expected_entries.utf8_lossy() }
+}
+
+test "the example's placings" with scenarios {
+  expect stepdance(list_placings, example_files())
+    == CommandResult { stdout: expected_placings.utf8_lossy() }
+}
+
+test "a low place, a lost tie and a pupil with no results are explained" with scenarios {
+  files = Files {
+    rules: rules_file_with("highest_place", "lowest_place"),
+    pupils: "name,born\nAoife,2016-05-01\nOrla,2016-05-01\n",
+    results: """
+      pupil,date,feis,dance,level,place,competed,tied
+      Aoife,2027-02-06,Cork,reel,beginner,3,9,2
+      Aoife,2027-01-09,Cobh,reel,beginner,4,9,
+      """,
+  }
+
+  expect stepdance(list_placings, files).stdout == """
+    Aoife
+      2027-01-09 Cobh, beginner reel  4 of 9           no win, that place doesn't count
+      2027-02-06 Cork, beginner reel  3 of 9 (2 tied)  no win, the tie counts as a lower place
+
+    Orla: no results
+
+    """
+}
+
+test "results from the competition date on are left out, and those after it are flagged"
+    with scenarios {
+  on_the_day = "entries rules pupils results --on 2026-10-10"
+  with_later_results = stepdance(on_the_day, example_files())
+  warning = "  Check 2 results dated after 2026-10-10: not counted\n"
+  expect with_later_results.stdout.count(warning) == 3
+  expect stepdance(on_the_day, Files { ..example_files(), results: no_results }) == CommandResult {
+    ..with_later_results,
+    stdout: with_later_results.stdout.replace(warning, ""),
+  }
+}
+
+test "a pupil who is too young is told why" with scenarios {
+  files = Files { pupils: "name,born,reel\nBaby,2025-01-02,\nOrla,2021-06-01,prizewinner\n" }
+
+  printed = stepdance(list_entries, files).stdout
+  expect printed.contains("\nBaby: fits no age group on this date\n\nOrla, age 5: U8\n")
+  expect printed.contains("\n  reel          -         needs to be age 7 for prizewinner\n")
+}
+
+test "a name can't send commands to the terminal" with scenarios {
+  files = Files {
+    pupils: "name,born\nA\u{1b}[2J,2016-05-01\n",
+    results: "{no_results}A\u{1b}[2J,2027-02-06,F\u{1b}[2J,reel,novice,1,9\n",
+  }
+
+  result = stepdance(list_entries, files)
+  expect result.exit_code == 0 and not result.stdout.contains("\u{1b}")
+}
+
+test "a mistake in a file names the file, and nothing else is printed" with scenarios {
+  var files = example_files()
+  files.results = "{no_results}Zed,2027-02-06,Cork,reel,novice,1,9\n"
+  expect stepdance(list_entries, files) == CommandResult {
+    exit_code: 1,
+    stderr: "stepdance: results: line 2: there is no pupil called Zed\n",
+  }
+
+  files.pupils = "name\n"
+  expect stepdance(list_entries, files) == CommandResult {
+    exit_code: 1,
+    stderr: "stepdance: pupils: line 1: there is no column called born\n",
+  }
+
+  files.rules = "\{}"
+  expect stepdance(list_entries, files)
+    == CommandResult { exit_code: 1, stderr: "stepdance: rules: \"age_on\": is needed\n" }
+}
+
+test "a missing file or a wrong date exits with 2" with scenarios {
+  expect stepdance("entries rules absent results --on 2027-03-17", example_files())
+    == CommandResult { exit_code: 2, stderr: "stepdance: absent: no such file or folder\n" }
+  expect stepdance("entries rules pupils results --on 2027-02-30", example_files()).exit_code == 2
+}
+
+test "a reader that stops early ends it with 141" with scenarios {
+  on_machine(example_files(), () => {
+    command = start_command(list_entries)
+    command.close_output()
+    expect command.wait_for_exit(5s) == 141
   })
 }
 
+test "each reason for not counting a result is explained" with scenarios {
+  files = Files {
+    pupils: "name,born,reel,hornpipe\nAoife,2016-05-01,prizewinner,\n",
+    results: """
+      pupil,date,feis,dance,level,place,competed
+      Aoife,2019-03-01,A,hornpipe,beginner,1,9
+      Aoife,2022-03-01,B,reel,prizewinner,1,9
+      Aoife,2023-03-01,C,reel,novice,1,9
+      Aoife,2024-03-01,D,hornpipe,beginner,1,9
+      Aoife,2025-03-01,E,hornpipe,beginner,1,9
+      Aoife,2026-03-01,F,championship,preliminary,1,9
+      Aoife,2029-03-01,G,slip jig,beginner,1,9
+      """,
+  }
+
+  printed = stepdance(list_placings, files).stdout
+  expect printed.lines().filter_map(line => line.cut_text("1 of 9  ").1) == [
+    "not counted, in no age group",
+    "not counted, too young for the level",
+    "not counted, below the starting level",
+    "a win",
+    "not counted, already moved up from the level",
+    "not counted, without the championship prerequisites",
+    "not counted, too old for the level",
+  ]
+}
+
 test "a dated move leaves an earlier linked win behind" with scenarios {
-  pupils = """
-    name,born,light jig,single jig
-    Aoife,2016-05-14,novice,novice from 2027-01-01
-    """
-  results = """
-    pupil,date,feis,dance,level,place,competed
-    Aoife,2026-10-10,Harvest Feis,light jig,novice,1,8
-    """
+  files = Files {
+    rules: json.encode(for_any_age(jig_rules())),
+    pupils: """
+      name,born,light jig,single jig
+      Aoife,2016-05-14,novice,novice from 2027-01-01
+      """,
+    results: """
+      pupil,date,feis,dance,level,place,competed
+      Aoife,2026-10-10,Harvest Feis,light jig,novice,1,8
+      """,
+  }
+
   printed = """
     Entries for 2027-03-17
 
@@ -207,22 +215,24 @@ test "a dated move leaves an earlier linked win behind" with scenarios {
                                needs 1 win in novice for prizewinner
 
     """
-  expect_run(list_entries, json.encode(for_any_age(jig_rules())), pupils, results, CommandResult {
-    stdout: printed,
-  })
+  expect stepdance(list_entries, files) == CommandResult { stdout: printed }
 }
 
 test "a dated move is listed from the day that it takes effect" with scenarios {
-  pupils = """
-    name,born,light jig,single jig
-    Aoife,2016-05-14,novice from 2026-12-01,
-    Cara,2020-06-01,novice; prizewinner from 2026-11-01,novice from 2026-12-02
-    """
-  results = """
-    pupil,date,feis,dance,level,place,competed
-    Aoife,2026-10-10,Harvest Feis,light jig,beginner,2,11
-    Aoife,2026-11-14,Autumn Feis,single jig,novice,1,6
-    """
+  files = Files {
+    rules: json.encode(for_any_age(jig_rules())),
+    pupils: """
+      name,born,light jig,single jig
+      Aoife,2016-05-14,novice from 2026-12-01,
+      Cara,2020-06-01,novice; prizewinner from 2026-11-01,novice from 2026-12-02
+      """,
+    results: """
+      pupil,date,feis,dance,level,place,competed
+      Aoife,2026-10-10,Harvest Feis,light jig,beginner,2,11
+      Aoife,2026-11-14,Autumn Feis,single jig,novice,1,6
+      """,
+  }
+
   printed = """
     Entries for 2026-12-01
 
@@ -239,28 +249,27 @@ test "a dated move is listed from the day that it takes effect" with scenarios {
                             needs 1 win in beginner for novice
 
     """
-  expect_run(
-    "entries rules pupils results --on 2026-12-01",
-    json.encode(for_any_age(jig_rules())),
-    pupils,
-    results,
-    CommandResult { stdout: printed },
-  )
+  expect stepdance("entries rules pupils results --on 2026-12-01", files)
+    == CommandResult { stdout: printed }
 }
 
 test "results are judged by her level on their own day" with scenarios {
-  pupils = """
-    name,born,light jig,single jig
-    Aoife,2016-05-14,novice from 2027-02-06,
-    Cara,2016-06-01,novice from 2027-02-06,
-    """
-  results = """
-    pupil,date,feis,dance,level,place,competed
-    Aoife,2027-02-05,Eve Feis,light jig,beginner,2,11
-    Aoife,2027-02-06,Spring Feis,light jig,beginner,1,11
-    Cara,2027-02-05,Eve Feis,light jig,novice,1,7
-    Cara,2027-02-06,Spring Feis,light jig,novice,1,7
-    """
+  files = Files {
+    rules: json.encode(for_any_age(jig_rules())),
+    pupils: """
+      name,born,light jig,single jig
+      Aoife,2016-05-14,novice from 2027-02-06,
+      Cara,2016-06-01,novice from 2027-02-06,
+      """,
+    results: """
+      pupil,date,feis,dance,level,place,competed
+      Aoife,2027-02-05,Eve Feis,light jig,beginner,2,11
+      Aoife,2027-02-06,Spring Feis,light jig,beginner,1,11
+      Cara,2027-02-05,Eve Feis,light jig,novice,1,7
+      Cara,2027-02-06,Spring Feis,light jig,novice,1,7
+      """,
+  }
+
   printed = """
     Aoife
       2027-02-05 Eve Feis, beginner light jig     2 of 11  a win
@@ -271,26 +280,24 @@ test "results are judged by her level on their own day" with scenarios {
       2027-02-06 Spring Feis, novice light jig  1 of 7  a win
 
     """
-  expect_run(
-    "placings rules pupils results",
-    json.encode(for_any_age(jig_rules())),
-    pupils,
-    results,
-    CommandResult { stdout: printed },
-  )
+  expect stepdance(list_placings, files) == CommandResult { stdout: printed }
 }
 
 test "a dated move into the championship closes the grades from its day" with scenarios {
-  pupils = """
-    name,born,championship
-    Sean,2011-01-20,preliminary from 2027-01-01
-    Niamh,2013-09-02,preliminary from 2027-06-01
-    """
-  results = """
-    pupil,date,feis,dance,level,place,competed
-    Sean,2026-10-10,Harvest Feis,reel,beginner,1,9
-    Sean,2027-02-06,Spring Feis,hornpipe,beginner,1,9
-    """
+  files = Files {
+    rules: json.encode(for_any_age(two_dance_rules())),
+    pupils: """
+      name,born,championship
+      Sean,2011-01-20,preliminary from 2027-01-01
+      Niamh,2013-09-02,preliminary from 2027-06-01
+      """,
+    results: """
+      pupil,date,feis,dance,level,place,competed
+      Sean,2026-10-10,Harvest Feis,reel,beginner,1,9
+      Sean,2027-02-06,Spring Feis,hornpipe,beginner,1,9
+      """,
+  }
+
   printed = """
     Entries for 2027-03-17
 
@@ -307,46 +314,42 @@ test "a dated move into the championship closes the grades from its day" with sc
                               needs to win prizewinner in 1 hard shoe dance (hornpipe)
 
     """
-  expect_run(
-    list_entries,
-    json.encode(for_any_age(two_dance_rules())),
-    pupils,
-    results,
-    CommandResult { stdout: printed },
-  )
+  expect stepdance(list_entries, files) == CommandResult { stdout: printed }
 }
 
 test "two moves on one date are refused" with scenarios {
-  pupils = """
-    name,born,light jig,single jig
-    Aoife,2016-05-14,novice,
-    Cara,2016-06-01,novice from 2027-02-06; prizewinner from 2027-02-06,
-    """
-  expect_run(
-    list_entries,
-    json.encode(for_any_age(jig_rules())),
-    pupils,
-    no_results,
-    CommandResult {
-      exit_code: 1,
-      stderr: "stepdance: pupils: line 3: the levels and the dates in light jig both have to rise\n",
-    },
-  )
+  files = Files {
+    rules: json.encode(for_any_age(jig_rules())),
+    pupils: """
+      name,born,light jig,single jig
+      Aoife,2016-05-14,novice,
+      Cara,2016-06-01,novice from 2027-02-06; prizewinner from 2027-02-06,
+      """,
+  }
+
+  expect stepdance(list_entries, files) == CommandResult {
+    exit_code: 1,
+    stderr: "stepdance: pupils: line 3: the levels and the dates in light jig both have to rise\n",
+  }
 }
 
 test "two wins on one day, and a result from a later year, are flagged in that order"
     with scenarios {
-  pupils = """
-    name,born,championship
-    Sean,2011-01-20,preliminary
-    """
-  results = """
-    pupil,date,feis,dance,level,place,competed
-    Sean,2027-02-06,St Brigid's Feis,championship,preliminary,1,9
-    Sean,2027-02-06,Brigid's Feis,championship,preliminary,1,9
-    Sean,2027-03-17,Spring Feis,championship,open,4,12
-    Sean,2062-10-10,Harvest Feis,championship,preliminary,1,14
-    """
+  files = Files {
+    rules: json.encode(for_any_age(two_dance_rules())),
+    pupils: """
+      name,born,championship
+      Sean,2011-01-20,preliminary
+      """,
+    results: """
+      pupil,date,feis,dance,level,place,competed
+      Sean,2027-02-06,St Brigid's Feis,championship,preliminary,1,9
+      Sean,2027-02-06,Brigid's Feis,championship,preliminary,1,9
+      Sean,2027-03-17,Spring Feis,championship,open,4,12
+      Sean,2062-10-10,Harvest Feis,championship,preliminary,1,14
+      """,
+  }
+
   printed = """
     Entries for 2027-03-17
 
@@ -358,26 +361,23 @@ test "two wins on one day, and a result from a later year, are flagged in that o
       Check 1 result dated after 2027-03-17: not counted
 
     """
-  expect_run(
-    list_entries,
-    json.encode(for_any_age(two_dance_rules())),
-    pupils,
-    results,
-    CommandResult { stdout: printed },
-  )
+  expect stepdance(list_entries, files) == CommandResult { stdout: printed }
 }
 
 test "a tie that's left out of her own group is refused where it could make a win" with scenarios {
-  rules = rules_file_with("highest_place", "lowest_place")
-  pupils = "name,born,light jig,single jig\nAoife,2016-05-14,novice,\n"
-  results = """
-    pupil,date,feis,dance,level,place,competed,tied,merged,group_place,group_competed,group_tied
-    Aoife,2026-10-10,Harvest Feis,light jig,novice,1,12,2,levels,1,6,
-    """
-  expect_run("placings rules pupils results", rules, pupils, results, CommandResult {
+  files = Files {
+    rules: rules_file_with("highest_place", "lowest_place"),
+    pupils: "name,born,light jig,single jig\nAoife,2016-05-14,novice,\n",
+    results: """
+      pupil,date,feis,dance,level,place,competed,tied,merged,group_place,group_competed,group_tied
+      Aoife,2026-10-10,Harvest Feis,light jig,novice,1,12,2,levels,1,6,
+      """,
+  }
+
+  expect stepdance(list_placings, files) == CommandResult {
     exit_code: 1,
     stderr: "stepdance: results: line 2: group_tied is blank, though she tied: write 1 if the tie was with another group\n",
-  })
+  }
 }
 
 test "a blank group_tied is accepted where the whole field is judged, and a 1 anywhere"
@@ -385,50 +385,31 @@ test "a blank group_tied is accepted where the whole field is judged, and a 1 an
   // Only a 1st is a novice win.
   var rules = rules_with(`, { "places": 2, "competed": 20 }`, "")
   rules.judging.ties = :lowest_place
-  pupils = """
-    name,born,light jig,single jig
-    Aoife,2016-05-14,novice,
-    """
-  results = """
-    pupil,date,feis,dance,level,place,competed,tied,merged,group_place,group_competed,group_tied
-    Aoife,2026-10-10,Harvest Feis,light jig,novice,1,12,2,ages,1,6,
-    Aoife,2026-11-14,Autumn Feis,light jig,novice,1,12,2,levels,1,6,1
-    """
+  files = Files {
+    rules: json.encode(rules),
+    pupils: """
+      name,born,light jig,single jig
+      Aoife,2016-05-14,novice,
+      """,
+    results: """
+      pupil,date,feis,dance,level,place,competed,tied,merged,group_place,group_competed,group_tied
+      Aoife,2026-10-10,Harvest Feis,light jig,novice,1,12,2,ages,1,6,
+      Aoife,2026-11-14,Autumn Feis,light jig,novice,1,12,2,levels,1,6,1
+      """,
+  }
+
   printed = """
     Aoife
       2026-10-10 Harvest Feis, novice light jig  1 of 12 (2 tied), own group 1 of 6  no win, the tie counts as a lower place
       2026-11-14 Autumn Feis, novice light jig   1 of 12 (2 tied), own group 1 of 6  a win
 
     """
-  expect_run("placings rules pupils results", json.encode(rules), pupils, results, CommandResult {
-    stdout: printed,
-  })
-}
-
-const fill_in_form = "form rules pupils results syllabus wishes --on 2027-03-17"
-
-data FormFiles {
-  rules: Text = rules_file.utf8_lossy(),
-  pupils: Text,
-  results: Text = no_results,
-  syllabus: Text,
-  wishes: Text,
-}
-
-fn expect_form(command: Str, files: FormFiles, expected: CommandResult) {
-  scenarios.run(main, autostart: false, () => {
-    write_file("rules", files.rules)
-    write_file("pupils", files.pupils)
-    write_file("results", files.results)
-    write_file("syllabus", files.syllabus)
-    write_file("wishes", files.wishes)
-    expect run_command(command) == expected
-  })
+  expect stepdance(list_placings, files) == CommandResult { stdout: printed }
 }
 
 test "a row that names nothing enters her lowest level in each dance, in the pupils file's order"
     with scenarios {
-  files = FormFiles {
+  files = Files {
     pupils: """
       name,born,reel
       Aoife,2016-05-14,
@@ -483,11 +464,11 @@ test "a row that names nothing enters her lowest level in each dance, in the pup
     9 entered, 0 not entered, 0 to check
 
     """
-  expect_form(fill_in_form, files, CommandResult { stdout: printed })
+  expect stepdance(fill_in_form, files) == CommandResult { stdout: printed }
 }
 
 test "a number and its dance are two rows for one dance" with scenarios {
-  files = FormFiles {
+  files = Files {
     pupils: "name,born\nAoife,2016-05-14\n",
     syllabus: "number,dance,level\n110,reel,beginner\n",
     wishes: """
@@ -497,14 +478,14 @@ test "a number and its dance are two rows for one dance" with scenarios {
       """,
   }
 
-  expect_form(fill_in_form, files, CommandResult {
+  expect stepdance(fill_in_form, files) == CommandResult {
     exit_code: 1,
     stderr: "stepdance: wishes: line 3: Aoife already has a row for reel\n",
-  })
+  }
 }
 
 test "a syllabus can't repeat a number in another case" with scenarios {
-  files = FormFiles {
+  files = Files {
     pupils: "name,born\nAoife,2016-05-14\n",
     syllabus: """
       number,dance,level
@@ -515,14 +496,14 @@ test "a syllabus can't repeat a number in another case" with scenarios {
     wishes: "pupil\nAoife\n",
   }
 
-  expect_form(fill_in_form, files, CommandResult {
+  expect stepdance(fill_in_form, files) == CommandResult {
     exit_code: 1,
     stderr: "stepdance: syllabus: line 4: two competitions are numbered 110a\n",
-  })
+  }
 }
 
 test "a higher level is entered only where it or its number is named" with scenarios {
-  files = FormFiles {
+  files = Files {
     pupils: """
       name,born
       Aoife,2016-05-14
@@ -566,11 +547,11 @@ test "a higher level is entered only where it or its number is named" with scena
     4 entered, 2 not entered, 0 to check
 
     """
-  expect_form(fill_in_form, files, CommandResult { stdout: printed })
+  expect stepdance(fill_in_form, files) == CommandResult { stdout: printed }
 }
 
 test "a championship that would close her grades is entered only where it's named" with scenarios {
-  files = FormFiles {
+  files = Files {
     pupils: """
       name,born,reel,hornpipe,championship
       Niamh,2013-09-02,prizewinner,prizewinner,
@@ -618,11 +599,11 @@ test "a championship that would close her grades is entered only where it's name
     4 entered, 1 not entered, 0 to check
 
     """
-  expect_form(fill_in_form, files, CommandResult { stdout: printed })
+  expect stepdance(fill_in_form, files) == CommandResult { stdout: printed }
 }
 
 test "each wish that isn't met says why, and her Check lines follow" with scenarios {
-  files = FormFiles {
+  files = Files {
     pupils: """
       name,born,light jig,championship
       Aoife,2016-05-14,,
@@ -680,11 +661,11 @@ test "each wish that isn't met says why, and her Check lines follow" with scenar
     0 entered, 9 not entered, 2 to check
 
     """
-  expect_form(fill_in_form, files, CommandResult { stdout: printed })
+  expect stepdance(fill_in_form, files) == CommandResult { stdout: printed }
 }
 
 test "of several competitions that take her, she gets the closest in age" with scenarios {
-  files = FormFiles {
+  files = Files {
     pupils: """
       name,born
       Aoife,2017-02-01
@@ -725,13 +706,13 @@ test "of several competitions that take her, she gets the closest in age" with s
     6 entered, 0 not entered, 0 to check
 
     """
-  expect_form(fill_in_form, files, CommandResult { stdout: printed })
+  expect stepdance(fill_in_form, files) == CommandResult { stdout: printed }
 }
 
 test "a line names every level that it closes, lowest first" with scenarios {
   var rules = rules_with("at_once", "optional")
   rules.links.push(rulebook.Link { from: "reel", to: "single jig" })
-  files = FormFiles {
+  files = Files {
     rules: json.encode(rules),
     pupils: "name,born,reel\nAoife,2016-05-14,novice\n",
     results: """
@@ -752,12 +733,12 @@ test "a line names every level that it closes, lowest first" with scenarios {
     1 entered, 0 not entered, 0 to check
 
     """
-  expect_form(fill_in_form, files, CommandResult { stdout: printed })
+  expect stepdance(fill_in_form, files) == CommandResult { stdout: printed }
 }
 
 test "a form has no Check lines for a pupil in no age group, or for one with no wishes"
     with scenarios {
-  files = FormFiles {
+  files = Files {
     pupils: "name,born\nAoife,2016-05-14\nTara,2023-06-01\n",
     results: """
       pupil,date,feis,dance,level,place,competed
@@ -777,30 +758,26 @@ test "a form has no Check lines for a pupil in no age group, or for one with no 
     0 entered, 1 not entered, 0 to check
 
     """
-  expect_form(fill_in_form, files, CommandResult { stdout: printed })
+  expect stepdance(fill_in_form, files) == CommandResult { stdout: printed }
 }
 
 test "an empty syllabus or no wishes leaves the form empty" with scenarios {
-  files = FormFiles {
+  files = Files {
     pupils: "name,born\nAoife,2016-05-14\n",
     syllabus: "number,dance,level\n",
     wishes: "pupil\nAoife\n",
   }
 
   counts = "0 entered, 0 not entered, 0 to check\n"
-  expect_form(fill_in_form, files, CommandResult {
-    stdout: "Form for 2027-03-17\n\nAoife, age 10\n\n{counts}",
-  })
+  expect stepdance(fill_in_form, files)
+    == CommandResult { stdout: "Form for 2027-03-17\n\nAoife, age 10\n\n{counts}" }
 
-  expect_form(
-    fill_in_form,
-    FormFiles { ..files, wishes: "pupil\n" },
-    CommandResult { stdout: "Form for 2027-03-17\n\n{counts}" },
-  )
+  expect stepdance(fill_in_form, Files { ..files, wishes: "pupil\n" })
+    == CommandResult { stdout: "Form for 2027-03-17\n\n{counts}" }
 }
 
 test "a form's names and numbers can't send commands to the terminal" with scenarios {
-  files = FormFiles {
+  files = Files {
     pupils: "name,born\nA\u{1b}[2J,2016-05-14\n",
     syllabus: "number,dance,level,max_age\n1\u{1b},reel,beginner,\n2\u{1b},hornpipe,beginner,9\n",
     wishes: "pupil,number\nA\u{1b}[2J,1\u{1b}\nA\u{1b}[2J,2\u{1b}\n",
@@ -816,12 +793,12 @@ test "a form's names and numbers can't send commands to the terminal" with scena
     1 entered, 1 not entered, 0 to check
 
     """
-  expect_form(fill_in_form, files, CommandResult { stdout: printed })
+  expect stepdance(fill_in_form, files) == CommandResult { stdout: printed }
 }
 
 test "with --csv only the entries are printed, spelled as their own files spell them"
     with scenarios {
-  files = FormFiles {
+  files = Files {
     pupils: """
       name,born,reel
       "Byrne, Aoife",2016-05-14,novice
@@ -847,10 +824,8 @@ test "with --csv only the entries are printed, spelled as their own files spell 
     Maeve Walsh,2014-06-30,212A,reel,novice
 
     """
-  expect_form("{fill_in_form} --csv", files, CommandResult {
-    stdout: printed,
-    stderr: "3 entered, 1 not entered, 0 to check\n",
-  })
+  expect stepdance("{fill_in_form} --csv", files)
+    == CommandResult { stdout: printed, stderr: "3 entered, 1 not entered, 0 to check\n" }
 }
 
 test "with --csv a cell is quoted only where it has to be, and Check lines are only counted"
@@ -862,24 +837,21 @@ test "with --csv a cell is quoted only where it has to be, and Check lines are o
     ("\"two\nlines\"", "\"two\nlines\""),
   )
 
-  files = FormFiles {
+  files = Files {
     pupils: "name,born\n{cell},2016-05-14\n",
     results: "{no_results}{cell},2062-02-06,Spring Feis,reel,beginner,1,8\n",
     syllabus: "number,dance,level\r\n{cell},reel,novice;beginner\r\n",
     wishes: "pupil\n{cell}\n",
   }
 
-  expect_form("{fill_in_form} --csv", files, CommandResult {
+  expect stepdance("{fill_in_form} --csv", files) == CommandResult {
     stdout: "pupil,born,number,dance,level\n{written},2016-05-14,{written},reel,beginner\n",
     stderr: "1 entered, 0 not entered, 1 to check\n",
-  })
+  }
 }
 
-const weekend_form = "form rules pupils results syllabus wishes --on 2027-03-13"
-const new_year_form = "form rules pupils results syllabus wishes --on 2026-12-31"
-
-fn weekend_files() -> FormFiles {
-  FormFiles {
+fn weekend_files() -> Files {
+  Files {
     pupils: "name,born\nAoife,2016-05-14\nCiara,2018-02-01\n",
     results: """
       pupil,date,feis,dance,level,place,competed
@@ -921,11 +893,11 @@ test "an entry after the first day has its date after the level" with scenarios 
     6 entered, 0 not entered, 0 to check
 
     """
-  expect_form(weekend_form, files, CommandResult { stdout: printed })
+  expect stepdance(weekend_form, files) == CommandResult { stdout: printed }
 }
 
 test "neither day is preferred, and the Check lines go by the last" with scenarios {
-  files = FormFiles {
+  files = Files {
     ..weekend_files(),
     results: """
       pupil,date,feis,dance,level,place,competed
@@ -959,11 +931,11 @@ test "neither day is preferred, and the Check lines go by the last" with scenari
     3 entered, 1 not entered, 1 to check
 
     """
-  expect_form(weekend_form, files, CommandResult { stdout: printed })
+  expect stepdance(weekend_form, files) == CommandResult { stdout: printed }
 }
 
 test "a grade stands on the day before the championship that closes it" with scenarios {
-  files = FormFiles {
+  files = Files {
     pupils: """
       name,born,reel,hornpipe
       Niamh,2013-09-02,prizewinner,prizewinner
@@ -991,11 +963,11 @@ test "a grade stands on the day before the championship that closes it" with sce
     2 entered, 0 not entered, 0 to check
 
     """
-  expect_form(weekend_form, files, CommandResult { stdout: printed })
+  expect stepdance(weekend_form, files) == CommandResult { stdout: printed }
 }
 
 test "a date before the first day is refused, though nobody wishes for it" with scenarios {
-  files = FormFiles {
+  files = Files {
     ..weekend_files(),
     syllabus: """
       number,dance,level,min_age,max_age,date
@@ -1005,14 +977,14 @@ test "a date before the first day is refused, though nobody wishes for it" with 
     wishes: "pupil,number\nAoife,212\n",
   }
 
-  expect_form(weekend_form, files, CommandResult {
+  expect stepdance(weekend_form, files) == CommandResult {
     exit_code: 1,
     stderr: "stepdance: syllabus: line 3: date is before the feis's first day, 2027-03-13\n",
-  })
+  }
 }
 
 test "a date that isn't real is refused" with scenarios {
-  files = FormFiles {
+  files = Files {
     ..weekend_files(),
     syllabus: """
       number,dance,level,min_age,max_age,date
@@ -1021,14 +993,14 @@ test "a date that isn't real is refused" with scenarios {
     wishes: "pupil\nAoife\n",
   }
 
-  expect_form(weekend_form, files, CommandResult {
+  expect stepdance(weekend_form, files) == CommandResult {
     exit_code: 1,
     stderr: "stepdance: syllabus: line 2: date has to be a date such as 2027-03-17\n",
-  })
+  }
 }
 
 test "over New Year her heading goes by the first day, and each line by its own" with scenarios {
-  files = FormFiles {
+  files = Files {
     pupils: "name,born\nAoife,2016-05-14\n",
     results: "{no_results}Aoife,2026-10-10,Harvest Feis,reel,beginner,2,11\n",
     syllabus: """
@@ -1052,7 +1024,7 @@ test "over New Year her heading goes by the first day, and each line by its own"
     2 entered, 1 not entered, 0 to check
 
     """
-  expect_form(new_year_form, files, CommandResult { stdout: printed })
+  expect stepdance(new_year_form, files) == CommandResult { stdout: printed }
 }
 
 test "with --csv every entry has its date, also on the first day" with scenarios {
@@ -1067,14 +1039,12 @@ test "with --csv every entry has its date, also on the first day" with scenarios
     Ciara,2018-02-01,240,hornpipe,beginner,2027-03-14
 
     """
-  expect_form("{weekend_form} --csv", files, CommandResult {
-    stdout: printed,
-    stderr: "6 entered, 0 not entered, 0 to check\n",
-  })
+  expect stepdance("{weekend_form} --csv", files)
+    == CommandResult { stdout: printed, stderr: "6 entered, 0 not entered, 0 to check\n" }
 }
 
 test "with --csv a date column that's all blank adds none" with scenarios {
-  files = FormFiles {
+  files = Files {
     ..weekend_files(),
     syllabus: """
       number,dance,level,min_age,max_age,date
@@ -1089,15 +1059,13 @@ test "with --csv a date column that's all blank adds none" with scenarios {
     Aoife,2016-05-14,212,reel,novice
 
     """
-  expect_form("{weekend_form} --csv", files, CommandResult {
-    stdout: printed,
-    stderr: "1 entered, 0 not entered, 0 to check\n",
-  })
+  expect stepdance("{weekend_form} --csv", files)
+    == CommandResult { stdout: printed, stderr: "1 entered, 0 not entered, 0 to check\n" }
 }
 
 test "with --csv any date adds the column, even the first day in a row that nobody enters"
     with scenarios {
-  files = FormFiles {
+  files = Files {
     ..weekend_files(),
     syllabus: """
       number,dance,level,min_age,max_age,date
@@ -1112,14 +1080,12 @@ test "with --csv any date adds the column, even the first day in a row that nobo
     Aoife,2016-05-14,212,reel,novice,2027-03-13
 
     """
-  expect_form("{weekend_form} --csv", files, CommandResult {
-    stdout: printed,
-    stderr: "1 entered, 0 not entered, 0 to check\n",
-  })
+  expect stepdance("{weekend_form} --csv", files)
+    == CommandResult { stdout: printed, stderr: "1 entered, 0 not entered, 0 to check\n" }
 }
 
 test "a Saturday win that counts twice for Sunday is flagged" with scenarios {
-  files = FormFiles {
+  files = Files {
     pupils: "name,born,championship\nSean,2011-01-20,preliminary\n",
     results: """
       pupil,date,feis,dance,level,place,competed
@@ -1145,11 +1111,11 @@ test "a Saturday win that counts twice for Sunday is flagged" with scenarios {
     1 entered, 0 not entered, 1 to check
 
     """
-  expect_form(weekend_form, files, CommandResult { stdout: printed })
+  expect stepdance(weekend_form, files) == CommandResult { stdout: printed }
 }
 
 test "a form checks the results before its last day, and counts those after it" with scenarios {
-  files = FormFiles {
+  files = Files {
     pupils: "name,born,reel\nAoife,2016-05-14,novice\n",
     results: """
       pupil,date,feis,dance,level,place,competed
@@ -1178,7 +1144,7 @@ test "a form checks the results before its last day, and counts those after it" 
     1 entered, 0 not entered, 2 to check
 
     """
-  expect_form(weekend_form, files, CommandResult { stdout: printed })
+  expect stepdance(weekend_form, files) == CommandResult { stdout: printed }
 }
 
 test "a pupil who fits an age group on just one of the days has Check lines, which go by the last"
@@ -1186,7 +1152,7 @@ test "a pupil who fits an age group on just one of the days has Check lines, whi
   // She's too old after the first day, or too young until the last.
   (born, age) = each(("2008-03-14", 18), ("2023-03-15", 3))
   rules = rules_with(`"min_age": 15`, `"min_age": 15, "max_age": 18`)
-  files = FormFiles {
+  files = Files {
     rules: json.encode(Rulebook { ..rules, age_on: :competition_day }),
     pupils: "name,born\nTara,{born}\n",
     results: "{no_results}Tara,2062-10-10,Harvest Feis,reel,beginner,,7\n",
@@ -1204,12 +1170,12 @@ test "a pupil who fits an age group on just one of the days has Check lines, whi
     0 entered, 1 not entered, 1 to check
 
     """
-  expect_form(weekend_form, files, CommandResult { stdout: printed })
+  expect stepdance(weekend_form, files) == CommandResult { stdout: printed }
 }
 
 test "a result below her starting level is flagged after an earlier day's has counted"
     with scenarios {
-  files = FormFiles {
+  files = Files {
     pupils: """
       name,born,reel,hornpipe
       Aoife,2016-05-14,novice,novice
@@ -1245,11 +1211,11 @@ test "a result below her starting level is flagged after an earlier day's has co
     2 entered, 0 not entered, 3 to check
 
     """
-  expect_form(weekend_form, files, CommandResult { stdout: printed })
+  expect stepdance(weekend_form, files) == CommandResult { stdout: printed }
 }
 
 test "a win is flagged if she won at a feis of that name up to 14 days earlier" with scenarios {
-  files = FormFiles {
+  files = Files {
     pupils: """
       name,born,championship
       Sean,2011-01-20,preliminary
@@ -1294,22 +1260,25 @@ test "a win is flagged if she won at a feis of that name up to 14 days earlier" 
     2 entered, 0 not entered, 5 to check
 
     """
-  expect_form(weekend_form, files, CommandResult { stdout: printed })
+  expect stepdance(weekend_form, files) == CommandResult { stdout: printed }
 }
 
 test "repeated wins and results that don't count are flagged in one order, up to the date"
     with scenarios {
-  pupils = "name,born,light jig,single jig\nMaeve,2014-06-30,prizewinner,novice\n"
-  results = """
-    pupil,date,feis,dance,level,place,competed
-    Maeve,2018-10-13,Harvest Feis,light jig,beginner,,8
-    Maeve,2026-10-10,Harvest Feis,light jig,prizewinner,1,8
-    Maeve,2026-10-11,Harvest Feis,light jig,prizewinner,1,8
-    Maeve,2026-11-14,Autumn Feis,light jig,novice,,8
-    Maeve,2027-02-06,Spring Feis,light jig,novice,1,8
-    Maeve,2027-03-12,March Feis,light jig,prizewinner,1,8
-    Maeve,2027-03-13,March Feis,light jig,prizewinner,1,8
-    """
+  files = Files {
+    rules: json.encode(jig_rules()),
+    pupils: "name,born,light jig,single jig\nMaeve,2014-06-30,prizewinner,novice\n",
+    results: """
+      pupil,date,feis,dance,level,place,competed
+      Maeve,2018-10-13,Harvest Feis,light jig,beginner,,8
+      Maeve,2026-10-10,Harvest Feis,light jig,prizewinner,1,8
+      Maeve,2026-10-11,Harvest Feis,light jig,prizewinner,1,8
+      Maeve,2026-11-14,Autumn Feis,light jig,novice,,8
+      Maeve,2027-02-06,Spring Feis,light jig,novice,1,8
+      Maeve,2027-03-12,March Feis,light jig,prizewinner,1,8
+      Maeve,2027-03-13,March Feis,light jig,prizewinner,1,8
+      """,
+  }
 
   printed = """
     Entries for 2027-03-13
@@ -1324,12 +1293,12 @@ test "repeated wins and results that don't count are flagged in one order, up to
 
     """
   command = "entries rules pupils results --on 2027-03-13"
-  expect_run(command, json.encode(jig_rules()), pupils, results, CommandResult { stdout: printed })
+  expect stepdance(command, files) == CommandResult { stdout: printed }
 }
 
 test "a date more than 14 days after the first is refused, though nobody wishes for it"
     with scenarios {
-  files = FormFiles {
+  files = Files {
     pupils: "name,born\nAoife,2016-05-14\n",
     results: """
       pupil,date,feis,dance,level,place,competed
@@ -1343,15 +1312,15 @@ test "a date more than 14 days after the first is refused, though nobody wishes 
     wishes: "pupil,dance\nAoife,reel\n",
   }
 
-  expect_form(weekend_form, files, CommandResult {
+  expect stepdance(weekend_form, files) == CommandResult {
     exit_code: 1,
     stderr: "stepdance: syllabus: line 3: date is more than 14 days after the feis's first day, 2027-03-13\n",
-  })
+  }
 }
 
 test "a date 14 days after the first is accepted, and with --csv the counts go by it"
     with scenarios {
-  files = FormFiles {
+  files = Files {
     pupils: "name,born\nAoife,2016-05-14\n",
     results: """
       pupil,date,feis,dance,level,place,competed
@@ -1372,15 +1341,13 @@ test "a date 14 days after the first is accepted, and with --csv the counts go b
     Aoife,2016-05-14,112,reel,beginner,2027-03-13
 
     """
-  expect_form("{weekend_form} --csv", files, CommandResult {
-    stdout: printed,
-    stderr: "1 entered, 0 not entered, 2 to check\n",
-  })
+  expect stepdance("{weekend_form} --csv", files)
+    == CommandResult { stdout: printed, stderr: "1 entered, 0 not entered, 2 to check\n" }
 }
 
 test "over New Year a grade that's lost to the championship says so, and no other does"
     with scenarios {
-  files = FormFiles {
+  files = Files {
     pupils: """
       name,born,reel,hornpipe
       Niamh,2013-09-02,prizewinner,prizewinner
@@ -1425,26 +1392,29 @@ test "over New Year a grade that's lost to the championship says so, and no othe
     2 entered, 2 not entered, 1 to check
 
     """
-  expect_form(new_year_form, files, CommandResult { stdout: printed })
+  expect stepdance(new_year_form, files) == CommandResult { stdout: printed }
 }
 
 test "each placing is judged by its place and by how many competed in the field that counts"
     with scenarios {
-  pupils = """
-    name,born,reel,hornpipe
-    Aoife,2016-05-14,novice,novice
-    Orla,2017-01-01,,
-    """
-  results = """
-    pupil,date,feis,dance,level,place,competed,tied,merged,group_place,group_competed
-    Aoife,2027-02-06,Tuam,reel,novice,2,20,2,,,
-    Aoife,2027-02-06,Tuam,hornpipe,novice,1,5,,ages,1,2
-    Aoife,2026-09-05,Cobh,reel,novice,1,4,,,,
-    Aoife,2026-10-10,Cork,reel,novice,2,19,,,,
-    Aoife,2026-11-14,Bray,reel,novice,3,30,,,,
-    Aoife,2026-12-05,Naas,reel,novice,,8,,,,
-    Aoife,2027-01-16,Trim,reel,novice,1,9,,levels,1,4
-    """
+  files = Files {
+    pupils: """
+      name,born,reel,hornpipe
+      Aoife,2016-05-14,novice,novice
+      Orla,2017-01-01,,
+      """,
+    results: """
+      pupil,date,feis,dance,level,place,competed,tied,merged,group_place,group_competed
+      Aoife,2027-02-06,Tuam,reel,novice,2,20,2,,,
+      Aoife,2027-02-06,Tuam,hornpipe,novice,1,5,,ages,1,2
+      Aoife,2026-09-05,Cobh,reel,novice,1,4,,,,
+      Aoife,2026-10-10,Cork,reel,novice,2,19,,,,
+      Aoife,2026-11-14,Bray,reel,novice,3,30,,,,
+      Aoife,2026-12-05,Naas,reel,novice,,8,,,,
+      Aoife,2027-01-16,Trim,reel,novice,1,9,,levels,1,4
+      """,
+  }
+
   printed = """
     Aoife
       2026-09-05 Cobh, novice reel      1 of 4                    no win, 5 had to compete
@@ -1458,13 +1428,7 @@ test "each placing is judged by its place and by how many competed in the field 
     Orla: no results
 
     """
-  expect_run(
-    "placings rules pupils results",
-    rules_file.utf8_lossy(),
-    pupils,
-    results,
-    CommandResult { stdout: printed },
-  )
+  expect stepdance(list_placings, files) == CommandResult { stdout: printed }
 }
 
 test "on February 28, a pupil who was born on the 29th has yet to turn a year older"
@@ -1473,16 +1437,20 @@ test "on February 28, a pupil who was born on the 29th has yet to turn a year ol
   rules.age_groups[3].min_age = 11  // U15 overlaps U12.
   rules.grades[0].max_age = 10
 
-  pupils = """
-    name,born,hornpipe
-    Orla,2016-02-29,novice
-    Maeve,2016-02-28,prizewinner
-    Tara,2023-03-01,
-    """
-  results = """
-    pupil,date,feis,dance,level,place,competed
-    Tara,2026-10-10,Harvest Feis,reel,beginner,1,8
-    """
+  files = Files {
+    rules: json.encode(rules),
+    pupils: """
+      name,born,hornpipe
+      Orla,2016-02-29,novice
+      Maeve,2016-02-28,prizewinner
+      Tara,2023-03-01,
+      """,
+    results: """
+      pupil,date,feis,dance,level,place,competed
+      Tara,2026-10-10,Harvest Feis,reel,beginner,1,8
+      """,
+  }
+
   printed = """
     Entries for 2027-02-28
 
@@ -1499,13 +1467,8 @@ test "on February 28, a pupil who was born on the 29th has yet to turn a year ol
     Tara: fits no age group on this date
 
     """
-  expect_run(
-    "entries rules pupils results --on 2027-02-28",
-    json.encode(rules),
-    pupils,
-    results,
-    CommandResult { stdout: printed },
-  )
+  expect stepdance("entries rules pupils results --on 2027-02-28", files)
+    == CommandResult { stdout: printed }
 }
 
 test "a win limit moves her at once, and an optional move only when she dances the level"
@@ -1515,20 +1478,24 @@ test "a win limit moves her at once, and an optional move only when she dances t
   edit championship = rules.championship else panic("the example has one")
   championship.closes_grades = false
 
-  pupils = """
-    name,born,reel,hornpipe,championship
-    Sean,2012-01-01,prizewinner,prizewinner,preliminary
-    Niamh,2013-09-02,novice,novice,
-    """
-  results = """
-    pupil,date,feis,dance,level,place,competed
-    Sean,2027-01-16,Winter Feis,championship,preliminary,1,14
-    Sean,2027-02-06,Spring Feis,championship,preliminary,1,9
-    Sean,2027-03-16,Eve Feis,championship,preliminary,1,5
-    Niamh,2025-10-11,Harvest Feis,reel,novice,1,8
-    Niamh,2025-10-11,Harvest Feis,hornpipe,novice,1,8
-    Niamh,2026-10-10,Harvest Feis,reel,prizewinner,1,7
-    """
+  files = Files {
+    rules: json.encode(rules),
+    pupils: """
+      name,born,reel,hornpipe,championship
+      Sean,2012-01-01,prizewinner,prizewinner,preliminary
+      Niamh,2013-09-02,novice,novice,
+      """,
+    results: """
+      pupil,date,feis,dance,level,place,competed
+      Sean,2027-01-16,Winter Feis,championship,preliminary,1,14
+      Sean,2027-02-06,Spring Feis,championship,preliminary,1,9
+      Sean,2027-03-16,Eve Feis,championship,preliminary,1,5
+      Niamh,2025-10-11,Harvest Feis,reel,novice,1,8
+      Niamh,2025-10-11,Harvest Feis,hornpipe,novice,1,8
+      Niamh,2026-10-10,Harvest Feis,reel,prizewinner,1,7
+      """,
+  }
+
   printed = """
     Entries for 2027-03-17
 
@@ -1543,11 +1510,11 @@ test "a win limit moves her at once, and an optional move only when she dances t
       championship  -                      needs to win prizewinner in 1 hard shoe dance (hornpipe)
 
     """
-  expect_run(list_entries, json.encode(rules), pupils, results, CommandResult { stdout: printed })
+  expect stepdance(list_entries, files) == CommandResult { stdout: printed }
 }
 
 test "a form has every kind of Check line in order, and counts them all" with scenarios {
-  files = FormFiles {
+  files = Files {
     pupils: """
       name,born,championship
       Aoife,2016-05-14,
@@ -1593,11 +1560,11 @@ test "a form has every kind of Check line in order, and counts them all" with sc
     2 entered, 0 not entered, 5 to check
 
     """
-  expect_form(weekend_form, files, CommandResult { stdout: printed })
+  expect stepdance(weekend_form, files) == CommandResult { stdout: printed }
 }
 
 test "a championship on both days costs her a grade, unless the later one is named" with scenarios {
-  files = FormFiles {
+  files = Files {
     pupils: """
       name,born,reel,hornpipe
       Niamh,2013-09-02,prizewinner,prizewinner
@@ -1643,11 +1610,11 @@ test "a championship on both days costs her a grade, unless the later one is nam
     5 entered, 1 not entered, 0 to check
 
     """
-  expect_form(weekend_form, files, CommandResult { stdout: printed })
+  expect stepdance(weekend_form, files) == CommandResult { stdout: printed }
 }
 
 test "a birthday and a dated move on the second day are behind each line's reason" with scenarios {
-  files = FormFiles {
+  files = Files {
     rules: rules_file_with("january_1", "competition_day"),
     pupils: """
       name,born,hornpipe
@@ -1678,28 +1645,34 @@ test "a birthday and a dated move on the second day are behind each line's reaso
     1 entered, 3 not entered, 0 to check
 
     """
-  expect_form(weekend_form, files, CommandResult { stdout: printed })
+  expect stepdance(weekend_form, files) == CommandResult { stdout: printed }
 }
 
 test "a result that's repeated in another spelling is refused" with scenarios {
-  pupils = "name,born\nAoife,2016-05-14\n"
-  results = """
-    pupil,date,feis,dance,level,place,competed
-    Aoife,2027-02-06,St Brigid's Feis,reel,beginner,1,8
-    Aoife,2027-02-06,St Brigid's Feis,hornpipe,beginner,1,8
-    aoife,2027-02-06,ST. BRIGIDS FÉIS,Reel,Beginner,2,9
-    """
-  expect_run(list_entries, rules_file.utf8_lossy(), pupils, results, CommandResult {
+  files = Files {
+    pupils: "name,born\nAoife,2016-05-14\n",
+    results: """
+      pupil,date,feis,dance,level,place,competed
+      Aoife,2027-02-06,St Brigid's Feis,reel,beginner,1,8
+      Aoife,2027-02-06,St Brigid's Feis,hornpipe,beginner,1,8
+      aoife,2027-02-06,ST. BRIGIDS FÉIS,Reel,Beginner,2,9
+      """,
+  }
+
+  expect stepdance(list_entries, files) == CommandResult {
     exit_code: 1,
     stderr: "stepdance: results: line 4: an earlier line has the same pupil, date, feis, dance and level\n",
-  })
+  }
 }
 
 test "a misspelled rule is refused" with scenarios {
-  rules = rules_file_with("closes_grades", "close_grades")
-  pupils = "name,born\nAoife,2016-05-14\n"
-  expect_run(list_entries, rules, pupils, no_results, CommandResult {
+  files = Files {
+    rules: rules_file_with("closes_grades", "close_grades"),
+    pupils: "name,born\nAoife,2016-05-14\n",
+  }
+
+  expect stepdance(list_entries, files) == CommandResult {
     exit_code: 1,
     stderr: "stepdance: rules: \"championship\": line 37: close_grades isn't allowed here. Did you mean closes_grades?\n",
-  })
+  }
 }
