@@ -1,4 +1,5 @@
-// These tests run the real main on a simulated machine.
+// Runs the real main on a simulated machine. This has the example, the exit codes and what the
+// command's other tests share. Those are in command/, by subject.
 import server/scenarios { CommandResult, run_command, start_command, write_file }
 import ./ages { AgeGroup }
 import ./helpers { example_rules, rules_file_with, rules_with }
@@ -10,16 +11,16 @@ const results_file: [u8] = embed "../example/results.csv"
 const expected_entries: [u8] = embed "../example/entries.txt"
 const expected_placings: [u8] = embed "../example/placings.txt"
 
-const no_results = "pupil,date,feis,dance,level,place,competed\n"
+pub const no_results = "pupil,date,feis,dance,level,place,competed\n"
 
-const list_entries = "entries rules pupils results --on 2027-03-17"
-const list_placings = "placings rules pupils results"
-const fill_in_form = "form rules pupils results syllabus wishes --on 2027-03-17"
-const weekend_form = "form rules pupils results syllabus wishes --on 2027-03-13"
-const new_year_form = "form rules pupils results syllabus wishes --on 2026-12-31"
+pub const list_entries = "entries rules pupils results --on 2027-03-17"
+pub const list_placings = "placings rules pupils results"
+pub const fill_in_form = "form rules pupils results syllabus wishes --on 2027-03-17"
+pub const weekend_form = "form rules pupils results syllabus wishes --on 2027-03-13"
+pub const new_year_form = "form rules pupils results syllabus wishes --on 2026-12-31"
 
 // What's on the machine. Each file has its field's name.
-data Files {
+pub data Files {
   rules: Text = rules_file.utf8_lossy(),
   pupils: Text,
   results: Text = no_results,
@@ -28,7 +29,7 @@ data Files {
 }
 
 // Runs the command to its end, on a new machine.
-fn stepdance(arguments: Str, files: Files) -> CommandResult {
+pub fn stepdance(arguments: Str, files: Files) -> CommandResult {
   var ended: CommandResult? = none
   on_machine(files, () => { ended = run_command(arguments) })
   ended else panic("the scene has run")
@@ -45,26 +46,51 @@ fn on_machine(files: Files, scene: fn()) {
   })
 }
 
-fn example_files() -> Files {
+pub fn example_files() -> Files {
   Files { pupils: pupils_file.utf8_lossy(), results: results_file.utf8_lossy() }
 }
 
+pub fn weekend_files() -> Files {
+  Files {
+    pupils: "name,born\nAoife,2016-05-14\nCiara,2018-02-01\n",
+    results: """
+      pupil,date,feis,dance,level,place,competed
+      Aoife,2026-10-10,Harvest Feis,reel,beginner,2,11
+      Aoife,2027-02-06,Spring Feis,light jig,beginner,3,8
+      """,
+    syllabus: """
+      number,dance,level,min_age,max_age,date
+      111,reel,beginner,,9,2027-03-13
+      212,reel,novice,10,11,
+      120,light jig,beginner,,,
+      220,light jig,novice,,,2027-03-14
+      240,hornpipe,novice; beginner,,,2027-03-14
+      """,
+    wishes: """
+      pupil,number,dance,level
+      Aoife,,,
+      Aoife,,light jig,novice
+      Ciara,,,
+      """,
+  }
+}
+
 // The example's rules, with one dance of each shoe.
-fn two_dance_rules() -> Rulebook {
+pub fn two_dance_rules() -> Rulebook {
   example = example_rules()
   dances = example.dances.filter(dance => dance.name is "reel" | "hornpipe")
   Rulebook { ..example, dances, links: [] }
 }
 
 // The example's rules, with just its two linked dances.
-fn jig_rules() -> Rulebook {
+pub fn jig_rules() -> Rulebook {
   example = example_rules()
   dances = example.dances.filter(dance => dance.name is "light jig" | "single jig")
   Rulebook { ..example, dances, championship: none }
 }
 
 // The same rules with one age group, and no grade that a pupil outgrows.
-fn for_any_age(rules: Rulebook) -> Rulebook {
+pub fn for_any_age(rules: Rulebook) -> Rulebook {
   Rulebook {
     ..rules,
     age_groups: [AgeGroup { name: "any age" }],
@@ -82,27 +108,6 @@ test "the example's placings" with scenarios {
     == CommandResult { stdout: expected_placings.utf8_lossy() }
 }
 
-test "a low place, a lost tie and a pupil with no results are explained" with scenarios {
-  files = Files {
-    rules: rules_file_with("highest_place", "lowest_place"),
-    pupils: "name,born\nAoife,2016-05-01\nOrla,2016-05-01\n",
-    results: """
-      pupil,date,feis,dance,level,place,competed,tied
-      Aoife,2027-02-06,Cork,reel,beginner,3,9,2
-      Aoife,2027-01-09,Cobh,reel,beginner,4,9,
-      """,
-  }
-
-  expect stepdance(list_placings, files).stdout == """
-    Aoife
-      2027-01-09 Cobh, beginner reel  4 of 9           no win, that place doesn't count
-      2027-02-06 Cork, beginner reel  3 of 9 (2 tied)  no win, the tie counts as a lower place
-
-    Orla: no results
-
-    """
-}
-
 test "results from the competition date on are left out, and those after it are flagged"
     with scenarios {
   on_the_day = "entries rules pupils results --on 2026-10-10"
@@ -113,43 +118,6 @@ test "results from the competition date on are left out, and those after it are 
     ..with_later_results,
     stdout: with_later_results.stdout.replace(warning, ""),
   }
-}
-
-test "a pupil who is too young is told why" with scenarios {
-  files = Files { pupils: "name,born,reel\nBaby,2025-01-02,\nOrla,2021-06-01,prizewinner\n" }
-
-  printed = stepdance(list_entries, files).stdout
-  expect printed.contains("\nBaby: fits no age group on this date\n\nOrla, age 5: U8\n")
-  expect printed.contains("\n  reel          -         needs to be age 7 for prizewinner\n")
-}
-
-test "a name can't send commands to the terminal" with scenarios {
-  files = Files {
-    pupils: "name,born\nA\u{1b}[2J,2016-05-01\n",
-    results: "{no_results}A\u{1b}[2J,2027-02-06,F\u{1b}[2J,reel,novice,1,9\n",
-  }
-
-  result = stepdance(list_entries, files)
-  expect result.exit_code == 0 and not result.stdout.contains("\u{1b}")
-}
-
-test "a mistake in a file names the file, and nothing else is printed" with scenarios {
-  var files = example_files()
-  files.results = "{no_results}Zed,2027-02-06,Cork,reel,novice,1,9\n"
-  expect stepdance(list_entries, files) == CommandResult {
-    exit_code: 1,
-    stderr: "stepdance: results: line 2: there is no pupil called Zed\n",
-  }
-
-  files.pupils = "name\n"
-  expect stepdance(list_entries, files) == CommandResult {
-    exit_code: 1,
-    stderr: "stepdance: pupils: line 1: there is no column called born\n",
-  }
-
-  files.rules = "\{}"
-  expect stepdance(list_entries, files)
-    == CommandResult { exit_code: 1, stderr: "stepdance: rules: \"age_on\": is needed\n" }
 }
 
 test "a missing file or a wrong date exits with 2" with scenarios {
@@ -164,173 +132,6 @@ test "a reader that stops early ends it with 141" with scenarios {
     command.close_output()
     expect command.wait_for_exit(5s) == 141
   })
-}
-
-test "each reason for not counting a result is explained" with scenarios {
-  files = Files {
-    pupils: "name,born,reel,hornpipe\nAoife,2016-05-01,prizewinner,\n",
-    results: """
-      pupil,date,feis,dance,level,place,competed
-      Aoife,2019-03-01,A,hornpipe,beginner,1,9
-      Aoife,2022-03-01,B,reel,prizewinner,1,9
-      Aoife,2023-03-01,C,reel,novice,1,9
-      Aoife,2024-03-01,D,hornpipe,beginner,1,9
-      Aoife,2025-03-01,E,hornpipe,beginner,1,9
-      Aoife,2026-03-01,F,championship,preliminary,1,9
-      Aoife,2029-03-01,G,slip jig,beginner,1,9
-      """,
-  }
-
-  printed = stepdance(list_placings, files).stdout
-  expect printed.lines().filter_map(line => line.cut_text("1 of 9  ").1) == [
-    "not counted, in no age group",
-    "not counted, too young for the level",
-    "not counted, below the starting level",
-    "a win",
-    "not counted, already moved up from the level",
-    "not counted, without the championship prerequisites",
-    "not counted, too old for the level",
-  ]
-}
-
-test "a dated move leaves an earlier linked win behind" with scenarios {
-  files = Files {
-    rules: json.encode(for_any_age(jig_rules())),
-    pupils: """
-      name,born,light jig,single jig
-      Aoife,2016-05-14,novice,novice from 2027-01-01
-      """,
-    results: """
-      pupil,date,feis,dance,level,place,competed
-      Aoife,2026-10-10,Harvest Feis,light jig,novice,1,8
-      """,
-  }
-
-  printed = """
-    Entries for 2027-03-17
-
-    Aoife, age 10: any age
-      light jig   prizewinner  must move up to prizewinner now (wins)
-      single jig  novice       must move up to novice now (teacher)
-                               needs 1 win in novice for prizewinner
-
-    """
-  expect stepdance(list_entries, files) == CommandResult { stdout: printed }
-}
-
-test "a dated move is listed from the day that it takes effect" with scenarios {
-  files = Files {
-    rules: json.encode(for_any_age(jig_rules())),
-    pupils: """
-      name,born,light jig,single jig
-      Aoife,2016-05-14,novice from 2026-12-01,
-      Cara,2020-06-01,novice; prizewinner from 2026-11-01,novice from 2026-12-02
-      """,
-    results: """
-      pupil,date,feis,dance,level,place,competed
-      Aoife,2026-10-10,Harvest Feis,light jig,beginner,2,11
-      Aoife,2026-11-14,Autumn Feis,single jig,novice,1,6
-      """,
-  }
-
-  printed = """
-    Entries for 2026-12-01
-
-    Aoife, age 9: any age
-      light jig   novice       must move up to novice now (teacher)
-                               needs 1 win in novice for prizewinner
-      single jig  prizewinner  must move up to prizewinner now (wins)
-
-    Cara, age 5: any age
-      light jig   novice    must move up to prizewinner from 2028-01-01 (teacher)
-                            needs 1 win in novice for prizewinner
-                            needs to be age 7 for prizewinner
-      single jig  beginner  must move up to novice from 2026-12-02 (teacher)
-                            needs 1 win in beginner for novice
-
-    """
-  expect stepdance("entries rules pupils results --on 2026-12-01", files)
-    == CommandResult { stdout: printed }
-}
-
-test "results are judged by her level on their own day" with scenarios {
-  files = Files {
-    rules: json.encode(for_any_age(jig_rules())),
-    pupils: """
-      name,born,light jig,single jig
-      Aoife,2016-05-14,novice from 2027-02-06,
-      Cara,2016-06-01,novice from 2027-02-06,
-      """,
-    results: """
-      pupil,date,feis,dance,level,place,competed
-      Aoife,2027-02-05,Eve Feis,light jig,beginner,2,11
-      Aoife,2027-02-06,Spring Feis,light jig,beginner,1,11
-      Cara,2027-02-05,Eve Feis,light jig,novice,1,7
-      Cara,2027-02-06,Spring Feis,light jig,novice,1,7
-      """,
-  }
-
-  printed = """
-    Aoife
-      2027-02-05 Eve Feis, beginner light jig     2 of 11  a win
-      2027-02-06 Spring Feis, beginner light jig  1 of 11  not counted, already moved up from the level
-
-    Cara
-      2027-02-05 Eve Feis, novice light jig     1 of 7  not counted, not yet qualified for the level
-      2027-02-06 Spring Feis, novice light jig  1 of 7  a win
-
-    """
-  expect stepdance(list_placings, files) == CommandResult { stdout: printed }
-}
-
-test "a dated move into the championship closes the grades from its day" with scenarios {
-  files = Files {
-    rules: json.encode(for_any_age(two_dance_rules())),
-    pupils: """
-      name,born,championship
-      Sean,2011-01-20,preliminary from 2027-01-01
-      Niamh,2013-09-02,preliminary from 2027-06-01
-      """,
-    results: """
-      pupil,date,feis,dance,level,place,competed
-      Sean,2026-10-10,Harvest Feis,reel,beginner,1,9
-      Sean,2027-02-06,Spring Feis,hornpipe,beginner,1,9
-      """,
-  }
-
-  printed = """
-    Entries for 2027-03-17
-
-    Sean, age 15: any age
-      reel          -            closed to a championship dancer
-      hornpipe      -            closed to a championship dancer
-      championship  preliminary  needs 2 wins in preliminary for open
-      Check 2027-02-06 Spring Feis, beginner hornpipe: not counted, closed to a championship dancer
-
-    Niamh, age 13: any age
-      reel          beginner  needs 1 win in beginner for novice
-      hornpipe      beginner  needs 1 win in beginner for novice
-      championship  -         needs to win prizewinner in 1 soft shoe dance (reel)
-                              needs to win prizewinner in 1 hard shoe dance (hornpipe)
-
-    """
-  expect stepdance(list_entries, files) == CommandResult { stdout: printed }
-}
-
-test "two moves on one date are refused" with scenarios {
-  files = Files {
-    rules: json.encode(for_any_age(jig_rules())),
-    pupils: """
-      name,born,light jig,single jig
-      Aoife,2016-05-14,novice,
-      Cara,2016-06-01,novice from 2027-02-06; prizewinner from 2027-02-06,
-      """,
-  }
-
-  expect stepdance(list_entries, files) == CommandResult {
-    exit_code: 1,
-    stderr: "stepdance: pupils: line 3: the levels and the dates in light jig both have to rise\n",
-  }
 }
 
 test "two wins on one day, and a result from a later year, are flagged in that order"
@@ -362,49 +163,6 @@ test "two wins on one day, and a result from a later year, are flagged in that o
 
     """
   expect stepdance(list_entries, files) == CommandResult { stdout: printed }
-}
-
-test "a tie that's left out of her own group is refused where it could make a win" with scenarios {
-  files = Files {
-    rules: rules_file_with("highest_place", "lowest_place"),
-    pupils: "name,born,light jig,single jig\nAoife,2016-05-14,novice,\n",
-    results: """
-      pupil,date,feis,dance,level,place,competed,tied,merged,group_place,group_competed,group_tied
-      Aoife,2026-10-10,Harvest Feis,light jig,novice,1,12,2,levels,1,6,
-      """,
-  }
-
-  expect stepdance(list_placings, files) == CommandResult {
-    exit_code: 1,
-    stderr: "stepdance: results: line 2: group_tied is blank, though she tied: write 1 if the tie was with another group\n",
-  }
-}
-
-test "a blank group_tied is accepted where the whole field is judged, and a 1 anywhere"
-    with scenarios {
-  // Only a 1st is a novice win.
-  var rules = rules_with(`, { "places": 2, "competed": 20 }`, "")
-  rules.judging.ties = :lowest_place
-  files = Files {
-    rules: json.encode(rules),
-    pupils: """
-      name,born,light jig,single jig
-      Aoife,2016-05-14,novice,
-      """,
-    results: """
-      pupil,date,feis,dance,level,place,competed,tied,merged,group_place,group_competed,group_tied
-      Aoife,2026-10-10,Harvest Feis,light jig,novice,1,12,2,ages,1,6,
-      Aoife,2026-11-14,Autumn Feis,light jig,novice,1,12,2,levels,1,6,1
-      """,
-  }
-
-  printed = """
-    Aoife
-      2026-10-10 Harvest Feis, novice light jig  1 of 12 (2 tied), own group 1 of 6  no win, the tie counts as a lower place
-      2026-11-14 Autumn Feis, novice light jig   1 of 12 (2 tied), own group 1 of 6  a win
-
-    """
-  expect stepdance(list_placings, files) == CommandResult { stdout: printed }
 }
 
 test "a row that names nothing enters her lowest level in each dance, in the pupils file's order"
@@ -465,41 +223,6 @@ test "a row that names nothing enters her lowest level in each dance, in the pup
 
     """
   expect stepdance(fill_in_form, files) == CommandResult { stdout: printed }
-}
-
-test "a number and its dance are two rows for one dance" with scenarios {
-  files = Files {
-    pupils: "name,born\nAoife,2016-05-14\n",
-    syllabus: "number,dance,level\n110,reel,beginner\n",
-    wishes: """
-      pupil,number,dance
-      Aoife,110,
-      Aoife,,reel
-      """,
-  }
-
-  expect stepdance(fill_in_form, files) == CommandResult {
-    exit_code: 1,
-    stderr: "stepdance: wishes: line 3: Aoife already has a row for reel\n",
-  }
-}
-
-test "a syllabus can't repeat a number in another case" with scenarios {
-  files = Files {
-    pupils: "name,born\nAoife,2016-05-14\n",
-    syllabus: """
-      number,dance,level
-      110A,reel,beginner
-      120,light jig,beginner
-      110a,hornpipe,beginner
-      """,
-    wishes: "pupil\nAoife\n",
-  }
-
-  expect stepdance(fill_in_form, files) == CommandResult {
-    exit_code: 1,
-    stderr: "stepdance: syllabus: line 4: two competitions are numbered 110a\n",
-  }
 }
 
 test "a higher level is entered only where it or its number is named" with scenarios {
@@ -850,31 +573,6 @@ test "with --csv a cell is quoted only where it has to be, and Check lines are o
   }
 }
 
-fn weekend_files() -> Files {
-  Files {
-    pupils: "name,born\nAoife,2016-05-14\nCiara,2018-02-01\n",
-    results: """
-      pupil,date,feis,dance,level,place,competed
-      Aoife,2026-10-10,Harvest Feis,reel,beginner,2,11
-      Aoife,2027-02-06,Spring Feis,light jig,beginner,3,8
-      """,
-    syllabus: """
-      number,dance,level,min_age,max_age,date
-      111,reel,beginner,,9,2027-03-13
-      212,reel,novice,10,11,
-      120,light jig,beginner,,,
-      220,light jig,novice,,,2027-03-14
-      240,hornpipe,novice; beginner,,,2027-03-14
-      """,
-    wishes: """
-      pupil,number,dance,level
-      Aoife,,,
-      Aoife,,light jig,novice
-      Ciara,,,
-      """,
-  }
-}
-
 test "an entry after the first day has its date after the level" with scenarios {
   files = weekend_files()
   printed = """
@@ -964,39 +662,6 @@ test "a grade stands on the day before the championship that closes it" with sce
 
     """
   expect stepdance(weekend_form, files) == CommandResult { stdout: printed }
-}
-
-test "a date before the first day is refused, though nobody wishes for it" with scenarios {
-  files = Files {
-    ..weekend_files(),
-    syllabus: """
-      number,dance,level,min_age,max_age,date
-      212,reel,novice,10,11,2027-03-13
-      120,light jig,beginner,,,2027-03-12
-      """,
-    wishes: "pupil,number\nAoife,212\n",
-  }
-
-  expect stepdance(weekend_form, files) == CommandResult {
-    exit_code: 1,
-    stderr: "stepdance: syllabus: line 3: date is before the feis's first day, 2027-03-13\n",
-  }
-}
-
-test "a date that isn't real is refused" with scenarios {
-  files = Files {
-    ..weekend_files(),
-    syllabus: """
-      number,dance,level,min_age,max_age,date
-      212,reel,novice,10,11,2027-04-31
-      """,
-    wishes: "pupil\nAoife\n",
-  }
-
-  expect stepdance(weekend_form, files) == CommandResult {
-    exit_code: 1,
-    stderr: "stepdance: syllabus: line 2: date has to be a date such as 2027-03-17\n",
-  }
 }
 
 test "over New Year her heading goes by the first day, and each line by its own" with scenarios {
@@ -1296,28 +961,6 @@ test "repeated wins and results that don't count are flagged in one order, up to
   expect stepdance(command, files) == CommandResult { stdout: printed }
 }
 
-test "a date more than 14 days after the first is refused, though nobody wishes for it"
-    with scenarios {
-  files = Files {
-    pupils: "name,born\nAoife,2016-05-14\n",
-    results: """
-      pupil,date,feis,dance,level,place,competed
-      Aoife,2027-02-06,Spring Feis,reel,beginner,1,8
-      """,
-    syllabus: """
-      number,dance,level,date
-      112,reel,beginner,
-      240,hornpipe,novice,2027-03-28
-      """,
-    wishes: "pupil,dance\nAoife,reel\n",
-  }
-
-  expect stepdance(weekend_form, files) == CommandResult {
-    exit_code: 1,
-    stderr: "stepdance: syllabus: line 3: date is more than 14 days after the feis's first day, 2027-03-13\n",
-  }
-}
-
 test "a date 14 days after the first is accepted, and with --csv the counts go by it"
     with scenarios {
   files = Files {
@@ -1393,124 +1036,6 @@ test "over New Year a grade that's lost to the championship says so, and no othe
 
     """
   expect stepdance(new_year_form, files) == CommandResult { stdout: printed }
-}
-
-test "each placing is judged by its place and by how many competed in the field that counts"
-    with scenarios {
-  files = Files {
-    pupils: """
-      name,born,reel,hornpipe
-      Aoife,2016-05-14,novice,novice
-      Orla,2017-01-01,,
-      """,
-    results: """
-      pupil,date,feis,dance,level,place,competed,tied,merged,group_place,group_competed
-      Aoife,2027-02-06,Tuam,reel,novice,2,20,2,,,
-      Aoife,2027-02-06,Tuam,hornpipe,novice,1,5,,ages,1,2
-      Aoife,2026-09-05,Cobh,reel,novice,1,4,,,,
-      Aoife,2026-10-10,Cork,reel,novice,2,19,,,,
-      Aoife,2026-11-14,Bray,reel,novice,3,30,,,,
-      Aoife,2026-12-05,Naas,reel,novice,,8,,,,
-      Aoife,2027-01-16,Trim,reel,novice,1,9,,levels,1,4
-      """,
-  }
-
-  printed = """
-    Aoife
-      2026-09-05 Cobh, novice reel      1 of 4                    no win, 5 had to compete
-      2026-10-10 Cork, novice reel      2 of 19                   no win, 20 had to compete
-      2026-11-14 Bray, novice reel      3 of 30                   no win, that place doesn't count
-      2026-12-05 Naas, novice reel      unplaced of 8             no win
-      2027-01-16 Trim, novice reel      1 of 9, own group 1 of 4  no win, 5 had to compete
-      2027-02-06 Tuam, novice reel      2 of 20 (2 tied)          a win
-      2027-02-06 Tuam, novice hornpipe  1 of 5, own group 1 of 2  a win
-
-    Orla: no results
-
-    """
-  expect stepdance(list_placings, files) == CommandResult { stdout: printed }
-}
-
-test "on February 28, a pupil who was born on the 29th has yet to turn a year older"
-    with scenarios {
-  var rules = Rulebook { ..two_dance_rules(), age_on: :competition_day, championship: none }
-  rules.age_groups[3].min_age = 11  // U15 overlaps U12.
-  rules.grades[0].max_age = 10
-
-  files = Files {
-    rules: json.encode(rules),
-    pupils: """
-      name,born,hornpipe
-      Orla,2016-02-29,novice
-      Maeve,2016-02-28,prizewinner
-      Tara,2023-03-01,
-      """,
-    results: """
-      pupil,date,feis,dance,level,place,competed
-      Tara,2026-10-10,Harvest Feis,reel,beginner,1,8
-      """,
-  }
-
-  printed = """
-    Entries for 2027-02-28
-
-    Orla, age 10: U12
-      reel      beginner  must move up to novice from 2027-03-01 (age)
-                          needs 1 win in beginner for novice
-      hornpipe  novice    needs 1 win in novice for prizewinner
-
-    Maeve, age 11: U12 or U15
-      reel      novice       must move up to novice now (age)
-                             needs 1 win in novice for prizewinner
-      hornpipe  prizewinner
-
-    Tara: fits no age group on this date
-
-    """
-  expect stepdance("entries rules pupils results --on 2027-02-28", files)
-    == CommandResult { stdout: printed }
-}
-
-test "a win limit moves her at once, and an optional move only when she dances the level"
-    with scenarios {
-  var rules = Rulebook { ..two_dance_rules(), age_on: :last_december_31 }
-  rules.grades[1].move_up = :optional
-  edit championship = rules.championship else panic("the example has one")
-  championship.closes_grades = false
-
-  files = Files {
-    rules: json.encode(rules),
-    pupils: """
-      name,born,reel,hornpipe,championship
-      Sean,2012-01-01,prizewinner,prizewinner,preliminary
-      Niamh,2013-09-02,novice,novice,
-      """,
-    results: """
-      pupil,date,feis,dance,level,place,competed
-      Sean,2027-01-16,Winter Feis,championship,preliminary,1,14
-      Sean,2027-02-06,Spring Feis,championship,preliminary,1,9
-      Sean,2027-03-16,Eve Feis,championship,preliminary,1,5
-      Niamh,2025-10-11,Harvest Feis,reel,novice,1,8
-      Niamh,2025-10-11,Harvest Feis,hornpipe,novice,1,8
-      Niamh,2026-10-10,Harvest Feis,reel,prizewinner,1,7
-      """,
-  }
-
-  printed = """
-    Entries for 2027-03-17
-
-    Sean, age 14: U15
-      reel          prizewinner
-      hornpipe      prizewinner
-      championship  open         must move up to open now (wins)
-
-    Niamh, age 13: U15
-      reel          prizewinner
-      hornpipe      novice or prizewinner  needs 1 win in prizewinner to count for the championship
-      championship  -                      needs to win prizewinner in 1 hard shoe dance (hornpipe)
-
-    """
-  expect stepdance(list_entries, files) == CommandResult { stdout: printed }
 }
 
 test "a form has every kind of Check line in order, and counts them all" with scenarios {
@@ -1646,33 +1171,4 @@ test "a birthday and a dated move on the second day are behind each line's reaso
 
     """
   expect stepdance(weekend_form, files) == CommandResult { stdout: printed }
-}
-
-test "a result that's repeated in another spelling is refused" with scenarios {
-  files = Files {
-    pupils: "name,born\nAoife,2016-05-14\n",
-    results: """
-      pupil,date,feis,dance,level,place,competed
-      Aoife,2027-02-06,St Brigid's Feis,reel,beginner,1,8
-      Aoife,2027-02-06,St Brigid's Feis,hornpipe,beginner,1,8
-      aoife,2027-02-06,ST. BRIGIDS FÉIS,Reel,Beginner,2,9
-      """,
-  }
-
-  expect stepdance(list_entries, files) == CommandResult {
-    exit_code: 1,
-    stderr: "stepdance: results: line 4: an earlier line has the same pupil, date, feis, dance and level\n",
-  }
-}
-
-test "a misspelled rule is refused" with scenarios {
-  files = Files {
-    rules: rules_file_with("closes_grades", "close_grades"),
-    pupils: "name,born\nAoife,2016-05-14\n",
-  }
-
-  expect stepdance(list_entries, files) == CommandResult {
-    exit_code: 1,
-    stderr: "stepdance: rules: \"championship\": line 37: close_grades isn't allowed here. Did you mean closes_grades?\n",
-  }
 }
