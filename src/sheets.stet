@@ -5,10 +5,9 @@ part sheets/pupils, sheets/results, sheets/syllabus, sheets/wishes
 import csv
 import time { Date }
 import unicode
-import ./ages { Age }
 import ./career { BadPerformance, Career, DatedMove, Performance, Pupil }
 import ./form { Wish, Wishes }
-import ./placing { Count, Judging, Merge, MergeKind, Outcome, Standing }
+import ./placing { Judging, Merge, MergeKind, Outcome, Standing }
 import ./rulebook { Competition, Rulebook }
 import ./syllabus { Listing }
 
@@ -70,16 +69,11 @@ fn Row.date(self, column: Str) -> Date {
   Date.parse(@required(column)) else fail @error("{column} has to be a date such as 2027-03-17")
 }
 
-fn Row.count(self, column: Str) -> Count? {
+// Returns none if the cell is blank.
+fn Row.whole_number(self, column: Str, at_least: Int) -> Int? {
   text = try @cell(column)
-  if text.to_int() is some(number) and Count.of(number) is some(count) { return count }
-  fail @error("{column} has to be a whole number, at least 1")
-}
-
-fn Row.age(self, column: Str) -> Age? {
-  text = try @cell(column)
-  if text.to_int() is some(number) and Age.of(number) is some(age) { return age }
-  fail @error("{column} has to be a whole number, at least 0")
+  if text.to_int() is some(number) and number >= at_least { return number }
+  fail @error("{column} has to be a whole number, at least {at_least}")
 }
 
 fn positions_by_name(pupils: [Pupil]) -> Map<Text, Size> {

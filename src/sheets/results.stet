@@ -72,9 +72,10 @@ fn Row.outcome(self, judging: Judging) -> Outcome {
 
 // Reads the columns place, tied and competed, with a prefix before each name.
 fn Row.standing(self, prefix: Str) -> Standing {
-  competed = @count("{prefix}competed") else fail @error("{prefix}competed is blank")
-  tied = @count("{prefix}tied") else 1
-  place = @count("{prefix}place") else {
+  competed =
+    @whole_number("{prefix}competed", at_least: 1) else fail @error("{prefix}competed is blank")
+  tied = @whole_number("{prefix}tied", at_least: 1) else 1
+  place = @whole_number("{prefix}place", at_least: 1) else {
     if tied > 1 {
       fail @error("{prefix}tied is filled in, but {prefix}place is blank")
     }

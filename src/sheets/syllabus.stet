@@ -13,28 +13,40 @@ pub fn read_syllabus(rules: Rulebook, first_day: Date, sheet: Str) -> List<Listi
       fail row.error("two competitions are numbered {number}")
     }
 
-    dance = row.required("dance")
-    event = row.event(rules, dance)
-    levels = row.levels(rules, dance)
-    min_age = row.age("min_age") else 0
-    max_age = row.age("max_age")
-    if min_age > (max_age else min_age) { fail row.error("min_age is above max_age") }
-
-    date: Date? = if row.cell("date") is none { none } else { row.date("date") }
-    if date is some(day) and day < first_day {
-      fail row.error("date is before the feis's first day, {first_day}")
-    }
-
-    if date is some(day) and day.day_number() - first_day.day_number() > max_days_after_first {
-      fail row.error(
-        "date is more than {max_days_after_first} days after the feis's first day, {first_day}"
-      )
-    }
-
-    listings.push(Listing { number, event, levels, min_age, max_age, date })
+    listings.push(row.listing(rules, first_day))
   }
 
   listings
+}
+
+fn Row.listing(self, rules: Rulebook, first_day: Date) -> Listing {
+  dance = @required("dance")
+  event = @event(rules, dance)
+  levels = @levels(rules, dance)
+  min_age = @whole_number("min_age", at_least: 0) else 0
+  max_age = @whole_number("max_age", at_least: 0)
+  if max_age is some(oldest) and min_age > oldest { fail @error("min_age is above max_age") }
+
+  date = @feis_day(first_day)
+  Listing { number: @required("number"), event, levels, min_age, max_age, date }
+}
+
+// Returns none if the date is blank.
+fn Row.feis_day(self, first_day: Date) -> Date? {
+  if @cell("date") is none { return none }
+
+  day = @date("date")
+  if day < first_day {
+    fail @error("date is before the feis's first day, {first_day}")
+  }
+
+  if day.day_number() - first_day.day_number() > max_days_after_first {
+    fail @error(
+      "date is more than {max_days_after_first} days after the feis's first day, {first_day}"
+    )
+  }
+
+  day
 }
 
 // Reads a level cell such as "novice; beginner".
