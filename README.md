@@ -1,121 +1,130 @@
 # Step Dance Entry Levels
 
-Works out which level an Irish dancer may enter in each dance. Give it birth dates, results and your
-organization's rules, and it lists allowed entries, compulsory moves and the wins still needed. It
-also fills in an entry form from a feis's syllabus. It's a library in src/, with a small command.
+This program tells an Irish dance teacher which level each pupil may enter at a *feis*, which is a
+dance festival with many competitions. You give it birth dates, results and your organization's rules.
+It lists what each pupil may enter, when she has to move up and which wins she still needs, and it can
+fill in your entry form. It's a library with a small command.
+
+A *grade* is a level in one dance, such as beginner or novice. A pupil moves through the grades of each
+dance separately, and wins in the top grade qualify her for the championship, which has levels of its
+own. An *event* is anything that she has a level in, so it's a dance or the championship.
+
+## Finding what each pupil may enter
+You keep two spreadsheets, saved as CSV. [example/pupils.csv](example/pupils.csv) has each pupil's birth
+date and the levels that she starts at. A blank dance means the lowest grade.
+
+    name,born,reel,light jig,single jig,slip jig,treble jig,hornpipe,championship
+    Aoife Byrne,2016-05-14,,,,,,,
+    Niamh Kelly,2013-09-02,prizewinner,prizewinner,prizewinner,novice,novice,prizewinner,
+    Seán O'Neill,2011-01-20,,,,,,,preliminary
+
+[example/results.csv](example/results.csv) has a row for each result, and begins like this:
+
+    pupil,date,feis,dance,level,place,competed,tied,merged,group_place,group_competed
+    Aoife Byrne,2026-10-10,Harvest Feis,reel,beginner,2,11,,,,
+    Aoife Byrne,2026-10-10,Harvest Feis,hornpipe,beginner,1,4,,,,
+    Aoife Byrne,2027-02-06,St Brigid's Feis,light jig,beginner,3,8,2,,,
+    Aoife Byrne,2027-02-06,St Brigid's Feis,slip jig,novice,1,6,,,,
+
+From the top of this project, build the command and ask about the day of a feis:
 
     stet build -o tmp/stepdance
     tmp/stepdance entries example/rules.json example/pupils.csv example/results.csv --on 2027-03-17
+
+[The answer](example/entries.txt) begins with Aoife:
+
+    Entries for 2027-03-17
+
+    Aoife Byrne, age 10: U12
+      reel          novice              must move up to novice now (wins)
+                                        needs 1 win in novice for prizewinner
+      light jig     beginner or novice  must move up to novice from 2028-01-01 (wins)
+                                        needs 1 win in novice for prizewinner
+      single jig    beginner or novice  must move up to novice from 2028-01-01 (wins)
+                                        needs 1 win in novice for prizewinner
+      slip jig      beginner            must move up to novice from 2029-01-01 (age)
+                                        needs 1 win in beginner for novice
+      treble jig    beginner            must move up to novice from 2029-01-01 (age)
+                                        needs 1 win in beginner for novice
+      hornpipe      beginner            must move up to novice from 2029-01-01 (age)
+                                        needs 1 win in beginner for novice
+      championship  -                   needs to win prizewinner in 1 soft shoe dance (reel, slip jig)
+                                        needs to win prizewinner in 1 hard shoe dance (treble jig, hornpipe)
+      Check 2027-02-06 St Brigid's Feis, novice slip jig: not counted, not yet qualified for the level
+
+A line that begins with "Check" points to [a likely slip](#check-lines) in your results. Here a novice
+slip jig is listed for a beginner. To see [why each result did or didn't count](example/placings.txt), run:
+
     tmp/stepdance placings example/rules.json example/pupils.csv example/results.csv
+
+## Filling in an entry form
+A form needs two more spreadsheets. [The syllabus](example/syllabus.csv) lists the feis's competitions,
+and [the wishes](example/wishes.csv) say what you want each pupil to dance.
+
     tmp/stepdance form example/rules.json example/pupils.csv example/results.csv \
       example/syllabus.csv example/wishes.csv --on 2027-03-17
 
-`entries` prints this for each pupil ([all of it](example/entries.txt)):
+It prints each entry's number and level, for every pupil who has wishes:
 
-    Niamh Kelly, age 13: U15
-      reel          prizewinner
-      light jig     prizewinner
-      single jig    prizewinner
-      slip jig      prizewinner  must move up to prizewinner now (wins)
-      treble jig    novice       needs 1 win in novice for prizewinner
-      hornpipe      prizewinner  needs 1 win in prizewinner to count for the championship
-      championship  -            needs to win prizewinner in 1 hard shoe dance (treble jig, hornpipe)
-
-Lines that begin with "Check" point to likely slips in the results, in this order:
-- A result at a level that the pupil couldn't have entered, which usually means that a level is
-  mistyped or an earlier win is missing. If it says that a win isn't carried to a linked dance, and
-  the win was real, check her starting level in that dance too. One that's `below the starting level`
-  is taken for an old result and gets no line, unless a link would have carried it as a win, or a
-  result from an earlier day counted in the same dance, win or no win. The championship is a dance
-  here, and a carried win isn't a result.
-- Among those, by date, `also won on 2026-10-10` for a win that's 1 to 14 days after another of her
-  own in that dance and level, at a feis of the same name. It names the latest. Both count, since it
-  could have been a double feis, so remove one if it's the same result under two dates.
-- `2 wins on one day` in one dance and level. Both count, since she can dance two feiseanna in a day,
-  so remove one if it's the same result under another name for the feis. Carried wins aren't
-  included: a win of her own and one that a link carries on the same day both count with no warning.
-- `1 result dated after` the `--on` date, which may be a mistyped year. Results on the day itself
-  aren't counted either, but get no line.
-
-`placings` says [why each result did or didn't count](example/placings.txt).
-
-It exits with 1 for a mistake in a file, 2 for a wrong command or a file that can't be read, and 3
-if its output was lost. A reader that stops early, such as `head`, ends it with the usual 141.
-
-## The entry form
-`form` prints this for each pupil who has wishes ([all of it](example/form.txt)), and then her "Check"
-lines. The last line counts the entries, the dances not entered and the "Check" lines.
+    Form for 2027-03-17
 
     Aoife Byrne, age 10
       reel       212  novice
       light jig  222  novice, which closes beginner
       slip jig   -    not entered, not yet qualified for the level
+      Check 2027-02-06 St Brigid's Feis, novice slip jig: not counted, not yet qualified for the level
+
+    Niamh Kelly, age 13
+      reel       313  prizewinner
+      light jig  323  prizewinner
+      slip jig   240  prizewinner
+
+    Seán O'Neill, age 15
+      championship  900  preliminary
+
+    6 entered, 1 not entered, 1 to check
+
+`which closes` lists the lower levels that she's offered that day, and gives up by dancing the entry.
+For a championship it may say `the grades`, though her grade entries on that day still stand.
+
+If the feis lasts several days, `--on` is the first, and a later entry reads `novice on 2027-03-18`. Each
+competition is judged by her age and levels on its own day.
 
 With `--csv` it prints only the entries, as `pupil,born,number,dance,level`, and the counts go to
-standard error. It doesn't say what an entry closes, so read the plain form first. If any row of the
-syllabus gives a date, a last column, `date`, has the day of every entry.
+standard error. If any row of the syllabus gives a date, a last column, `date`, has the day of every
+entry. The CSV doesn't say what an entry closes, so read the plain form first.
 
-It takes two more CSV files. Either may have a `notes` column, and "dance" includes the championship.
-
-**The syllabus** has `number`, `dance` and `level`, and optionally `min_age`, `max_age` and `date`. A
-number is text, such as `212A`, and can't be repeated. A merged competition has several levels between
-semicolons. The ages are competition ages, both included, and blank means no limit. `--on` is the
-feis's first day, so a blank date means that day. An earlier one is refused, and so is one that's more
-than 14 days later.
-
-**The wishes** have `pupil`, and optionally `number`, `dance` and `level`. A pupil has at most one row
-for each dance, and one that names nothing.
-
-| A row names | She's entered |
-|-|-|
-| A number | In that competition, at the lowest of its levels that she's offered |
-| A dance and level | At that level |
-| A dance | At the lowest level that she's offered, even if the feis only holds a higher one |
-| Nothing | Likewise, in each of the syllabus's dances that her other rows don't name. Those where she's offered no level are skipped, unless that would leave her no line |
-
-Without a number, her competition is one that takes her dance, level and age. It has the lowest
-`max_age` (blank is highest), then the highest `min_age`, and then comes first.
-
-`which closes` lists the lower levels that she's offered that day, which she gives up by dancing it.
-For a championship it may say `the grades`, though her grade entries that day still stand. After
-`not entered` comes the first of these that applies:
-1. Why she isn't offered the level. For a number that's its lowest level, and for a dance it's the
-   highest that she has reached.
-2. `it would close the grades`, unless a row names the championship or its number.
-3. `wrong age for 212`, for a number.
-4. `no novice competition for age 10`.
-
-**Over several days,** an entry after the first reads `novice on 2027-03-14`. The title and the age
-in her heading go by `--on`.
-- Her "Check" lines go by the feis's last day, which is the syllabus's latest date, or else `--on`. She
-  gets them if she fits an age group on `--on` or on any date in the syllabus.
-- Each competition is judged by her age and the levels that she's offered on its own day. A birthday,
-  New Year, a dated move or a result from an earlier day can change those. Neither day is preferred.
-- No grade is entered for a day after a championship on her form that closes the grades. Whenever a grade
-  isn't entered, but would be without that entry, its line says `closed to a championship dancer`.
-- A row that names nothing skips a dance if she's offered no level on any day that it's held.
-- Any other reason after `not entered`, and any age in it, go by the earliest day that holds what was
-  wished for, or else by `--on`. If a later competition would have taken her then, the reason is what
-  keeps her out on its own day, which may be `wrong age for 212`.
+## Limits that could mislead you
+- If a championship is held on several days, the order of the syllabus's rows can decide whether she
+  loses a grade to it. Name the later one's number to keep her grades until then.
+- A form doesn't foresee a win at its own feis. If you run it again during the feis, it can enter her
+  in a dance that she has already danced.
+- A ditto mark (`"`) in `notes` can hide a result, since CSV reads on to the next quotation mark.
+- A blank `place` means that she was unplaced in the whole field, whatever `group_place` says.
+- A rule with `places` and `competed` swapped is accepted.
+- Names that differ only in the apostrophe, such as O'Neill and O’Neill, are two pupils.
+- A dated move into the championship isn't listed beforehand, and a move's mistyped year gets no
+  Check line.
+- Raising a starting level can carry old wins along a link, and move her further than you meant. Use
+  a dated move instead.
+- A win that's listed again under both another feis name and another date, or over 14 days away, counts
+  twice with no Check line.
 
 ## The files
-**Pupils** is a CSV file in UTF-8, with the columns `name` and `born` (as 2016-05-14). A column that's
-named after a dance, or `championship`, gives the level that she starts at. Use it when you don't
-have all her old results. Blank means the lowest grade. A starting level applies to all of her listed
-results, so raising it can carry old wins along a link, and move her further than you meant.
+The spreadsheets are CSV files in UTF-8, and each may also have a `notes` column. The command exits
+with 1 for a mistake in a file, 2 for a wrong command or a file that can't be read, and 3 if its output
+was lost.
 
-When you move her up yourself, give the move a date, as in `novice from 2027-01-01`. Put several
+**Pupils** has the columns `name` and `born` (as 2016-05-14). A column that's named after an event
+gives the level that she starts at, which applies to all of her listed results. Use it when you don't
+have all her old ones.
+
+When you move her up yourself, write a *dated move*, as in `novice from 2027-01-01`. Put several
 between semicolons, as in `novice; prizewinner from 2027-06-01`. Only the first may lack a date, and
-that's her starting level. The levels and the dates both have to rise.
-- A move takes effect on its date, or on the first later day that she's old enough for its level.
-  Until then it's only listed, as `must move up to novice from 2027-01-01 (teacher)`.
-- From that day the levels below it are closed, and she goes on by wins and age. Her earlier wins
-  stand, so it never moves her down.
-- In the championship she then needs no prerequisites, and `closes_grades` closes her grades.
-- No move is listed into an event's lowest level, or in an event that she can't enter on the `--on`
-  date.
+that's her starting level. The levels and the dates both have to rise. A move takes effect on its date,
+or on the first later day that she's old enough, and closes the levels below it.
 
-**Results** is another, in any order. Either file may also have a `notes` column.
+**Results** can be in any order.
 
 | Column | What it holds |
 |-|-|
@@ -152,6 +161,32 @@ organization's, and check it against your rulebook.
 | `move_up` | When she has to: `at_once`, `next_year` (from January 1) or `optional`. The last level has none |
 | `win_limit` | Optional. With this many wins she moves at once |
 
+**The syllabus** has `number`, `dance` and `level`, and optionally `min_age`, `max_age` and `date`. A
+number is text, such as `212A`, and can't be repeated. A merged competition has several levels between
+semicolons. The ages are competition ages, both included, and blank means no limit. A blank date means
+the `--on` date. An earlier one is refused, and so is one that's more than 14 days later.
+
+**The wishes** have `pupil`, and optionally `number`, `dance` and `level`. A pupil has at most one row
+for each event, and one that names nothing. In both of these files, `dance` may be `championship`.
+
+| A row names | She's entered |
+|-|-|
+| A number | In that competition, at the lowest of its levels that she's offered |
+| A dance and level | At that level |
+| A dance | At the lowest level that she's offered, even if the feis only holds a higher one |
+| Nothing | Likewise, in each of the syllabus's dances that her other rows don't name. Those where she's offered no level are skipped, unless that would leave her no line |
+
+Without a number, she gets the closest in age of the competitions that take her. A championship that
+would close her grades is entered only if a row names it or its number.
+
+## Check lines
+| The line says | What to look for |
+|-|-|
+| `not counted`, and a reason | She couldn't have entered that level. It may be mistyped, or an earlier win may be missing. If a real win `isn't carried` to a linked dance, check her starting level there too |
+| `also won on 2026-10-10` | She won that dance and level 1 to 14 days earlier, at a feis of the same name. Both count, so remove one if it's one result under two dates |
+| `2 wins on one day` | Both count, so remove one if it's one result under two names for the feis |
+| `1 result dated after` | It's later than the feis's last day, so its year may be mistyped |
+
 ## The library
 It reads no files and no clock. Build a `Career` from your own values, as here, or from CSV text with
 `sheets.read_pupils` and `sheets.read_results`. One `Career` answers for any date.
@@ -178,117 +213,77 @@ fn reel_levels(rules_json: [u8], on: Date) -> List<Text> {
 }
 ```
 
-`Career` also has `age_groups`, `refusal` and `history`. `checks.for_feis`,
-`moves.compulsory` and `needs.remaining` give the rest of the report. A `Pupil` may have `starts`, and
-`moves` such as `DatedMove { to: rules.competition("reel", "novice"), from: date }`.
+`Career` also has `age_groups`, `refusal` and `history`. `moves.compulsory`, `needs.remaining` and
+`checks.for_feis` give the rest of the report. A `Pupil` may have `starts` and dated `moves`.
 
-`form.choices(career, listings, wishes, first_day)` gives her form, as a `Choice` for each line: an
-`Entry` with its listing, its level and what it closes, or the `Obstacle` that kept her out. Build the
-`Listing`s and `Wishes` yourself, as in `Wishes { named: [:dance(reel)], wants_rest: true }`, or with
-`sheets.read_syllabus` and `sheets.read_wishes`. `form.sections` does a whole school. A `Listing` may
-have a `date`, and `entry.listing.held_on(first_day)` is an entry's day. Only `read_syllabus` refuses
-a date before the first day, or more than 14 days after it.
+`form.choices(career, listings, wishes, first_day)` gives a `Choice` for each line of her form, with an
+`Entry` or the `Obstacle` that kept her out. `form.sections` does a whole school, with its checks. Build
+the `Listing`s and `Wishes` yourself, or with `sheets.read_syllabus` and `sheets.read_wishes`. Only
+`read_syllabus` limits their dates.
 
 ## What's proved and what's tested
-The proofs are about the library, for any rules and results. They start from the values that
-`Career.new` is given, and end at its entries, age groups, verdicts, needs and choices for a form.
-Most are stated in [src/promises.stet](src/promises.stet), or on `Career.new` and `form.choices`.
-They don't cover reading your files or printing the answers, and they don't rule out a crash.
+The proofs are about the library, and hold for any rules and results. They don't cover reading your
+files or printing the answers, and they don't rule out a crash. Their exact words are in
+[src/promises.stet](src/promises.stet), and on `Career.new`, `needs.remaining` and `form.choices`.
 
-**Which results count**
-- A placing is a win exactly when its place and field meet one of the level's `placings`, under the
-  rules for ties and merges, and she was allowed to enter. Its verdict says the same.
-- Each win counts exactly once in its own dance, and at most once in each dance that it's linked to.
-- A list of results is refused exactly when it repeats a date, feis, dance and level, or has one from
-  before her birth. Telling that two spellings name one feis is only tested. A win counts twice if you
-  list it again under other words for the feis or under another date, and its "Check" line is only
-  tested. There's no line if both differ, or if the dates are more than 14 days apart.
-- Her entries for a date don't depend on the order of her results, or on any from that date on. On a
-  form, that date is each competition's own day. So a result from during the feis counts for its later
-  days.
-
-**What she's offered**
-- Her competition age is right. She's offered just the age groups that it fits, and a level only if
-  it fits that level and some group.
-- She's offered a level above the one that you've started her at or moved her to only if she has
-  outgrown the level below, or has as many separate wins there as it asks for. Each is from before
-  that date, in that dance or a linked one, with the required number competing.
-- If she may enter a level, has its wins and is old enough for the next, she's offered the next.
+**This is proved of her results and levels.**
+- A placing is a win exactly when she was allowed to enter, and its place and field meet the level's
+  rule, under the rules for ties and merges. Each listed win counts once in its own dance, and at most
+  once in each linked one.
+- Results are refused exactly when one is from before her birth, or repeats a date, feis, dance and
+  level. Telling that two spellings name one feis is only tested.
+- What she's offered on a date doesn't depend on the order of her results, or on any from that date on.
+- Her competition age is right, and she's offered a level only if that age fits it and some age group.
+- She's offered a level above the one that you gave her only if she has outgrown the level below, or
+  has its wins, with the required number competing. If she may enter a level, has its wins and is old
+  enough for the next, she's offered the next.
 - She's never offered a level below her starting one, or below one that she was allowed to enter and
-  has danced. Once she's old enough for the next, she isn't offered one that `move_up` or `win_limit`
-  has put her out of.
-- Unless you start her in the championship or have moved her there, she's offered it only after she
-  has won the top grade in as many different dances of each shoe as the rules ask for, with all of its
-  wins in each, and none by a link.
-- Wins never close every level of a dance. Only her age, or a championship that closes the grades,
-  can leave her none. Once she's offered the championship, only her age can take it away. If she
-  outgrows one that has closed her grades, she has nothing to enter.
-- She's never told to win a level where no placing counts, or that she's too old to dance. That she's
-  told of every win that she needs is only tested.
+  has danced. Once she's old enough for the next, she isn't offered one that her wins have put her out of.
+- Unless you put her in the championship, she's offered it only after she has won the top grade in
+  enough different dances of each shoe, with no win by a link.
+- Only her age, or a championship that closes the grades, can leave her no level in a dance. Once she's
+  offered the championship, only her age can take it away.
+- A dated move changes nothing that she's offered, and no win, until it takes effect. Then she's offered
+  no lower level in that event, and no grade if it's into a championship that closes them. She's offered
+  its level or a higher one, unless she's the wrong age for the event or her grades are closed.
+- Her levels in a dance depend only on the results in it, and in dances with a chain of links to it. If
+  the rules have `closes_grades`, that's proved only up to her first championship result.
+- She's never told to win a level where no placing counts, or that she's too old to dance.
 
-**Your dated moves**
-- Until a move takes effect, it changes none of her entries, nor whether a result is a win, no win or
-  not counted, nor where a win is carried. That the reasons given and her needs also stay the same is
-  only tested.
-- Once it has, she's never offered a lower level in that event. She's offered its level or a higher
-  one, unless she's the wrong age for the event or her grades are closed.
-- Once a move into a championship that closes the grades has taken effect, she's offered no grade.
+**This is proved of her form.**
+- She has at most one entry in an event. On its own day she's offered its level, and its competition
+  takes her dance, level and age. If the rules have `closes_grades`, no entry is on a day after her
+  championship entry.
+- If she dances one entry unplaced, and has no later results, it closes just what it says. That's
+  nothing, unless you named its level, its number or the championship.
+- What you name is entered exactly, if some competition for it takes her. If you name no level, it's
+  at the lowest that she's offered in that dance or number. The exception is a grade that's lost to her
+  championship entry, and then its line says `closed to a championship dancer`, named or not.
+- Any other reason for not entering what you name is true on one of the feis's days. Which day's
+  reason is given, and why she isn't offered a level, are only tested.
+- A row that names nothing gives her a line for each event where she's offered a level on a day that
+  it's held. Without such a row, she has no line that you didn't name.
 
-**One dance and another**
-- Add, change or remove results anywhere in her history, and her entries in a dance stay the same,
-  unless those results are in that dance or one with a chain of links to it. A chain matters because
-  a carried win can make a later result count, which is then carried itself.
-- That proof stops at her first championship result, if the rules have `closes_grades`. From then on
-  any dance can matter, by deciding whether she was allowed to dance that championship.
+**The rest is only tested.**
+- Random rules and careers are compared with a separate model, for exactly which levels are open,
+  what she needs for the championship and which competitions go on her form. That covers that a link
+  does carry a win, that age does move her up, and that the championship does open.
+- They also test the Check lines, the dates of moves, the wins that she still needs, the day that's
+  shown for each entry, and what dancing a whole form closes.
+- Reading places, ties, merges, dated moves and a syllabus's dates is tested on generated values. The
+  rest of reading the files, the reasons for a refusal or a move, the wording and the exit codes are
+  tested by examples. A school of 500 pupils with 180,000 results takes under half a second.
 
-**Her form**
-- She has at most one entry in a dance. It's at a level that she's offered on its competition's day,
-  and that competition takes her dance, her level and her age on that day.
-- If the rules have `closes_grades`, none of her entries is on a day after her championship entry.
-- If she dances one entry unplaced, and has no later results, then on every later day it has closed
-  to her just what the entry says. That's nothing, unless you named its level, its number or the
-  championship. Dancing a whole form at once is only tested.
-- What you name is entered exactly, if some competition for it takes her on its own day. If you name
-  no level, she's entered only at the lowest that she's offered that day in that dance or number.
-  But a grade is left out if it's on a day after a championship entry that closes the grades, even if
-  she could have danced the championship later.
-- If a grade's line isn't an entry, though some competition would take her but for her championship
-  entry, it says `closed to a championship dancer`. That's so whether or not you named the grade.
-- Otherwise, if what you name isn't entered, the reason is true of one of the feis's days, but it may
-  not be what kept her out on another. Which day's reason is given, and why she isn't offered a level,
-  are only tested.
-- A row that names nothing gives her a line for each of the syllabus's dances where she's offered a
-  level on a day that it's held. That she's then entered wherever she can be is only tested. Without
-  such a row, she has no line for a dance that you didn't name.
+**Some things are checked as it runs.** Rules that contradict themselves, or have an unknown name, are
+refused as they're read. The library panics if it's given an event or a level that the rules don't have,
+a `Pupil` whose levels and dates don't rise together, `Wishes` that name an event twice, or a `Listing`
+with no level or with ages that cross.
 
-**Only tested.** On random rules and careers:
-- Exactly which levels are open, against a separate model. Beyond the proofs, that covers that a link
-  does carry a win, that outgrowing a level opens the next, that the championship opens once she has
-  its prerequisites, and just when a lower level or the grades close.
-- The dances and wins needed for the championship, against the same model.
-- The dates of moves and the wins needed for the next level, against the entries that follow.
-- That the order of the results changes no move or need.
-- That raising her starting level in one dance changes no other event without a "Check" line.
-- That when a dated move takes effect, she keeps her entries at its level and above.
-- Which results that don't count have a "Check" line, and the lines for several wins on one day, for a
-  win that's repeated within 14 days and for results dated after the competition.
-- Her whole form, on random syllabuses and wishes, against a model. That covers which of several
-  competitions is chosen, which dances are skipped and which reason comes first. Where a syllabus has
-  several days, the model covers her entries, and the other lines are tested by examples.
-- That both outputs show each entry on its competition's day, and that a syllabus with no dates gives
-  the choices of a one-day feis.
-- That a one-day form has the same "Check" lines as her entries. A longer one flags every result that
-  `entries` would on each entry's day, and is the same without those that it says are dated too late.
+## For the next programmer
+[NOTES.md](NOTES.md) has the rules that must always hold, and the fine print that this page leaves out.
+A change has to pass `stet prove --thorough` and `stet test --thorough --scripts`.
 
-Reading a result's places, ties and fields is tested on generated values, and refusing a merged
-result that can't have happened, or that lacks `group_tied`, is tested on every field of up to five.
-That levels and dates have to rise is tested on every order of up to three, and the limits on a
-syllabus's dates on generated days. The rest of reading the files, the other needs, the reason given
-for a refusal or a move, the wording of the reports and the exit codes are tested by examples. A school
-of 500 pupils with 180,000 results takes about half a second.
-
-**Checked at run time.** Rules that make no sense are refused as they're read. `Career.new`,
-`refusal` and `allowed_levels` panic if they're given the number of an event or a level that the
-rules don't have. Building a `Pupil` panics if her levels and dates in an event don't rise together.
-`form.choices` panics if a wish names an event or a level that the rules don't have. Building
-`Wishes` panics if they name an event twice, and a `Listing` if it has no level or its ages cross.
+In src/, `rulebook` and `sheets` read the files, and `career` judges one pupil's results. `moves`,
+`needs`, `checks` and `form` work from that, and `report` words their answers. A module's tests are beside
+it, the command's are in src/command/, and those on random careers are in src/random/. The model there
+and the spec functions repeat the code on purpose, so never merge them with what they check.
