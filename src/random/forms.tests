@@ -121,7 +121,7 @@ test "over several days, she has the best of the entries that each competition a
     choices = form.choices(career, listings, wishes, today)
 
     // The championship comes first, since it may close the grades.
-    var last_day = days[days.size - 1]
+    var grades_close_after = days[days.size - 1]
     for event in reverse 0..life.rules.event_count() {
       named = wishes.named.first_where(wish => wish.event() == event)
       if named is none and not wishes.wants_rest { continue }
@@ -130,7 +130,7 @@ test "over several days, she has the best of the entries that each competition a
       var possible = List<Entry>()
       for listing in listings {
         day = listing.date else today
-        if day > last_day or (wish is :number(only) and listing != only) { continue }
+        if day > grades_close_after or (wish is :number(only) and listing != only) { continue }
 
         alone = models[day].decision(career, [listing], event, wish, named is not none, day)
         if alone is :entered(entry) { possible.push(entry) }
@@ -140,7 +140,7 @@ test "over several days, she has the best of the entries that each competition a
       decision = choices.first_where(choice => choice.event == event)?.decision
       if possible.first() is some(best) {
         expect decision == Decision.entered(best)
-        if best.closes_grades { last_day = best.listing.date else today }
+        if best.closes_grades { grades_close_after = best.listing.date else today }
       } else {
         expect decision is not some(:entered(_))
       }
