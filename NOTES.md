@@ -75,7 +75,7 @@
   1. `closed to a championship dancer`, if she'd be entered but for her championship entry.
   2. Why she isn't offered the level. For a number that's its lowest level, and for a dance it's the
      highest that she has reached.
-  3. `it would close the grades`, even if she has outgrown them all.
+  3. `it would close the grades`, for a championship that no row names, even if she has outgrown them all.
   4. `wrong age for 212`, for a number.
   5. `no novice competition for age 10`. A wish for a dance that the syllabus doesn't have is no mistake.
 - Reasons 2 to 5, and any age in them, go by the earliest day that holds what was wished for, or else by
